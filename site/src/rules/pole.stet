@@ -1,0 +1,107 @@
+// Reads a pole of signs at one minute.
+import ./sign { Permit, Sign, rank }
+
+// A car that has stood under these signs since the minute `since`.
+pub data Parked { signs: List<Sign>, permit: Permit, since: Int }
+
+// The rules of parking, as README.md gives them. They're written apart from the code that follows
+// them, and every claim about an answer is in their terms.
+pub spec fn breaks(car: Parked, sign: Sign, minute: Int) -> Bool {
+  match sign.rule {
+    :closed | :no_parking => sign.schedule.covers(minute)
+    :game_pass_only => sign.schedule.covers(minute) and car.permit != :game_pass
+    :permits_only(permits) => sign.schedule.covers(minute)
+      and not permits.has(car.permit)
+      and not any other in car.signs { other.schedule.covers(minute) and waives(other, car.permit) }
+    :time_limit(limit, exempt) => not exempt.has(car.permit)
+      and minute - car.since > limit
+      and every earlier in minute - limit - 1..minute { sign.schedule.covers(earlier) }
+    :no_permit_needed | :meter(_, _) => false
+  }
+}
+
+spec fn waives(sign: Sign, permit: Permit) -> Bool {
+  sign.rule == :no_permit_needed or (sign.rule == :game_pass_only and permit == :game_pass)
+}
+
+pub spec fn is_allowed(car: Parked, minute: Int) -> Bool {
+  every sign in car.signs { not breaks(car, sign, minute) }
+}
+
+pub spec fn is_metered(car: Parked, minute: Int) -> Bool {
+  any sign in car.signs {
+    sign.rule is :meter(_, exempt) and not exempt.has(car.permit) and sign.schedule.covers(minute)
+  }
+}
+
+// What one sign means for a car at one minute. A sign is `lifted` while another waives its permits.
+pub type Effect = idle | allows | lifted | counts | charges | forbids
+
+pub fn Parked.effect(self, sign: Sign, minute: Int) -> Effect {
+  claim (result == :forbids) == breaks(self, sign, minute)
+
+  if @has_overstayed(sign, minute) { return :forbids }
+  if not sign.schedule.covers(minute) { return :idle }
+  match sign.rule {
+    :closed | :no_parking => :forbids
+    :game_pass_only => if @permit == :game_pass { :allows } else { :forbids }
+    :no_permit_needed => :allows
+    :permits_only(permits) if permits.has(@permit) => :allows
+    :permits_only(_) => if @signs.any(it => @is_waiver(it, minute)) { :lifted } else { :forbids }
+    :time_limit(_, exempt) => if exempt.has(@permit) { :allows } else { :counts }
+    :meter(_, exempt) => if exempt.has(@permit) { :allows } else { :charges }
+  }
+}
+
+pub fn Parked.is_waiver(self, sign: Sign, minute: Int) -> Bool {
+  match sign.rule {
+    :no_permit_needed => sign.schedule.covers(minute)
+    :game_pass_only => @permit == :game_pass and sign.schedule.covers(minute)
+    else => false
+  }
+}
+
+// A limit counts only the minutes for which its sign is in force, and starts afresh after a gap.
+fn Parked.has_overstayed(self, sign: Sign, minute: Int) -> Bool {
+  :time_limit(limit, exempt) = sign.rule else return false
+  if exempt.has(@permit) or minute - @since <= limit { return false }
+  for earlier in minute - limit - 1..minute {
+    if not sign.schedule.covers(earlier) { return false }
+  }
+
+  true
+}
+
+// The highest-ranking sign that forbids this minute, if any does.
+pub fn Parked.blocker(self, minute: Int) -> Sign? {
+  claim (result is none) == is_allowed(self, minute)
+  claim if result is some(sign) {
+    @signs.has(sign) and breaks(self, sign, minute) and every other in @signs {
+      if breaks(self, other, minute) { rank(other.rule) <= rank(sign.rule) }
+    }
+  }
+
+  var found: Sign? = none
+  for sign in @signs {
+    if @effect(sign, minute) != :forbids { continue }
+    if found is some(other) and rank(other.rule) >= rank(sign.rule) { continue }
+    found = sign
+  }
+
+  found
+}
+
+// What one sign charges for this minute, in cents an hour.
+pub fn Parked.charge(self, sign: Sign, minute: Int) -> Int {
+  :meter(rate, _) = sign.rule else return 0
+  if @effect(sign, minute) == :charges { rate } else { 0 }
+}
+
+// Nobody pays two meters for one space, so the dearest applies.
+pub fn Parked.rate(self, minute: Int) -> Int {
+  claim result >= 0 and (result > 0) == is_metered(self, minute)
+
+  var dearest = 0
+  for sign in @signs { dearest = max(dearest, @charge(sign, minute)) }
+  dearest
+}
