@@ -1,0 +1,128 @@
+// Works through a stay, one minute after another, and gives the answer.
+import ./clock { hour }
+import ./pole { Parked, breaks, is_allowed, is_metered }
+import ./sign { Sign, rank }
+
+// The meter runs for some or all of the minutes from `from` up to `until`.
+pub data Bill { from: Int, until: Int, minutes: Int, cents: Int }
+
+pub type Verdict =
+  | yes
+  | pay(bill: Bill)
+  | move(last_minute: Int, sign: Sign, bill: Bill?)
+  | no(sign: Sign)
+
+pub data Restriction { minute: Int, sign: Sign }
+
+// Whether the car may stand at every minute from its arrival to `last`, including both.
+pub spec fn may_stay(car: Parked, last: Int) -> Bool {
+  every minute in car.since..=last { is_allowed(car, minute) }
+}
+
+// Time is paid for up to the moment of leaving, so the minute `until` costs nothing.
+pub spec fn is_free(car: Parked, from: Int, until: Int) -> Bool {
+  every minute in from..until { not is_metered(car, minute) }
+}
+
+// Whether `sign` forbids this minute, and no sign that outranks it does.
+spec fn decides(car: Parked, sign: Sign, minute: Int) -> Bool {
+  car.signs.has(sign) and breaks(car, sign, minute) and every other in car.signs {
+    if breaks(car, other, minute) { rank(other.rule) <= rank(sign.rule) }
+  }
+}
+
+// Whether the bill begins at the first metered minute before `leaving`, and ends after the last.
+spec fn fits(bill: Bill, car: Parked, leaving: Int) -> Bool {
+  car.since <= bill.from < bill.until <= leaving
+    and is_free(car, car.since, bill.from)
+    and is_metered(car, bill.from)
+    and is_metered(car, bill.until - 1)
+    and is_free(car, bill.until, leaving)
+}
+
+pub fn judge(car: Parked, back: Int) -> Verdict {
+  require car.since <= back
+
+  claim (result is :yes) == (may_stay(car, back) and is_free(car, car.since, back))
+  claim if result is :pay(bill) { may_stay(car, back) and fits(bill, car, back) }
+  claim if result is :no(sign) { decides(car, sign, car.since) }
+
+  // The move-by time is the last minute before the first restriction.
+  claim if result is :move(last, sign, _) {
+    car.since <= last < back and may_stay(car, last) and decides(car, sign, last + 1)
+  }
+
+  claim if result is :move(last, _, owed) {
+    if owed is some(bill) { fits(bill, car, last) } else { is_free(car, car.since, last) }
+  }
+
+  restriction = first_restriction(car, back) else {
+    return if bill_for(car, back) is some(bill) { :pay(bill) } else { :yes }
+  }
+
+  if restriction.minute == car.since { return :no(restriction.sign) }
+  last = restriction.minute - 1
+  :move(last, restriction.sign, bill_for(car, last))
+}
+
+pub fn first_restriction(car: Parked, last: Int) -> Restriction? {
+  claim (result is none) == may_stay(car, last)
+  claim if result is some(found) {
+    car.since <= found.minute <= last
+      and may_stay(car, found.minute - 1)
+      and decides(car, found.sign, found.minute)
+  }
+
+  for minute in car.since..=last {
+    if car.blocker(minute) is some(sign) { return Restriction { minute, sign } }
+  }
+
+  none
+}
+
+// Each metered minute costs a sixtieth of the hourly rate, and the total is rounded up to a cent.
+fn bill_for(car: Parked, leaving: Int) -> Bill? {
+  claim (result is none) == is_free(car, car.since, leaving)
+  claim if result is some(bill) { fits(bill, car, leaving) }
+
+  var from = 0, until = 0, minutes = 0, rates = 0
+  for minute in car.since..leaving {
+    invariant minutes >= 0
+    invariant if minutes == 0 {
+      is_free(car, car.since, minute)
+    } else {
+      car.since <= from < until <= minute
+        and is_free(car, car.since, from)
+        and is_metered(car, from)
+        and is_metered(car, until - 1)
+        and is_free(car, until, minute)
+    }
+
+    rate = car.rate(minute)
+    if rate == 0 { continue }
+    if minutes == 0 { from = minute }
+    until = minute + 1
+    minutes += 1
+    rates += rate
+  }
+
+  if minutes == 0 { return none }
+  Bill { from, until, minutes, cents: rates.ceil_div(hour) }
+}
+
+// The last minute at which the car may stand, of a stay that's meant to end at `back`.
+pub fn Verdict.last_minute(self, back: Int) -> Int? {
+  match self {
+    :yes | :pay(_) => back
+    :move(last, _, _) => last
+    :no(_) => none
+  }
+}
+
+pub fn Verdict.bill(self) -> Bill? {
+  match self {
+    :pay(bill) => bill
+    :move(_, _, bill) => bill
+    :yes | :no(_) => none
+  }
+}
