@@ -1,14 +1,17 @@
 // The made-up campus calendar. Each event follows a rule, such as "the third Monday of January", so
 // the calendar never runs out.
-import time { Date }
+import time { Date, DayNumber }
 import ./clock { Span, Weekday, day_length, day_of, hour, weekday_of }
 import ./lot { Lot }
+
+// Nothing is planned for a day that's too far off to have a date.
+fn date_of(day: Int) -> Date? { Date.from_day_number(try DayNumber.of(day)) }
 
 // Whether the date is its month's first, second or later Monday, or whichever weekday it is.
 fn week_of(date: Date) -> Int { (date.day - 1) / 7 + 1 }
 
 pub fn holiday_on(day: Int) -> Str? {
-  date = Date.from_day_number(day)
+  date = try date_of(day)
   holidays(date.month, date.day, weekday_of(day))
 }
 
@@ -25,7 +28,7 @@ table holidays(month: Int, day: Int, weekday: Weekday) -> Str? {
 }
 
 pub fn break_on(day: Int) -> Str? {
-  date = Date.from_day_number(day)
+  date = try date_of(day)
   breaks(date.month, date.day)
 }
 
@@ -39,7 +42,7 @@ table breaks(month: Int, day: Int) -> Str? {
 }
 
 pub fn game_on(day: Int) -> Str? {
-  date = Date.from_day_number(day)
+  date = try date_of(day)
   games(date.month, week_of(date), weekday_of(day))
 }
 
@@ -83,7 +86,7 @@ pub fn closure_starting(day: Int) -> Closure? {
       and closure.span.until <= (day + 1 + most_days_closed) * day_length
   }
 
-  date = Date.from_day_number(day)
+  date = try date_of(day)
   work = try works(date.month, week_of(date), weekday_of(day))
   from = day * day_length + work.starts * hour
   Closure {
@@ -102,7 +105,7 @@ pub fn closures(lot: Lot, first: Int, last: Int) -> List<Closure> {
   claim every closure in result { closure.shuts(lot, first, last) }
 
   // None is missed, however long ago it began.
-  claim every day: time.DayNumber {
+  claim every day: DayNumber {
     if closure_starting(day) is some(closure) and closure.shuts(lot, first, last) {
       result.has(closure)
     }

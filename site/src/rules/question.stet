@@ -5,7 +5,7 @@ import ./clock { Span, Stay, longest_stay }
 import ./lot { Lot }
 import ./pole { Parked }
 import ./sign { Permit, Plate, Sign, closure_sign, usual_plates }
-import ./verdict { Verdict, judge }
+import ./verdict { Verdict, judge, may_stay }
 
 // `notice` is a paper closure notice that the driver has found on the pole.
 pub data Question { lot: Lot, plates: List<Plate>, notice: Span?, permit: Permit, stay: Stay }
@@ -35,6 +35,8 @@ pub fn Question.car(self) -> Parked {
 }
 
 pub fn Question.answer(self) -> Verdict {
+  claim (result is :yes | :pay(_)) == may_stay(@car(), @stay.back)
+
   // Whatever her permit, a driver is never told that she may be in a lot while it's closed.
   claim if result.last_minute(@stay.back) is some(last) {
     every minute in @stay.arrive..=last {

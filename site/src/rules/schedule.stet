@@ -1,5 +1,4 @@
 // When a sign is in force.
-import time { DayNumber }
 import ./calendar
 import ./clock { Span, day_length, day_of, hour, weekday_of }
 
@@ -13,7 +12,7 @@ pub type Days =
   | game_days
   | game_eves
 
-pub fn Days.include(self, day: DayNumber) -> Bool {
+pub fn Days.include(self, day: Int) -> Bool {
   weekday = weekday_of(day)
   is_weekend = weekday is :saturday | :sunday
   match self {
@@ -36,10 +35,10 @@ pub data Hours { from: Int, until: Int } where 0 <= from < 24 and 0 < until <= 2
 
 pub const all_day = Hours { from: 0, until: 24 }
 
-// The minutes that these hours cover when they begin on `day`.
-pub fn Hours.on(self, day: DayNumber) -> Span {
-  last_day = if @until < @from { day + 1 } else { day }
-  Span { from: day * day_length + @from * hour, until: last_day * day_length + @until * hour }
+// Whether the hours that begin on `day` cover this minute.
+spec fn spans(hours: Hours, day: Int, minute: Int) -> Bool {
+  last_day = if hours.until < hours.from { day + 1 } else { day }
+  day * day_length + hours.from * hour <= minute < last_day * day_length + hours.until * hour
 }
 
 pub type Schedule = repeating(days: Days, hours: Hours) | once(Span)
@@ -47,7 +46,7 @@ pub type Schedule = repeating(days: Days, hours: Hours) | once(Span)
 pub fn Schedule.covers(self, minute: Int) -> Bool {
   // Looking at just today and yesterday misses nothing.
   claim if self is :repeating(days, hours) {
-    result == any day: DayNumber { days.include(day) and hours.on(day).has(minute) }
+    result == any day: Int { spans(hours, day, minute) and days.include(day) }
   }
 
   claim if self is :once(span) { result == (span.from <= minute < span.until) }
@@ -55,9 +54,13 @@ pub fn Schedule.covers(self, minute: Int) -> Bool {
   match self {
     :once(span) => span.has(minute)
     :repeating(days, hours) => {
-      today = day_of(minute)
-      (hours.on(today).has(minute) and days.include(today))
-        or (hours.on(today - 1).has(minute) and days.include(today - 1))
+      (today, this_hour) = (day_of(minute), minute.floor_mod(day_length) / hour)
+      if hours.from < hours.until {
+        return hours.from <= this_hour < hours.until and days.include(today)
+      }
+
+      if this_hour < hours.until { return days.include(today - 1) }
+      this_hour >= hours.from and days.include(today)
     }
   }
 }
