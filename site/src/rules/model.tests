@@ -1,0 +1,82 @@
+// A parking warden who knows each sign by heart, and walks past once a minute. The warden shares
+// only the calendar with the real rules, so a slip in a sign's hours or price shows up here.
+import sim
+import time { Date }
+import ./calendar
+import ./clock { at }
+import ./pole { Parked }
+import ./sign { Permit, Plate }
+import ./verdict { judge }
+
+fn is_posted(plate: Plate, minute: Int) -> Bool {
+  (day, hour) = (minute / 1440, minute % 1440 / 60)
+  weekday = Date.from_day_number(day).weekday()
+  is_open = calendar.holiday_on(day) is none
+  match plate {
+    :commuters | :residents | :garage_rate => true
+    :staff => weekday <= 5 and is_open and 7 <= hour < 18
+    :any_permit => weekday <= 5 and is_open and calendar.break_on(day) is none and 7 <= hour < 17
+    :two_hours => weekday <= 5 and is_open and 8 <= hour < 18
+    :half_hour => 7 <= hour < 22
+    :meter => weekday <= 6 and is_open and 8 <= hour < 20
+    :evenings => hour >= 17 or hour < 7
+    :weekends => weekday >= 6
+    :game_days => calendar.game_on(day) is not none and 6 <= hour < 23
+    :game_eves => (hour >= 22 and calendar.game_on(day + 1) is not none)
+      or (hour < 6 and calendar.game_on(day) is not none)
+    :overnight => 3 <= hour < 6
+    :sweeping => weekday == 2 and 9 <= hour < 11
+  }
+}
+
+fn gets_ticket(posted: [Plate], permit: Permit) -> Bool {
+  if posted.any(it => it is :game_eves | :overnight | :sweeping) { return true }
+  if posted.has(:game_days) { return permit != :game_pass }
+  if posted.has(:evenings) or posted.has(:weekends) or permit == :accessible { return false }
+  (posted.has(:commuters) and permit is not :commuter | :staff)
+    or (posted.has(:staff) and permit != :staff)
+    or (posted.has(:residents) and permit != :resident)
+    or (posted.has(:any_permit) and permit is :visitor | :game_pass)
+}
+
+// Gives the last minute without a ticket, and the cents that are owed by then.
+fn patrol(plates: [Plate], permit: Permit, arrive: Int, back: Int) -> (Int?, Int) {
+  var last: Int? = none, long_chalk = 0, short_chalk = 0, owed = 0, rate = 0
+  for minute in arrive..=back {
+    posted = plates.filter(plate => is_posted(plate, minute))
+    if long_chalk > 120 or short_chalk > 30 or gets_ticket(posted, permit) { break }
+    last = minute
+    owed += rate
+    long_chalk = if posted.has(:two_hours) and permit != :accessible { long_chalk + 1 } else { 0 }
+    short_chalk = if posted.has(:half_hour) { short_chalk + 1 } else { 0 }
+    rate = 0
+    if posted.has(:garage_rate) and permit != :staff { rate = 150 }
+    if posted.has(:meter) and permit != :accessible { rate = 200 }
+  }
+
+  (last, (owed + 59) / 60)
+}
+
+fn check(plates: [Plate], permit: Permit, arrive: Int, back: Int) {
+  car = Parked { signs: plates.map(plate => plate.sign()), permit, since: arrive }
+  verdict = judge(car, back)
+  expect (verdict.last_minute(back), verdict.bill()?.cents else 0)
+    == patrol(plates, permit, arrive, back)
+}
+
+test "any pole gives the warden's answer" (plates: (Plate, Plate, Plate), permit: Permit) {
+  arrive = at("2027-01-01 00:00") + Sim.below(365 * 1440)
+  check([plates.0, plates.1, plates.2], permit, arrive, arrive + 1 + Sim.below(2 * 1440))
+}
+
+// This week has the end of a break, a Wednesday game and a Saturday game.
+test "each sign alone gives the warden's answer, over a week" {
+  set_time_limit(120s)
+  plate = each(Plate.all)
+  arrive = at("2027-01-03 12:00")
+  for permit in Permit.all {
+    for start in arrive..arrive + 7 * 1440 by 13 * 60 + 7 {
+      check([plate], permit, start, start + 14 * 60)
+    }
+  }
+}
