@@ -1,0 +1,97 @@
+// What the driver has entered so far, which may be unfinished, and the question that it makes.
+import time { Date, TimeOfDay }
+import ./clock { Span, Stay, date_at, day_length, hour, longest_stay, minute_at, time_at }
+import ./lot { Lot }
+import ./question { Question }
+import ./sign { Permit, Plate, usual_plates }
+
+// A date field and a time field, either of which may be empty.
+pub data Entry { date: Date?, time: TimeOfDay? }
+
+pub fn Entry.of(minute: Int) -> Entry { Entry { date: date_at(minute), time: time_at(minute) } }
+
+// A year that's being typed passes through 2, 20 and 202, and none of those counts as finished.
+pub fn Entry.minute(self) -> Int? {
+  date = try @date
+  if not 2000 <= date.year <= 2999 { return none }
+  minute_at(date, try @time)
+}
+
+pub type Arrival = now | at(Entry)
+pub type Return = after(minutes: Int) | at(Entry)
+
+// `a_day_behind` is a return that would make sense a day later, as 1 AM does when it's 10 PM.
+pub type Mistake = no_arrival | no_return | a_day_behind | return_first | too_long
+
+pub type Reading = asks(Question) | mistake(Mistake)
+
+pub data Form {
+  lot: Lot,
+  plates: List<Plate>,
+  notice: Span? = none,
+  permit: Permit,
+  arrival: Arrival = :now,
+  back: Return = :after(2 * hour),
+}
+
+pub fn Form.new(lot: Lot, permit: Permit) -> Form {
+  Form { lot, plates: usual_plates(lot), permit }
+}
+
+pub fn Form.asking(question: Question) -> Form {
+  Form {
+    lot: question.lot,
+    plates: question.plates,
+    notice: question.notice,
+    permit: question.permit,
+    arrival: :at(Entry.of(question.stay.arrive)),
+    back: :at(Entry.of(question.stay.back)),
+  }
+}
+
+// What was seen on one lot's pole says nothing about another's.
+pub fn Form.choose_lot(edit self, lot: Lot) {
+  @lot = lot
+  @plates = usual_plates(lot)
+  @notice = none
+}
+
+pub fn Form.set_seen(edit self, plate: Plate, is_seen: Bool) {
+  @plates = Plate.all.filter(other => if other == plate { is_seen } else { @plates.has(other) })
+}
+
+pub fn Form.arrival_entry(self, now: Int) -> Entry {
+  match @arrival {
+    :now => Entry.of(now)
+    :at(entry) => entry
+  }
+}
+
+pub fn Form.return_entry(self, now: Int) -> Entry {
+  match (@back, @arrival_entry(now).minute()) {
+    (:at(entry), _) => entry
+    (:after(minutes), some(arrive)) => Entry.of(arrive + minutes)
+    (:after(_), none) => Entry { date: none, time: none }
+  }
+}
+
+// An unfinished form asks nothing, so that no answer is given for times that aren't the driver's.
+pub fn Form.read(self, now: Int) -> Reading {
+  claim if result is :asks(question) {
+    question.lot == @lot
+      and question.plates == @plates
+      and question.notice == @notice
+      and question.permit == @permit
+      and @arrival_entry(now).minute() == question.stay.arrive
+      and @return_entry(now).minute() == question.stay.back
+  }
+
+  arrive = @arrival_entry(now).minute() else return :mistake(:no_arrival)
+  back = @return_entry(now).minute() else return :mistake(:no_return)
+  if back <= arrive - day_length { return :mistake(:return_first) }
+  if back <= arrive { return :mistake(:a_day_behind) }
+  if back > arrive + longest_stay { return :mistake(:too_long) }
+
+  stay = Stay { arrive, back }
+  :asks(Question { lot: @lot, plates: @plates, notice: @notice, permit: @permit, stay })
+}
