@@ -1,0 +1,99 @@
+// The answer, in sentences. Each function takes the minute `now`, to know which day is today.
+import ../rules/calendar
+import ../rules/clock { day_of, longest_stay }
+import ../rules/pole { Parked }
+import ../rules/sign { Permit, Sign }
+import ../rules/verdict { Bill, Verdict, judge }
+import ./times { clock_text, day_text, length_text, moment_text, money_text }
+
+// `day` goes with the time in `title`, and is empty if there's none.
+pub data Headline { title: Text, day: Text = "" }
+
+pub fn headline(verdict: Verdict, now: Int) -> Headline {
+  match verdict {
+    :yes => Headline { title: "Yes, you can park" }
+    :pay(bill) => Headline {
+      title: "Pay until {clock_text(bill.until)}",
+      day: day_text(bill.until, now),
+    }
+    :move(last, _, _) => Headline { title: "Move by {clock_text(last)}", day: day_text(last, now) }
+    :no(_) => Headline { title: "No, not here" }
+  }
+}
+
+pub fn explanation(car: Parked, back: Int, verdict: Verdict, now: Int) -> List<Text> {
+  until_back = "until you're back at {moment_text(back, now)}"
+  match verdict {
+    :yes => ["Every minute is allowed, and free, {until_back}."]
+    :pay(bill) => [bill_text(bill, car, now), "Every minute is allowed {until_back}."]
+    :move(last, sign, owed) => {
+      why = "At {moment_text(last + 1, now)}, {reason(sign, car.permit, last + 1)}."
+      bill = owed else return [why, "It's free until you move."]
+      [why, "First, pay until {moment_text(bill.until, now)}. {bill_text(bill, car, now)}"]
+    }
+    :no(sign) => ["At {moment_text(car.since, now)}, {reason(sign, car.permit, car.since)}."]
+  }
+}
+
+fn bill_text(bill: Bill, car: Parked, now: Int) -> Text {
+  start = if bill.from > car.since { ", which starts at {moment_text(bill.from, now)}" } else { "" }
+  "That's {money_text(bill.cents)} for {length_text(bill.minutes)} on the meter{start}."
+}
+
+// Why the sign forbids this minute, as the end of a sentence.
+pub fn reason(sign: Sign, permit: Permit, minute: Int) -> Text {
+  match sign.rule {
+    :closed => "the lot is closed to every permit ({sign.title})"
+    :game_pass_only => "the lot is kept for game passes{game_text(minute)}"
+    :permits_only(_) if permit == :visitor => "the lot needs a permit, and you have none"
+    :permits_only(_) => "the lot needs a permit, and yours isn't listed"
+    :time_limit(minutes, _) => "you'd be over the limit of {length_text(minutes)}"
+    :no_parking => "nobody may park here ({sign.title})"
+    :no_permit_needed | :meter(_, _) => panic("this sign forbids nothing")
+  }
+}
+
+fn game_text(minute: Int) -> Text {
+  game = calendar.game_on(day_of(minute)) else return ""
+  " ({game})"
+}
+
+// What comes after the answer: how long an allowed stay could go on, or when a refused one could
+// start.
+pub fn outlook(car: Parked, verdict: Verdict, now: Int) -> Text? {
+  match verdict {
+    :yes | :pay(_) => if_late(judge(car, car.since + longest_stay), verdict, now)
+    :move(last, _, _) if last < now => "That time has already passed."
+    :move(_, _, _) => none
+    :no(_) => {
+      opening = try next_opening(car)
+      "The signs next let you in at {moment_text(opening, now)}."
+    }
+  }
+}
+
+// `longest` is the verdict on the longest stay that begins when this one does.
+fn if_late(longest: Verdict, verdict: Verdict, now: Int) -> Text {
+  until = match longest {
+    :move(last, _, _) => "until {moment_text(last, now)}"
+    else => "a full {length_text(longest_stay)}"
+  }
+
+  paying = match longest.bill() {
+    some(bill) if verdict == :yes => ", but the meter starts at {moment_text(bill.from, now)}"
+    some(bill) if bill != verdict.bill() => ", if you pay for the extra time"
+    else => ""
+  }
+
+  "Running late? You could stay {until}{paying}."
+}
+
+fn next_opening(car: Parked) -> Int? {
+  var later = copy car
+  for minute in car.since..=car.since + longest_stay {
+    later.since = minute
+    if later.blocker(minute) is none { return minute }
+  }
+
+  none
+}

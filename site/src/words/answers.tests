@@ -1,0 +1,66 @@
+import ../rules/clock { at }
+import ../rules/question { Question, asking }
+
+const now = at("2027-01-08 09:00")
+
+fn said(question: Question) -> List<Text> {
+  (car, verdict) = (question.car(), question.answer())
+  top = headline(verdict, now)
+  var lines: List<Text> = ["{top.title} {top.day}".trim()]
+  lines.append(explanation(car, question.stay.back, verdict, now))
+  if outlook(car, verdict, now) is some(line) { lines.push(line) }
+  lines
+}
+
+test "a yes says how long the stay could go on" {
+  expect said(asking(:stadium, :commuter, "2027-01-08 09:00", "2027-01-09 01:00")) == [
+    "Yes, you can park",
+    "Every minute is allowed, and free, until you're back at 1:00 AM tomorrow.",
+    "Running late? You could stay until 5:59 AM tomorrow.",
+  ]
+  expect said(asking(:maple, :resident, "2027-01-08 09:00", "2027-01-08 10:00")).last()
+    == "Running late? You could stay a full 7 days."
+}
+
+test "a yes warns of a meter that starts later" {
+  expect said(asking(:library, :visitor, "2027-01-09 06:00", "2027-01-09 07:00")).last()
+    == "Running late? You could stay until 2:59 AM on Sun, Jan 10, but the meter starts at 8:00 AM tomorrow."
+}
+
+test "a pay-until time gives the price, and when the meter starts" {
+  expect said(asking(:library, :visitor, "2027-01-09 07:00", "2027-01-09 09:30")) == [
+    "Pay until 9:30 AM tomorrow",
+    "That's $3.00 for 1 hr 30 min on the meter, which starts at 8:00 AM tomorrow.",
+    "Every minute is allowed until you're back at 9:30 AM tomorrow.",
+    "Running late? You could stay until 2:59 AM on Sun, Jan 10, if you pay for the extra time.",
+  ]
+}
+
+test "a move-by time gives its reason, and what to pay first" {
+  expect said(asking(:library, :visitor, "2027-01-08 09:00", "2027-01-08 13:00")) == [
+    "Move by 11:00 AM today",
+    "At 11:01 AM today, you'd be over the limit of 2 hr.",
+    "First, pay until 11:00 AM today. That's $4.00 for 2 hr on the meter.",
+  ]
+}
+
+test "a move-by time before midnight names its own day" {
+  expect said(asking(:maple, :visitor, "2027-01-09 12:00", "2027-01-11 08:00")) == [
+    "Move by 11:59 PM on Sun, Jan 10",
+    "At 12:00 AM on Mon, Jan 11, the lot needs a permit, and you have none.",
+    "It's free until you move.",
+  ]
+}
+
+test "a move-by time that has passed says so" {
+  expect said(asking(:bookstore, :staff, "2027-01-08 08:00", "2027-01-08 10:00")).last()
+    == "That time has already passed."
+}
+
+test "a no says when the lot opens" {
+  expect said(asking(:stadium, :resident, "2027-01-09 12:00", "2027-01-09 13:00")) == [
+    "No, not here",
+    "At 12:00 PM tomorrow, the lot is kept for game passes (Herons basketball).",
+    "The signs next let you in at 11:00 PM tomorrow.",
+  ]
+}
