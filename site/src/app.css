@@ -1,0 +1,25 @@
+.top, main { max-width: 88rem; margin-inline: auto; padding: 1rem 1.25rem }
+.top { display: flex; align-items: center; gap: .75rem; padding-bottom: 0 }
+.top h1 { margin: 0; font-size: 1.35rem; line-height: 1.2 }
+.top p { margin: 0; color: var(--muted-foreground); font-size: .85rem }
+
+.logo {
+  display: grid;
+  flex: none;
+  place-items: center;
+  width: 2.6rem;
+  height: 2.6rem;
+  border-radius: 9px;
+  background: #1d4f91;
+  box-shadow: inset 0 0 0 2px #1d4f91, inset 0 0 0 4px #fff;
+  color: #fff;
+  font-size: 1.5rem;
+  font-weight: 800;
+}
+
+main { display: grid; gap: 1rem; grid-template-columns: minmax(0, 1fr) }
+.questions, .results { display: flex; flex-direction: column; gap: 1rem; min-width: 0 }
+
+@media (width >= 46rem) {
+  main { grid-template-columns: 23rem minmax(0, 1fr) }
+}

@@ -1,0 +1,27 @@
+// What the driver is asking, and the answer that follows from it.
+import ./now
+import ./rules/clock { day_length }
+import ./rules/form { Arrival, Entry, Form, Return }
+import ./rules/lot { Lot }
+import ./rules/question { Question }
+import ./rules/sign { Permit }
+
+// Until she says otherwise, the driver has no permit, which is the guess that can't get her towed.
+pub var form = Form(:stadium, :visitor)
+
+pub live reading = @form.read(now.minute)
+pub live question: Question? = if @reading is :asks(asks) { asks } else { none }
+pub live verdict = @question.map(it => it.answer())
+
+pub fn choose_lot(lot: Lot) { @form.choose_lot(lot) }
+
+pub fn choose_permit(permit: Permit) { @form.permit = permit }
+
+pub fn set_arrival(arrival: Arrival) { @form.arrival = arrival }
+
+pub fn set_return(back: Return) { @form.back = back }
+
+pub fn return_a_day_later() {
+  back = @form.return_entry(now.minute).minute() else return
+  @form.back = :at(Entry.of(back + day_length))
+}

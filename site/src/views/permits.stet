@@ -1,0 +1,23 @@
+import ../asked
+import ../rules/sign { Permit }
+
+pub view PermitPicker() {
+  <section class="panel">
+    <h2 id="permit-question"><span class="step">"2"</span>"What permit do you hold?"</h2>
+    <div class="tags" role="radiogroup" aria-labelledby="permit-question">
+      for permit in Permit.all {
+        <label class="choice permit-{permit.name}">
+          <input
+            type="radio"
+            name="permit"
+            aria-label={permit.title}
+            checked={asked.form.permit == permit}
+            on.change={asked.choose_permit(permit)}
+          />
+          <b>{permit.letter}</b>
+          {permit.title}
+        </label>
+      }
+    </div>
+  </section>
+}
