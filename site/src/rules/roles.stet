@@ -1,0 +1,58 @@
+// The part that each sign plays in a stay, and which of them decides it.
+import ./clock { Span }
+import ./pole { Effect, Parked }
+import ./sign { Sign }
+import ./verdict { Verdict }
+
+pub data Stretch { span: Span, effect: Effect }
+
+// Cuts a stay into stretches, in each of which the sign has one effect.
+pub fn stretches(car: Parked, sign: Sign, back: Int) -> List<Stretch> {
+  var found = List<Stretch>()
+  var from = car.since, effect = car.effect(sign, car.since)
+  for minute in car.since + 1..=back {
+    next = car.effect(sign, minute)
+    if next == effect { continue }
+    found.push(Stretch { span: Span { from, until: minute }, effect })
+    from = minute
+    effect = next
+  }
+
+  found.push(Stretch { span: Span { from, until: back + 1 }, effect })
+  found
+}
+
+pub data Role { sign: Sign, stretches: List<Stretch> }
+
+pub fn roles(car: Parked, back: Int) -> List<Role> {
+  car.signs.map(sign => Role { sign, stretches: stretches(car, sign, back) })
+}
+
+// The first stretch in which the sign has this effect.
+pub fn Role.first(self, effect: Effect) -> Span? {
+  @stretches.first_where(stretch => stretch.effect == effect)?.span
+}
+
+pub fn Role.is_idle(self) -> Bool { @stretches.all(stretch => stretch.effect == :idle) }
+
+// `parts` are the roles of the car's signs in the stay that `verdict` is about.
+pub fn deciding_sign(car: Parked, parts: [Role], verdict: Verdict) -> Sign? {
+  claim if verdict is :no(sign) | :move(_, sign, _) { result == sign }
+
+  match verdict {
+    :no(sign) | :move(_, sign, _) => sign
+    :pay(bill) => car.signs.max_by(sign => car.charge(sign, bill.from))
+    :yes => waiver_relied_on(car, parts) else return nearest_miss(parts)
+  }
+}
+
+fn waiver_relied_on(car: Parked, parts: [Role]) -> Sign? {
+  minute = try parts.filter_map(role => role.first(:lifted)?.from).min()
+  car.signs.first_where(sign => car.is_waiver(sign, minute))
+}
+
+// Of the signs that could have stopped the driver or charged her, one that's in force comes first.
+fn nearest_miss(parts: [Role]) -> Sign? {
+  threats = parts.filter(role => role.sign.rule is not :no_permit_needed | :closed)
+  (threats.first_where(role => not role.is_idle()) else try threats.first()).sign
+}
