@@ -18,8 +18,12 @@
 }
 
 main { display: grid; gap: 1rem; grid-template-columns: minmax(0, 1fr) }
-.questions, .results { display: flex; flex-direction: column; gap: 1rem; min-width: 0 }
+.questions, .results, .outcome { display: flex; flex-direction: column; gap: 1rem; min-width: 0 }
 
 @media (width >= 46rem) {
   main { grid-template-columns: 23rem minmax(0, 1fr) }
+}
+
+@media (width >= 72rem) {
+  .results { display: grid; grid-template: 1fr auto / minmax(0, 1.1fr) minmax(0, 1fr) }
 }

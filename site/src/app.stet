@@ -3,6 +3,7 @@ import ./now
 import ./rules/lot { Lot }
 import ./views/answer { Answer }
 import ./views/permits { PermitPicker }
+import ./views/pole { Pole }
 import ./views/when { WhenPicker }
 import ./words/times { clock_text, date_text }
 
@@ -27,6 +28,9 @@ view Page() {
       <PermitPicker/>
       <WhenPicker/>
     </div>
-    <div class="results"><Answer/></div>
+    <div class="results">
+      <Pole/>
+      <div class="outcome"><Answer/></div>
+    </div>
   </main>
 }

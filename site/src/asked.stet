@@ -1,5 +1,6 @@
 // What the driver is asking, and the answer that follows from it.
 import ./now
+import ./rules/advice { advise }
 import ./rules/clock { day_length }
 import ./rules/form { Arrival, Entry, Form, Return }
 import ./rules/lot { Lot }
@@ -11,7 +12,8 @@ pub var form = Form(:stadium, :visitor)
 
 pub live reading = @form.read(now.minute)
 pub live question: Question? = if @reading is :asks(asks) { asks } else { none }
-pub live verdict = @question.map(it => it.answer())
+pub live advice = @question.map(advise)
+pub live verdict = @advice?.verdict
 
 pub fn choose_lot(lot: Lot) { @form.choose_lot(lot) }
 

@@ -1,6 +1,7 @@
 import icons { Icon }
 import ../asked
 import ../now
+import ../rules/pole { Parked }
 import ../rules/question { Question }
 import ../rules/verdict { Verdict }
 import ../words/answers { explanation, headline, outlook }
@@ -27,8 +28,8 @@ pub view VerdictIcon(verdict: Verdict?) {
 pub view Answer() {
   <section id="answer" class="answer {tone(asked.verdict)}" aria-label="The answer" tabindex="-1">
     <span class="symbol"><VerdictIcon verdict={asked.verdict}/></span>
-    if asked.question is some(question) and asked.verdict is some(verdict) {
-      <Ruling question={question} verdict={verdict}/>
+    if asked.advice is some(advice) {
+      <Ruling question={advice.question} car={advice.car} verdict={advice.verdict}/>
     } else {
       <h2>"Check your times"</h2>
       <p>"There's no answer until the times in step 3 make a stay."</p>
@@ -36,18 +37,17 @@ pub view Answer() {
   </section>
 }
 
-view Ruling(question: Question, verdict: Verdict) {
-  live car = question.car()
+view Ruling(question: Question, car: Parked, verdict: Verdict) {
   live top = headline(verdict, now.minute)
   live stay = question.stay
 
   <h2 aria-live="polite">
     {@top.title} if not @top.day.is_empty() { " " <small>{@top.day}</small> }
   </h2>
-  for i, sentence in explanation(@car, @stay.back, verdict, now.minute) key i {
+  for i, sentence in explanation(car, @stay.back, verdict, now.minute) key i {
     <p class="why">{sentence}</p>
   }
-  if outlook(@car, verdict, now.minute) is some(sentence) { <p class="outlook">{sentence}</p> }
+  if outlook(car, verdict, now.minute) is some(sentence) { <p class="outlook">{sentence}</p> }
   <p class="asked">
     "{question.lot.title} lot · {question.permit.title} · "
     "{length_text(@stay.back - @stay.arrive)} from {moment_text(@stay.arrive, now.minute)}"
