@@ -1,11 +1,11 @@
 // What the driver is asking, and the answer that follows from it.
 import ./now
 import ./rules/advice { advise }
-import ./rules/clock { day_length }
+import ./rules/clock { Span, day_length }
 import ./rules/form { Arrival, Entry, Form, Return }
 import ./rules/lot { Lot }
 import ./rules/question { Question }
-import ./rules/sign { Permit }
+import ./rules/sign { Permit, Plate }
 
 // Until she says otherwise, the driver has no permit, which is the guess that can't get her towed.
 pub var form = Form(:stadium, :visitor)
@@ -16,6 +16,10 @@ pub live advice = @question.map(advise)
 pub live verdict = @advice?.verdict
 
 pub fn choose_lot(lot: Lot) { @form.choose_lot(lot) }
+
+pub fn set_seen(plate: Plate, is_seen: Bool) { @form.set_seen(plate, is_seen) }
+
+pub fn set_notice(notice: Span?) { @form.notice = notice }
 
 pub fn choose_permit(permit: Permit) { @form.permit = permit }
 

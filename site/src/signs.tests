@@ -1,5 +1,5 @@
 import test_tabs { BrowserTab, css }
-import ./driver { open_at }
+import ./driver { enter, open_at, verdict_on }
 
 with test_tabs
 
@@ -33,4 +33,59 @@ test "nothing is highlighted while there's no answer" {
   tab = open_at("2027-03-12 18:00")
   tab.type("Return time", "")
   expect titles(tab).size == 3 and highlighted(tab).is_empty()
+}
+
+test "a ticked sign is hung and obeyed" {
+  tab = open_at("2027-03-09 08:00")
+  tab.click("Commuter")
+  tab.click("Change signs")
+  expect tab.is_checked("Evenings") and not tab.is_checked("Sweeping")
+  tab.click("Sweeping")
+  expect tab.is_visible("4 signs ticked")
+  tab.click("Done")
+  expect verdict_on(tab) == "Move by 8:59 AM today"
+  expect highlighted(tab) == ["Sweeping"]
+}
+
+test "leaving out a usual sign gets a warning, and it can be put back" {
+  tab = open_at("2027-03-13 12:00")
+  tab.click("Change signs")
+  for title in ["Commuter permits", "Evenings", "Game days"] { tab.click(title) }
+  tab.press("escape")
+  expect titles(tab).is_empty() and verdict_on(tab) == "Yes, you can park"
+  expect tab.is_visible(
+    "Look again. This lot usually also has: Commuter permits, Evenings, Game days."
+  )
+  tab.click("Put back")
+  expect titles(tab).size == 3 and verdict_on(tab) == "No, not here"
+  expect tab.count(css(".missing")) == 0
+}
+
+test "a paper notice outranks a permit until it's taken down" {
+  tab = open_at("2027-03-09 08:20")
+  tab.click("Staff")
+  tab.click("Closure")
+  enter(tab, "Closing", "2027-03-09 09:30")
+  tab.click("Hang it on the pole")
+  expect verdict_on(tab) == "Move by 9:29 AM today"
+  expect highlighted(tab) == ["Paper notice"]
+  expect tab.texts(css(".decides .when")) == ["Tue, Mar 9", "9:30 AM – 1:00 PM"]
+
+  tab.click("Closure")
+  expect tab.value("Closing time") == "09:30"
+  tab.click("Take it down")
+  expect verdict_on(tab) == "Yes, you can park"
+}
+
+test "a notice that's backward, half filled or canceled isn't hung" {
+  tab = open_at("2027-03-09 08:20")
+  tab.click("Closure")
+  tab.type("Opening time", "09:00")
+  expect tab.is_disabled("Hang it on the pole")
+  tab.type("Opening time", "")
+  expect tab.is_visible("Fill in both times, with the closing first.")
+  tab.type("Opening time", "09:01")
+  expect tab.is_enabled("Hang it on the pole")
+  tab.click("Cancel")
+  expect titles(tab).size == 3
 }

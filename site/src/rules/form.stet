@@ -60,6 +60,11 @@ pub fn Form.set_seen(edit self, plate: Plate, is_seen: Bool) {
   @plates = Plate.all.filter(other => if other == plate { is_seen } else { @plates.has(other) })
 }
 
+// The lot's usual signs that the driver says she doesn't see.
+pub fn Form.missing_plates(self) -> List<Plate> {
+  usual_plates(@lot).filter(plate => not @plates.has(plate))
+}
+
 pub fn Form.arrival_entry(self, now: Int) -> Entry {
   match @arrival {
     :now => Entry.of(now)

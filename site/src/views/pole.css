@@ -1,6 +1,9 @@
 section.panel { gap: 0; padding: 0; overflow: hidden }
 header { display: flex; flex-wrap: wrap; align-items: center; justify-content: space-between; gap: .5rem; min-height: 3.5rem; padding: .6rem 1rem }
 
+.missing { display: flex; align-items: center; gap: .75rem; padding: .5rem 1rem; background: light-dark(#fff3c4, #4a3c08) }
+.missing p { flex: 1; margin: 0; font-size: .85rem }
+
 .scene { position: relative; display: flex; flex: 1; min-height: 20rem; border-bottom: 1.1rem solid #3a3f47; background: var(--sky) }
 .day { --sky: linear-gradient(#6fb4ee, #d9eefc); --far: #a3c2da; --near: #5f9463; --lit: #e9f4fc }
 .twilight { --sky: linear-gradient(#414c8f, #c07a9c 60%, #fbc38a); --far: #8a6289; --near: #453c63; --lit: #ffe2a0 }

@@ -6,6 +6,7 @@ import ../rules/sign { Sign }
 import ../words/notes { note }
 import ./answer { tone }
 import ./sign_face { SignFace }
+import ./sign_picker { SignPicker }
 
 table sky_at(hour: Int) -> Literal {
   6..=7 or 17..=19 => "twilight"
@@ -19,7 +20,9 @@ pub view Pole() {
   <section class="panel">
     <header>
       <h2><span class="step">"4"</span>"Which signs do you see?"</h2>
+      <SignPicker/>
     </header>
+    <MissingSigns/>
     <div class="scene {sky_at(@hour)} {tone(asked.verdict)}">
       <Skyline/>
       <ul aria-label="Signs on the pole">
@@ -31,6 +34,22 @@ pub view Pole() {
       </ul>
     </div>
   </section>
+}
+
+// A sign that's been missed can turn a tow into a yes, so the driver is asked to look again.
+view MissingSigns() {
+  live missing = asked.form.missing_plates()
+
+  if not @missing.is_empty() {
+    <div class="missing">
+      <p>
+        "Look again. This lot usually also has: {@missing.map(plate => plate.title).join(", ")}."
+      </p>
+      <button class="small" on.click={for plate in copy @missing { asked.set_seen(plate, true) }}>
+        "Put back"
+      </button>
+    </div>
+  }
 }
 
 view ReadSigns(advice: Advice) {

@@ -17,7 +17,7 @@ pub fn lettering(sign: Sign) -> Lettering {
   var small_print = List<Text>()
   if sign.schedule is :repeating(:work_days | :shop_days, _) { small_print.push("Except holidays") }
   if sign.rule is :time_limit(_, exempt) | :meter(_, exempt) {
-    for permit in exempt { small_print.push("{permit.letter} permits exempt") }
+    for permit in exempt { small_print.push("{permit.title} exempt") }
   }
 
   if sign.rule is :closed { small_print.push("No permit is valid") }

@@ -7,10 +7,10 @@ test "what each sign says" {
     "Permit required, Staff, Accessible, 7 AM – 6 PM, Mon – Fri, Except holidays",
     "Permit required, Resident, Accessible, At all times",
     "Permit required, Commuter, Resident, Staff, Accessible, 7 AM – 5 PM, On class days",
-    "2 hour limit, 8 AM – 6 PM, Mon – Fri, Except holidays, A permits exempt",
+    "2 hour limit, 8 AM – 6 PM, Mon – Fri, Except holidays, Accessible exempt",
     "30 minute limit, 7 AM – 10 PM, Every day",
-    "Pay $2.00 an hour, 8 AM – 8 PM, Mon – Sat, Except holidays, A permits exempt",
-    "Pay $1.50 an hour, At all times, S permits exempt",
+    "Pay $2.00 an hour, 8 AM – 8 PM, Mon – Sat, Except holidays, Accessible exempt",
+    "Pay $1.50 an hour, At all times, Staff exempt",
     "No permit needed, 5 PM – 7 AM, Every day",
     "No permit needed, All day, Sat & Sun",
     "Game pass only, Game pass, 6 AM – 11 PM, On game days",
