@@ -8,18 +8,19 @@ import ./rules/question { Question }
 import ./rules/sign { Permit, Plate }
 
 // Until she says otherwise, the driver has no permit, which is the guess that can't get her towed.
-pub var form = Form(:stadium, :visitor)
+pub var form = Form { lot: :stadium, permit: :visitor }
 
+pub live sighting = @form.survey.at(@form.lot)
 pub live reading = @form.read(now.minute)
 pub live question: Question? = if @reading is :asks(asks) { asks } else { none }
 pub live advice = @question.map(advise)
 pub live verdict = @advice?.verdict
 
-pub fn choose_lot(lot: Lot) { @form.choose_lot(lot) }
+pub fn choose_lot(lot: Lot) { @form.lot = lot }
 
-pub fn set_seen(plate: Plate, is_seen: Bool) { @form.set_seen(plate, is_seen) }
+pub fn set_seen(plate: Plate, is_seen: Bool) { @form.survey.set_seen(@form.lot, plate, is_seen) }
 
-pub fn set_notice(notice: Span?) { @form.notice = notice }
+pub fn set_notice(notice: Span?) { @form.survey.set_notice(@form.lot, notice) }
 
 pub fn choose_permit(permit: Permit) { @form.permit = permit }
 

@@ -27,7 +27,9 @@ spec fn is_valid(found: Alternative, question: Question) -> Bool {
 
   found.lot != question.lot
     and takes(found.lot, question, found.stay)
-    and every minute in found.stay.arrive..=found.stay.back { not is_shut(found.lot, minute) }
+    and every minute in found.stay.arrive..=found.stay.back {
+      not is_shut(found.lot, question.survey, minute)
+    }
 }
 
 fn offer(question: Question, lot: Lot, stay: Stay) -> Alternative? {

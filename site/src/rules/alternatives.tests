@@ -1,4 +1,4 @@
-import ./clock { at }
+import ./clock { Span, at }
 import ./question { asking }
 
 fn places(question: Question) -> List<(Lot, Int)> {
@@ -22,6 +22,17 @@ test "a lot that's open now isn't offered if it closes before the driver is back
 test "a time limit elsewhere counts from the move" {
   question = asking(:bookstore, :visitor, "2027-01-08 09:00", "2027-01-08 11:30")
   expect places(question) == [(:library, 400), (:garage, 300)]
+}
+
+test "a lot where a notice was found isn't offered while it's closed" {
+  var question = asking(:stadium, :visitor, "2027-01-08 09:00", "2027-01-08 12:00")
+  expect places(question) == [(:garage, 450)]
+  question.survey.set_notice(:garage, Span {
+    from: at("2027-01-08 12:00"),
+    until: at("2027-01-08 13:00"),
+  })
+
+  expect places(question).is_empty()
 }
 
 test "there may be nowhere to go" {

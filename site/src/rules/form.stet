@@ -1,9 +1,10 @@
 // What the driver has entered so far, which may be unfinished, and the question that it makes.
 import time { Date, TimeOfDay }
-import ./clock { Span, Stay, date_at, day_length, hour, longest_stay, minute_at, time_at }
+import ./clock { Stay, date_at, day_length, hour, longest_stay, minute_at, time_at }
 import ./lot { Lot }
 import ./question { Question }
-import ./sign { Permit, Plate, usual_plates }
+import ./sign { Permit }
+import ./survey { Survey }
 
 // A date field and a time field, either of which may be empty.
 pub data Entry { date: Date?, time: TimeOfDay? }
@@ -27,42 +28,20 @@ pub type Reading = asks(Question) | mistake(Mistake)
 
 pub data Form {
   lot: Lot,
-  plates: List<Plate>,
-  notice: Span? = none,
   permit: Permit,
+  survey: Survey = Survey {},
   arrival: Arrival = :now,
   back: Return = :after(2 * hour),
-}
-
-pub fn Form.new(lot: Lot, permit: Permit) -> Form {
-  Form { lot, plates: usual_plates(lot), permit }
 }
 
 pub fn Form.asking(question: Question) -> Form {
   Form {
     lot: question.lot,
-    plates: question.plates,
-    notice: question.notice,
+    survey: question.survey,
     permit: question.permit,
     arrival: :at(Entry.of(question.stay.arrive)),
     back: :at(Entry.of(question.stay.back)),
   }
-}
-
-// What was seen on one lot's pole says nothing about another's.
-pub fn Form.choose_lot(edit self, lot: Lot) {
-  @lot = lot
-  @plates = usual_plates(lot)
-  @notice = none
-}
-
-pub fn Form.set_seen(edit self, plate: Plate, is_seen: Bool) {
-  @plates = Plate.all.filter(other => if other == plate { is_seen } else { @plates.has(other) })
-}
-
-// The lot's usual signs that the driver says she doesn't see.
-pub fn Form.missing_plates(self) -> List<Plate> {
-  usual_plates(@lot).filter(plate => not @plates.has(plate))
 }
 
 pub fn Form.arrival_entry(self, now: Int) -> Entry {
@@ -84,8 +63,7 @@ pub fn Form.return_entry(self, now: Int) -> Entry {
 pub fn Form.read(self, now: Int) -> Reading {
   claim if result is :asks(question) {
     question.lot == @lot
-      and question.plates == @plates
-      and question.notice == @notice
+      and question.survey == @survey
       and question.permit == @permit
       and @arrival_entry(now).minute() == question.stay.arrive
       and @return_entry(now).minute() == question.stay.back
@@ -98,5 +76,5 @@ pub fn Form.read(self, now: Int) -> Reading {
   if back > arrive + longest_stay { return :mistake(:too_long) }
 
   stay = Stay { arrive, back }
-  :asks(Question { lot: @lot, plates: @plates, notice: @notice, permit: @permit, stay })
+  :asks(Question { lot: @lot, survey: @survey, permit: @permit, stay })
 }

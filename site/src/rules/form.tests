@@ -1,14 +1,14 @@
-import ./clock { at }
-import ./question { asking }
+import ./clock { Span, at }
+import ./question { asking, seeing }
 
 const now = at("2027-01-08 23:00")
 
 fn returning(when: Str) -> Reading {
-  Form { ..Form(:garage, :staff), back: :at(Entry.of(at(when))) }.read(now)
+  Form { lot: :garage, permit: :staff, back: :at(Entry.of(at(when))) }.read(now)
 }
 
 test "a new form asks about the next two hours" {
-  expect Form(:garage, :staff).read(now)
+  expect Form { lot: :garage, permit: :staff }.read(now)
     == :asks(asking(:garage, :staff, "2027-01-08 23:00", "2027-01-09 01:00"))
 }
 
@@ -25,24 +25,12 @@ test "a year that's half typed is unfinished" {
 }
 
 test "any entries give an answer or a mistake" (arrive: Entry, back: Entry, lot: Lot) {
-  form = Form { ..Form(lot, :visitor), arrival: :at(arrive), back: :at(back) }
+  form = Form { lot, permit: :visitor, arrival: :at(arrive), back: :at(back) }
   if form.read(now) is :asks(question) { _ = question.answer() }
 }
 
 test "a question survives being put back in the form" {
-  question = Question {
-    ..asking(:maple, :resident, "2027-02-01 09:10", "2027-02-03 07:45"),
-    plates: [:sweeping],
-    notice: Span { from: now, until: now + 5 },
-  }
-
+  days = asking(:maple, :resident, "2027-02-01 09:10", "2027-02-03 07:45")
+  question = seeing(days, [:sweeping], notice: Span { from: now, until: now + 5 })
   expect Form.asking(question).read(now) == :asks(question)
-}
-
-test "signs keep their order on the pole, and ticking one twice hangs it once" {
-  var form = Form(:maple, :resident)
-  form.set_seen(:meter, true)
-  form.set_seen(:meter, true)
-  form.set_seen(:residents, false)
-  expect form.plates == [:meter, :weekends]
 }

@@ -1,20 +1,20 @@
 // What a driver asks, and the pole that the answer is read from.
 import time { DayNumber }
 import ./calendar
-import ./clock { Span, Stay, longest_stay }
+import ./clock { Stay, longest_stay }
 import ./lot { Lot }
 import ./pole { Parked }
-import ./sign { Permit, Plate, Sign, closure_sign, usual_plates }
+import ./sign { Permit, closure_sign }
+import ./survey { Survey }
 import ./verdict { Verdict, judge, may_stay }
 
-// `notice` is a paper closure notice that the driver has found on the pole.
-pub data Question { lot: Lot, plates: List<Plate>, notice: Span?, permit: Permit, stay: Stay }
+pub data Question { lot: Lot, survey: Survey, permit: Permit, stay: Stay }
 
 pub const notice_title = "Paper notice"
 
-// Whether the campus calendar has the lot closed at this minute.
-pub spec fn is_shut(lot: Lot, minute: Int) -> Bool {
-  any day: DayNumber {
+// Whether a paper notice or the campus calendar has the lot closed at this minute.
+pub spec fn is_shut(lot: Lot, survey: Survey, minute: Int) -> Bool {
+  (survey.at(lot).notice is some(span) and span.has(minute)) or any day: DayNumber {
     calendar.closure_starting(day) is some(closure)
       and closure.lot == lot
       and closure.span.has(minute)
@@ -25,12 +25,13 @@ pub spec fn is_shut(lot: Lot, minute: Int) -> Bool {
 // as far ahead as the longest stay.
 pub fn Question.car(self) -> Parked {
   claim result.permit == @permit and result.since == @stay.arrive
-  claim every plate in @plates { result.signs.has(plate.sign()) }
+  claim every plate in @survey.at(@lot).plates { result.signs.has(plate.sign()) }
 
+  seen = @survey.at(@lot)
   posted = calendar.closures(@lot, @stay.arrive, @stay.arrive + longest_stay)
   var signs = posted.map(closure => closure_sign(closure.reason, closure.span))
-  if @notice is some(span) { signs.push(closure_sign(notice_title, span)) }
-  signs.extend(@plates.map(plate => plate.sign()))
+  if seen.notice is some(span) { signs.push(closure_sign(notice_title, span)) }
+  signs.extend(seen.plates.map(plate => plate.sign()))
   Parked { signs, permit: @permit, since: @stay.arrive }
 }
 
@@ -39,19 +40,16 @@ pub fn Question.answer(self) -> Verdict {
 
   // Whatever her permit, a driver is never told that she may be in a lot while it's closed.
   claim if result.last_minute(@stay.back) is some(last) {
-    every minute in @stay.arrive..=last {
-      not is_shut(@lot, minute) and not (@notice is some(span) and span.has(minute))
-    }
+    every minute in @stay.arrive..=last { not is_shut(@lot, @survey, minute) }
   }
 
   // If the lot is closed when she has to be gone, that's the reason she's given.
-  claim if result is :no(sign) and is_shut(@lot, @stay.arrive) { sign.rule == :closed }
-  claim if result is :move(last, sign, _) and is_shut(@lot, last + 1) { sign.rule == :closed }
+  claim if result is :no(sign) and is_shut(@lot, @survey, @stay.arrive) { sign.rule == :closed }
+  claim if result is :move(last, sign, _) and is_shut(@lot, @survey, last + 1) {
+    sign.rule == :closed
+  }
 
   judge(@car(), @stay.back)
 }
 
-// The same driver in another lot, which is taken to have its usual signs.
-pub fn Question.in_lot(self, lot: Lot, stay: Stay) -> Question {
-  Question { lot, plates: usual_plates(lot), notice: none, permit: @permit, stay }
-}
+pub fn Question.in_lot(self, lot: Lot, stay: Stay) -> Question { Question { ..self, lot, stay } }

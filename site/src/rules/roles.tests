@@ -1,5 +1,5 @@
 import ./clock { at }
-import ./question { Question, asking }
+import ./question { Question, asking, seeing }
 
 fn decider(question: Question) -> Text? {
   car = question.car()
@@ -23,8 +23,8 @@ test "a yes under idle signs is decided by one that's off duty, and not by next 
 test "a payment is decided by the meter that charges" {
   question = asking(:library, :visitor, "2027-01-08 09:00", "2027-01-08 10:00")
   expect decider(question) == "Meter"
-  expect decider(Question { ..question, plates: [:meter, :garage_rate] }) == "Meter"
-  expect decider(Question { ..question, plates: [] }) is none
+  expect decider(seeing(question, [:meter, :garage_rate])) == "Meter"
+  expect decider(seeing(question, [])) is none
 }
 
 test "stretches cover the stay exactly, with the right effect at each end" (late: u16, long: u8) {

@@ -10,7 +10,7 @@ import ./entry { EntryFields }
 fn first_draft() -> Span {
   arrive = asked.form.arrival_entry(now.minute).minute() else now.minute
   next_hour = (arrive / hour + 1) * hour
-  asked.form.notice else Span { from: next_hour, until: next_hour + 4 * hour }
+  asked.sighting.notice else Span { from: next_hour, until: next_hour + 4 * hour }
 }
 
 fn span_between(from: Entry, until: Entry) -> Span? {
@@ -44,7 +44,7 @@ pub view NoticeForm(on.close) {
         <p class="alert warning" role="alert">"Fill in both times, with the closing first."</p>
       }
       <footer>
-        if asked.form.notice is not none {
+        if asked.sighting.notice is not none {
           <button type="button" class="danger" on.click={finish(none)}>"Take it down"</button>
         }
         <button type="button" on.click={on.close()}>"Cancel"</button>

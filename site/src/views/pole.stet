@@ -29,7 +29,7 @@ pub view Pole() {
         if asked.advice is some(advice) {
           <ReadSigns advice={advice}/>
         } else {
-          for plate in asked.form.plates { <Hanging sign={plate.sign()}/> }
+          for plate in asked.sighting.plates { <Hanging sign={plate.sign()}/> }
         }
       </ul>
     </div>
@@ -38,7 +38,7 @@ pub view Pole() {
 
 // A sign that's been missed can turn a tow into a yes, so the driver is asked to look again.
 view MissingSigns() {
-  live missing = asked.form.missing_plates()
+  live missing = asked.form.survey.missing(asked.form.lot)
 
   if not @missing.is_empty() {
     <div class="missing">

@@ -30,7 +30,7 @@ view Gallery(on.close) {
           <input
             type="checkbox"
             aria-label={plate.title}
-            checked={asked.form.plates.has(plate)}
+            checked={asked.sighting.plates.has(plate)}
             on.change={asked.set_seen(plate, checked)}
           />
           <SignFace sign={plate.sign()}/>
@@ -40,7 +40,7 @@ view Gallery(on.close) {
       }
     </div>
     <footer>
-      <span>"{asked.form.plates.size.with_noun("sign", "signs")} ticked"</span>
+      <span>"{asked.sighting.plates.size.with_noun("sign", "signs")} ticked"</span>
       <button class="primary" on.click={on.close()}>"Done"</button>
     </footer>
   </dialog.Dialog>
