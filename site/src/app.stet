@@ -2,6 +2,7 @@ import ./asked
 import ./now
 import ./rules/lot { Lot }
 import ./views/answer { Answer }
+import ./views/nearby { Nearby }
 import ./views/permits { PermitPicker }
 import ./views/pole { Pole }
 import ./views/when { WhenPicker }
@@ -30,7 +31,10 @@ view Page() {
     </div>
     <div class="results">
       <Pole/>
-      <div class="outcome"><Answer/></div>
+      <div class="outcome">
+        <Answer/>
+        if asked.advice is some(advice) { <Nearby advice={advice}/> }
+      </div>
     </div>
   </main>
 }

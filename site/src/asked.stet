@@ -1,6 +1,7 @@
 // What the driver is asking, and the answer that follows from it.
 import ./now
 import ./rules/advice { advise }
+import ./rules/alternatives { Alternative }
 import ./rules/clock { Span, day_length }
 import ./rules/form { Arrival, Entry, Form, Return }
 import ./rules/lot { Lot }
@@ -17,6 +18,16 @@ pub live advice = @question.map(advise)
 pub live verdict = @advice?.verdict
 
 pub fn choose_lot(lot: Lot) { @form.lot = lot }
+
+// Turns to another lot, for the part of the stay that would be spent there.
+pub fn follow(alternative: Alternative) {
+  if @question?.stay != alternative.stay {
+    @form.arrival = :at(Entry.of(alternative.stay.arrive))
+    @form.back = :at(Entry.of(alternative.stay.back))
+  }
+
+  choose_lot(alternative.lot)
+}
 
 pub fn set_seen(plate: Plate, is_seen: Bool) { @form.survey.set_seen(@form.lot, plate, is_seen) }
 

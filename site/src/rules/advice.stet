@@ -1,4 +1,5 @@
 // All that the page has to say about one question.
+import ./alternatives { Alternative, alternatives, places_to_move }
 import ./pole { Parked }
 import ./question { Question }
 import ./roles { Role, deciding_sign, roles }
@@ -11,10 +12,20 @@ pub data Advice {
   verdict: Verdict,
   roles: List<Role>,
   decider: Sign?,
+  for_the_rest: List<Alternative>,
+  for_the_whole: List<Alternative>,
 }
 
 pub fn advise(question: Question) -> Advice {
   (car, verdict) = (question.car(), question.answer())
   parts = roles(car, question.stay.back)
-  Advice { question, car, verdict, roles: parts, decider: deciding_sign(car, parts, verdict) }
+  Advice {
+    question,
+    car,
+    verdict,
+    roles: parts,
+    decider: deciding_sign(car, parts, verdict),
+    for_the_rest: places_to_move(question, verdict),
+    for_the_whole: alternatives(question, question.stay),
+  }
 }
