@@ -12,12 +12,12 @@
 html, body { background: var(--paper) }
 :root:has(:modal) { overflow: hidden }
 
-/* Each kind of answer has one color, wherever it shows. White text can be read on all of them. */
-.tone-yes { --tone: #14733f }
-.tone-pay { --tone: #1d5fb8 }
-.tone-move { --tone: #b04e00 }
-.tone-no { --tone: #b8232a }
-.tone-unsure { --tone: #5d6470 }
+/* Each kind of answer has one color wherever it shows, and another for what's written on it. */
+.tone-yes { --tone: #14733f; --on-tone: #fff }
+.tone-pay { --tone: #1d5fb8; --on-tone: #fff }
+.tone-move { --tone: #fbbf24; --on-tone: #221a02 }
+.tone-no { --tone: #b8232a; --on-tone: #fff }
+.tone-unsure { --tone: #5d6470; --on-tone: #fff }
 
 .panel {
   display: flex;

@@ -1,7 +1,7 @@
 import ./asked
 import ./now
-import ./rules/lot { Lot }
 import ./views/answer { Answer }
+import ./views/lots { LotPicker }
 import ./views/nearby { Nearby }
 import ./views/permits { PermitPicker }
 import ./views/pole { Pole }
@@ -20,12 +20,7 @@ view Page() {
   </header>
   <main>
     <div class="questions">
-      <section class="panel">
-        <h2><span class="step">"1"</span>"Which lot are you in?"</h2>
-        <select aria-label="Lot" value={asked.form.lot} on.change={asked.choose_lot(value)}>
-          for lot in Lot.all { <option value={lot.name}>{lot.title}</option> }
-        </select>
-      </section>
+      <LotPicker/>
       <PermitPicker/>
       <WhenPicker/>
     </div>

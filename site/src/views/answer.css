@@ -1,4 +1,4 @@
-/* The answer is drawn as one more road sign, with a white line inside its edge. */
+/* The answer is drawn as one more road sign, with a line inside its edge. */
 .answer {
   display: flex;
   flex-direction: column;
@@ -7,12 +7,12 @@
   border-radius: 16px;
   outline: none;
   background: var(--tone);
-  box-shadow: inset 0 0 0 5px var(--tone), inset 0 0 0 8px #fff;
-  color: #fff;
+  box-shadow: inset 0 0 0 5px var(--tone), inset 0 0 0 8px var(--on-tone);
+  color: var(--on-tone);
   scroll-margin: 1rem;
 }
 
-.symbol { display: grid; place-items: center; width: 2.75rem; height: 2.75rem; border-radius: 50%; background: #fff; color: var(--tone) }
+.symbol { display: grid; place-items: center; width: 2.75rem; height: 2.75rem; border-radius: 50%; background: var(--on-tone); color: var(--tone) }
 .symbol :global(svg) { width: 1.7rem; height: 1.7rem; stroke-width: 3 }
 
 h2 { margin: 0; color: inherit; font-size: 2.1rem; font-weight: 800; line-height: 1.1 }
@@ -20,4 +20,4 @@ h2 small { display: block; margin-top: .15rem; color: inherit; font-size: 1.25re
 p { margin: 0; line-height: 1.4 }
 .why { font-size: 1.02rem }
 .outlook { font-weight: 600 }
-.asked { margin-top: .25rem; padding-top: .6rem; border-top: 1px solid #fff6; font-size: .82rem }
+.asked { margin-top: .25rem; padding-top: .6rem; border-top: 1px solid color-mix(in srgb, var(--on-tone) 35%, transparent); font-size: .82rem }

@@ -35,7 +35,7 @@ li { display: flex; align-items: center; gap: 1rem; margin: 0 }
 
 .note { position: relative; min-width: 0; padding: .55rem .75rem; border-radius: 10px; background: var(--panel); box-shadow: 0 2px 8px #0003 }
 .note::before { content: ""; position: absolute; top: calc(50% - .45rem); right: 100%; border: .45rem solid transparent; border-right-color: var(--panel) }
-.decides .note { background: var(--tone); color: #fff }
+.decides .note { background: var(--tone); color: var(--on-tone) }
 .decides .note::before { border-right-color: var(--tone) }
 h3 { margin: 0; color: inherit; font-size: .92rem }
 .note p { margin: .1rem 0 0; font-size: .85rem; line-height: 1.35 }
@@ -45,8 +45,8 @@ h3 { margin: 0; color: inherit; font-size: .92rem }
   margin-bottom: .25rem;
   padding: 0 .4rem;
   border-radius: 4px;
-  background: #ffe14d;
-  color: #241d00;
+  background: var(--on-tone);
+  color: var(--tone);
   font-size: .7rem;
   font-weight: 700;
 }
