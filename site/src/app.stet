@@ -1,3 +1,4 @@
+import widgets/tooltips
 import ./asked
 import ./now
 import ./views/answer { Answer }
@@ -5,6 +6,7 @@ import ./views/lots { LotPicker }
 import ./views/nearby { Nearby }
 import ./views/permits { PermitPicker }
 import ./views/pole { Pole }
+import ./views/timeline { Timeline }
 import ./views/when { WhenPicker }
 import ./words/times { clock_text, date_text }
 
@@ -30,6 +32,8 @@ view Page() {
         <Answer/>
         if asked.advice is some(advice) { <Nearby advice={advice}/> }
       </div>
+      if asked.advice is some(advice) { <Timeline advice={advice}/> }
     </div>
   </main>
+  <tooltips.Tooltips/>
 }

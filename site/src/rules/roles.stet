@@ -6,26 +6,29 @@ import ./verdict { Verdict }
 
 pub data Stretch { span: Span, effect: Effect }
 
-// Cuts a stay into stretches, in each of which the sign has one effect.
-pub fn stretches(car: Parked, sign: Sign, back: Int) -> List<Stretch> {
+// Cuts the minutes from `first` to `last` into stretches, each of which has one effect.
+pub fn stretches(first: Int, last: Int, effect_at: fn(Int) -> Effect) -> List<Stretch> {
   var found = List<Stretch>()
-  var from = car.since, effect = car.effect(sign, car.since)
-  for minute in car.since + 1..=back {
-    next = car.effect(sign, minute)
+  var from = first, effect = effect_at(first)
+  for minute in first + 1..=last {
+    next = effect_at(minute)
     if next == effect { continue }
     found.push(Stretch { span: Span { from, until: minute }, effect })
     from = minute
     effect = next
   }
 
-  found.push(Stretch { span: Span { from, until: back + 1 }, effect })
+  found.push(Stretch { span: Span { from, until: last + 1 }, effect })
   found
 }
 
 pub data Role { sign: Sign, stretches: List<Stretch> }
 
 pub fn roles(car: Parked, back: Int) -> List<Role> {
-  car.signs.map(sign => Role { sign, stretches: stretches(car, sign, back) })
+  car.signs.map(sign => Role {
+    sign,
+    stretches: stretches(car.since, back, it => car.effect(sign, it)),
+  })
 }
 
 // The first stretch in which the sign has this effect.
