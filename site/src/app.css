@@ -1,7 +1,10 @@
 .top, main { max-width: 88rem; margin-inline: auto; padding: 1rem 1.25rem }
-.top { display: flex; align-items: center; gap: .75rem; padding-bottom: 0 }
+.top { display: flex; flex-wrap: wrap; align-items: center; gap: .75rem; padding-bottom: 0 }
 .top h1 { margin: 0; font-size: 1.35rem; line-height: 1.2 }
 .top p { margin: 0; color: var(--muted-foreground); font-size: .85rem }
+.top hgroup { flex: 1 0 auto }
+.tools { display: flex; flex-wrap: wrap; gap: .4rem }
+.tools > :global(button) { border: 1px solid var(--border); background: var(--panel) }
 
 .logo {
   display: grid;

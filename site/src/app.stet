@@ -2,6 +2,7 @@ import widgets/tooltips
 import ./asked
 import ./now
 import ./views/answer { Answer }
+import ./views/calendar { CalendarButton }
 import ./views/lots { LotPicker }
 import ./views/nearby { Nearby }
 import ./views/permits { PermitPicker }
@@ -19,6 +20,7 @@ view Page() {
         "Quillbrook University · " <time>"{date_text(now.minute)}, {clock_text(now.minute)}"</time>
       </p>
     </hgroup>
+    <div class="tools"><CalendarButton/></div>
   </header>
   <main>
     <div class="questions">

@@ -39,6 +39,8 @@ pub fn set_arrival(arrival: Arrival) { @form.arrival = arrival }
 
 pub fn set_return(back: Return) { @form.back = back }
 
+pub fn move_to_day(day: Int) { @form.move_to_day(day, now.minute) }
+
 pub fn return_a_day_later() {
   back = @form.return_entry(now.minute).minute() else return
   @form.back = :at(Entry.of(back + day_length))

@@ -59,6 +59,12 @@ pub fn Form.return_entry(self, now: Int) -> Entry {
   }
 }
 
+// Asks about another day, at the same time of day and for as long.
+pub fn Form.move_to_day(edit self, day: Int, now: Int) {
+  if @read(now) is :asks(question) { @back = :after(question.stay.back - question.stay.arrive) }
+  @arrival = :at(Entry { ..@arrival_entry(now), date: date_at(day * day_length) })
+}
+
 // An unfinished form asks nothing, so that no answer is given for times that aren't the driver's.
 pub fn Form.read(self, now: Int) -> Reading {
   claim if result is :asks(question) {
