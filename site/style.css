@@ -32,6 +32,9 @@ html, body { background: var(--paper) }
 
 .panel h2 { display: flex; align-items: center; gap: .5rem; margin: 0; font-size: 1rem }
 
+.banner { display: flex; flex-wrap: wrap; grid-column: 1 / -1; align-items: center; gap: .5rem .75rem; padding: .6rem 1rem; border-radius: 14px }
+.banner > p { flex: 1 1 14rem; margin: 0 }
+
 .step {
   display: grid;
   flex: none;

@@ -3,6 +3,7 @@ import ./asked
 import ./now
 import ./views/answer { Answer }
 import ./views/calendar { CalendarButton }
+import ./views/examples { ExampleBanner, ExamplesMenu }
 import ./views/lots { LotPicker }
 import ./views/nearby { Nearby }
 import ./views/permits { PermitPicker }
@@ -20,9 +21,10 @@ view Page() {
         "Quillbrook University · " <time>"{date_text(now.minute)}, {clock_text(now.minute)}"</time>
       </p>
     </hgroup>
-    <div class="tools"><CalendarButton/></div>
+    <div class="tools"><ExamplesMenu/><CalendarButton/></div>
   </header>
   <main>
+    <ExampleBanner/>
     <div class="questions">
       <LotPicker/>
       <PermitPicker/>

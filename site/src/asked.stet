@@ -2,7 +2,8 @@
 import ./now
 import ./rules/advice { advise }
 import ./rules/alternatives { Alternative }
-import ./rules/clock { Span, day_length }
+import ./rules/clock { Span, day_length, day_of }
+import ./rules/examples { Example }
 import ./rules/form { Arrival, Entry, Form, Return }
 import ./rules/lot { Lot }
 import ./rules/question { Question }
@@ -40,6 +41,18 @@ pub fn set_arrival(arrival: Arrival) { @form.arrival = arrival }
 pub fn set_return(back: Return) { @form.back = back }
 
 pub fn move_to_day(day: Int) { @form.move_to_day(day, now.minute) }
+
+// The driver's own form, which is put by for as long as she's looking at examples.
+pub var put_by: Form? = none
+
+pub fn show_example(example: Example) {
+  if @put_by is none { @put_by = @form }
+  @form = Form.asking(example.question(day_of(now.minute)))
+}
+
+pub fn leave_examples() {
+  if @put_by.take() is some(own) { @form = own }
+}
 
 pub fn return_a_day_later() {
   back = @form.return_entry(now.minute).minute() else return

@@ -1,0 +1,21 @@
+import test_tabs
+import ./driver { open_at, verdict_on }
+
+with test_tabs
+
+test "examples can be tried without losing the driver's own stay" {
+  tab = open_at("2027-03-09 10:00")
+  tab.click("Garage")
+  tab.click("Try a tricky one")
+  tab.click("The night before a game")
+  expect verdict_on(tab) == "Move by 5:59 AM on Sat, Mar 13"
+  expect tab.is_checked("Stadium") and tab.is_checked("Commuter")
+
+  tab.click("Try a tricky one")
+  tab.click("The right permit, the wrong day")
+  expect verdict_on(tab) == "Move by 12:59 PM on Wed, Mar 17"
+
+  tab.click("Back to my own stay")
+  expect tab.is_visible("Garage lot · No permit · 2 hr from 10:00 AM today")
+  expect not tab.is_visible("Back to my own stay")
+}

@@ -1,0 +1,1 @@
+.banner { background: color-mix(in srgb, var(--primary) 16%, var(--panel)) }
