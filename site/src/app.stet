@@ -1,6 +1,7 @@
 import widgets/tooltips
 import ./asked
 import ./now
+import ./saved
 import ./views/answer { Answer }
 import ./views/calendar { CalendarButton }
 import ./views/examples { ExampleBanner, ExamplesMenu }
@@ -8,6 +9,7 @@ import ./views/lots { LotPicker }
 import ./views/nearby { Nearby }
 import ./views/permits { PermitPicker }
 import ./views/pole { Pole }
+import ./views/ticket { Ticket }
 import ./views/timeline { Timeline }
 import ./views/when { WhenPicker }
 import ./words/times { clock_text, date_text }
@@ -24,6 +26,7 @@ view Page() {
     <div class="tools"><ExamplesMenu/><CalendarButton/></div>
   </header>
   <main>
+    if saved.parked is some(parked) { <Ticket question={parked}/> }
     <ExampleBanner/>
     <div class="questions">
       <LotPicker/>

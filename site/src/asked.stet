@@ -8,9 +8,15 @@ import ./rules/form { Arrival, Entry, Form, Return }
 import ./rules/lot { Lot }
 import ./rules/question { Question }
 import ./rules/sign { Permit, Plate }
+import ./saved
 
-// Until she says otherwise, the driver has no permit, which is the guess that can't get her towed.
-pub var form = Form { lot: :stadium, permit: :visitor }
+pub var form = first_form()
+
+// A stay that's under way comes back after a reload, and one that's over gives way to the present.
+fn first_form() -> Form {
+  if saved.parked is some(parked) and now.minute <= parked.stay.back { return Form.asking(parked) }
+  Form { lot: :stadium, permit: saved.permit }
+}
 
 pub live sighting = @form.survey.at(@form.lot)
 pub live reading = @form.read(now.minute)
@@ -34,7 +40,10 @@ pub fn set_seen(plate: Plate, is_seen: Bool) { @form.survey.set_seen(@form.lot, 
 
 pub fn set_notice(notice: Span?) { @form.survey.set_notice(@form.lot, notice) }
 
-pub fn choose_permit(permit: Permit) { @form.permit = permit }
+pub fn choose_permit(permit: Permit) {
+  @form.permit = permit
+  if @put_by is none { saved.set_permit(permit) }
+}
 
 pub fn set_arrival(arrival: Arrival) { @form.arrival = arrival }
 
@@ -52,6 +61,25 @@ pub fn show_example(example: Example) {
 
 pub fn leave_examples() {
   if @put_by.take() is some(own) { @form = own }
+}
+
+pub fn park() {
+  saved.set_parked(@question)
+  show_parked()
+}
+
+pub fn show_parked() {
+  parked = saved.parked else return
+  @form = Form.asking(parked)
+  @put_by = none
+}
+
+pub fn drive_away() {
+  if @question == saved.parked {
+    @form = Form { lot: @form.lot, permit: @form.permit, survey: @form.survey }
+  }
+
+  saved.set_parked(none)
 }
 
 pub fn return_a_day_later() {

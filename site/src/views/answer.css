@@ -21,3 +21,7 @@ p { margin: 0; line-height: 1.4 }
 .why { font-size: 1.02rem }
 .outlook { font-weight: 600 }
 .asked { margin-top: .25rem; padding-top: .6rem; border-top: 1px solid color-mix(in srgb, var(--on-tone) 35%, transparent); font-size: .82rem }
+
+.actions { display: flex; flex-wrap: wrap; gap: .5rem }
+.actions:empty { display: none }
+.actions :global(button) { background: var(--on-tone); color: var(--tone); font-weight: 600; outline-color: var(--on-tone) }

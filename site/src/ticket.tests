@@ -1,0 +1,98 @@
+import test_tabs { BrowserTab, css, open_blank_tab, open_tab, wait }
+import ./driver { enter, open_at, start_at, verdict_on }
+
+with test_tabs
+
+fn ticket(tab: BrowserTab) -> List<Text> { tab.texts(css("#ticket b, #ticket p")) }
+
+test "parking fixes the arrival, so a time limit counts down and runs out" {
+  tab = open_at("2027-03-09 10:00")
+  tab.click("Bookstore")
+  tab.click("I've parked here")
+  expect ticket(tab)
+    == ["30 min left", "Your car is in the Bookstore lot. Move it by 10:30 AM today."]
+  wait(30m + 1s)
+  expect ticket(tab)[0] == "0 min left" and verdict_on(tab) == "Move by 10:30 AM today"
+  wait(1m)
+  expect ticket(tab) == [
+    "Time's up",
+    "Your car is in the Bookstore lot. Move it now. It had to go by 10:30 AM today.",
+  ]
+
+  tab.click("I've left")
+  expect ticket(tab).is_empty() and verdict_on(tab) == "Move by 11:01 AM today"
+}
+
+test "a parked stay comes back after a reload, with the signs that were seen" {
+  tab = open_at("2027-03-09 18:00")
+  tab.click("Closure")
+  tab.click("Hang it on the pole")
+  tab.click("I've parked here")
+  wait(10m)
+  tab.reload()
+  expect verdict_on(tab) == "Move by 6:59 PM today"
+  expect tab.value("Arrival time") == "18:00" and ticket(tab)[0] == "49 min left"
+}
+
+test "a stay that's over gives way to the present, but the permit is remembered" {
+  tab = open_at("2027-03-09 10:00")
+  tab.click("Commuter")
+  tab.click("30 min")
+  tab.click("I've parked here")
+  expect ticket(tab)[1] == "Your car is in the Stadium lot. You're due back at 10:30 AM today."
+  wait(32m)
+  tab.reload()
+  expect tab.is_visible("Stadium lot · Commuter · 2 hr from 10:32 AM today")
+  expect tab.has_text(css("#ticket"), "You were due back at 10:30 AM today")
+}
+
+test "looking at other stays leaves the ticket alone until one is chosen instead" {
+  tab = open_at("2027-03-09 10:00")
+  tab.click("Bookstore")
+  tab.click("I've parked here")
+  tab.click("Garage")
+  expect ticket(tab)[0] == "30 min left"
+  tab.click("Show this stay")
+  expect tab.is_checked("Bookstore") and not tab.is_visible("Track this stay instead")
+  tab.click("Garage")
+  tab.click("Track this stay instead")
+  expect ticket(tab)[0] == "2 hr left"
+}
+
+test "a stay that's refused, or hasn't begun, can't be started" {
+  tab = open_at("2027-03-09 10:00")
+  expect not tab.is_visible("I've parked here")
+  tab.click("Staff")
+  expect tab.is_visible("I've parked here")
+  enter(tab, "Arrival", "2027-03-09 10:01")
+  expect not tab.is_visible("I've parked here")
+}
+
+test "two tabs share one ticket" {
+  first = open_at("2027-03-09 18:00")
+  second = open_tab("/")
+  first.click("I've parked here")
+  second.click("Staff")
+  expect ticket(second)[0] == "2 hr left" and ticket(first) == ticket(second)
+  second.click("I've left")
+  expect ticket(first).is_empty()
+}
+
+test "the countdown loses an hour on the night that the clocks go forward" {
+  start_at("2027-03-14 05:00")  // It's 11 PM in Chicago.
+  tab = open_blank_tab()
+  tab.set_time_zone("America/Chicago")
+  tab.visit("/")
+  enter(tab, "Return", "2027-03-14 06:00")
+  tab.click("I've parked here")
+  expect ticket(tab)[0] == "6 hr left"
+}
+
+test "a stay is still tracked when the browser can't save it" {
+  tab = open_at("2027-03-09 10:00")
+  tab.set_storage_full(true)
+  tab.click("Bookstore")
+  tab.click("I've parked here")
+  wait(5m)
+  expect verdict_on(tab) == "Move by 10:30 AM today"
+}

@@ -1,0 +1,62 @@
+// The stay that the driver has started. Its arrival is fixed, so a time limit can't slide along
+// with the clock while the page is open.
+import icons { Icon }
+import ../asked
+import ../now
+import ../rules/advice { Advice }
+import ../rules/question { Question }
+import ../rules/verdict { Verdict }
+import ../saved
+import ../words/times { length_text, moment_text }
+import ./answer { tone }
+
+pub view ParkButton(advice: Advice) {
+  live stay = advice.question.stay
+  live has_begun = @stay.arrive <= now.minute <= @stay.back
+
+  if @has_begun and advice.verdict is not :no(_) and saved.parked != advice.question {
+    <button
+      on.click={
+        asked.park()
+        Window.focus("ticket")
+      }
+    >
+      <Icon name={icons.car_front}/>
+      if saved.parked is none { "I've parked here" } else { "Track this stay instead" }
+    </button>
+  }
+}
+
+pub view Ticket(question: Question) {
+  live verdict = question.answer()
+  live deadline = @verdict.last_minute(question.stay.back) else question.stay.arrive
+  live is_late = now.minute > @deadline
+
+  <section
+    id="ticket"
+    class="banner {if @is_late { "tone-no" } else { tone(@verdict) }}"
+    aria-label="Your parked car"
+    tabindex="-1"
+  >
+    <b>
+      if @is_late { "Time's up" } else { "{length_text(now.minutes_until(@deadline))} left" }
+    </b>
+    <p>
+      "Your car is in the {question.lot.title} lot. "
+      {instruction(@verdict, @is_late, moment_text(@deadline, now.minute))}
+    </p>
+    if asked.question != question {
+      <button class="small" on.click={asked.show_parked()}>"Show this stay"</button>
+    }
+    <button class="small" on.click={asked.drive_away()}>"I've left"</button>
+  </section>
+}
+
+fn instruction(verdict: Verdict, is_late: Bool, deadline: Str) -> Text {
+  match (verdict, is_late) {
+    (:yes | :pay(_), false) => "You're due back at {deadline}."
+    (:yes | :pay(_), true) => "You were due back at {deadline}, and later hasn't been checked."
+    (_, false) => "Move it by {deadline}."
+    (_, true) => "Move it now. It had to go by {deadline}."
+  }
+}
