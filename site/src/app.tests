@@ -66,3 +66,14 @@ test "a stay of more than a week is refused" {
   expect verdict_on(tab) == "Check your times"
   expect tab.is_visible("This guide reads stays of up to 7 days.")
 }
+
+test "a time with its hour rubbed out takes the answer away, and keeps its minutes" {
+  tab = open_at("2027-03-12 18:10")
+
+  // Asking for a box moves the test to Chromium, whose time field has parts.
+  expect tab.bounding_box("Return time").width > 0.0
+  tab.press_in("Return time", "backspace")
+  expect verdict_on(tab) == "Check your times"
+  tab.press("9")
+  expect tab.has_text(css("#answer"), "until you're back at 9:10 PM today.")
+}
