@@ -6,6 +6,7 @@ import ../rules/question { Question }
 import ../rules/verdict { Verdict }
 import ../words/answers { explanation, headline, outlook }
 import ../words/times { length_text, moment_text }
+import ./reminder { ReminderButton }
 import ./ticket { ParkButton }
 
 pub table tone(verdict: Verdict?) -> Literal {
@@ -31,7 +32,7 @@ pub view Answer() {
     <span class="symbol"><VerdictIcon verdict={asked.verdict}/></span>
     if asked.advice is some(advice) {
       <Ruling question={advice.question} car={advice.car} verdict={advice.verdict}/>
-      <div class="actions"><ParkButton advice={advice}/></div>
+      <div class="actions"><ParkButton advice={advice}/><ReminderButton advice={advice}/></div>
     } else {
       <h2>"Check your times"</h2>
       <p>"There's no answer until the times in step 3 make a stay."</p>
