@@ -5,11 +5,12 @@
 :root {
   --radius: 10px;
   --font-sign: "Highway Gothic", "Roboto Condensed", "Arial Narrow", "Liberation Sans Narrow", sans-serif;
-  --paper: light-dark(#f4f1ea, #14171c);
-  --panel: light-dark(#fff, #1e2229);
+  --paper: light-dark(#f4f1ea, #14120f);
+  --panel: light-dark(#fff, #211e1a);
 }
 
 html, body { background: var(--paper) }
+html { scroll-padding-bottom: 4.5rem }
 :root:has(:modal) { overflow: hidden }
 
 /* Each kind of answer has one color wherever it shows, and another for what's written on it. */

@@ -1,4 +1,4 @@
-.top, main { max-width: 88rem; margin-inline: auto; padding: 1rem 1.25rem }
+.top, main { max-width: 88rem; margin-inline: auto; padding: 1rem clamp(.6rem, 2vw, 1.25rem) }
 .top { display: flex; flex-wrap: wrap; align-items: center; gap: .75rem; padding-bottom: 0 }
 .top h1 { margin: 0; font-size: 1.35rem; line-height: 1.2 }
 .top p { margin: 0; color: var(--muted-foreground); font-size: .85rem }
@@ -25,6 +25,11 @@ main { display: grid; gap: 1rem; grid-template-columns: minmax(0, 1fr) }
 
 @media (width >= 46rem) {
   main { grid-template-columns: 23rem minmax(0, 1fr) }
+}
+
+/* With two columns, the answer goes above the pole so that it's on the first screen. */
+@media (46rem <= width < 72rem) {
+  .outcome { order: -1 }
 }
 
 @media (width >= 72rem) {

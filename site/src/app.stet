@@ -3,12 +3,14 @@ import ./asked
 import ./now
 import ./saved
 import ./views/answer { Answer }
+import ./views/answer_bar { AnswerBar }
 import ./views/calendar { CalendarButton }
 import ./views/examples { ExampleBanner, ExamplesMenu }
 import ./views/lots { LotPicker }
 import ./views/nearby { Nearby }
 import ./views/permits { PermitPicker }
 import ./views/pole { Pole }
+import ./views/small_print { SmallPrint }
 import ./views/ticket { Ticket }
 import ./views/timeline { Timeline }
 import ./views/when { WhenPicker }
@@ -41,6 +43,8 @@ view Page() {
       </div>
       if asked.advice is some(advice) { <Timeline advice={advice}/> }
     </div>
+    <SmallPrint/>
   </main>
+  <AnswerBar/>
   <tooltips.Tooltips/>
 }

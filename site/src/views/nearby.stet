@@ -14,14 +14,14 @@ pub view Nearby(advice: Advice) {
 
   <section class="panel" aria-label="Nearby lots">
     match advice.verdict {
-      :yes => <Lots title="If this lot is full" here={@here} found={@whole} most={2}/>
+      :yes => <Lots title="If this lot is full" here={@here} found={@whole} most={3}/>
       :pay(_) if not @free.is_empty() => <Lots
         title="Or park for free"
         here={@here}
         found={@free}
         most={2}
       />
-      :pay(_) => <Lots title="If this lot is full" here={@here} found={@whole} most={2}/>
+      :pay(_) => <Lots title="If this lot is full" here={@here} found={@whole} most={3}/>
       :no(_) => <Lots title="Park here instead" here={@here} found={advice.for_the_rest} most={3}/>
       :move(last, _, _) => {
         <Lots
@@ -35,6 +35,7 @@ pub view Nearby(advice: Advice) {
         }
       }
     }
+    <p class="caution">"Read the pole when you get there, in case it has a sign that's new."</p>
   </section>
 }
 

@@ -1,4 +1,4 @@
-.tags { display: grid; grid-template-columns: repeat(3, 1fr); gap: .4rem }
+.tags { display: grid; grid-template-columns: repeat(auto-fit, minmax(6.6rem, 1fr)); gap: .4rem }
 
 label {
   display: flex;

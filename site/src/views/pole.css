@@ -4,7 +4,7 @@ header { display: flex; flex-wrap: wrap; align-items: center; justify-content: s
 .missing { display: flex; align-items: center; gap: .75rem; padding: .5rem 1rem; background: light-dark(#fff3c4, #4a3c08) }
 .missing p { flex: 1; margin: 0; font-size: .85rem }
 
-.scene { position: relative; display: flex; flex: 1; min-height: 20rem; border-bottom: 1.1rem solid #3a3f47; background: var(--sky) }
+.scene { position: relative; display: flex; flex: 1; container-type: inline-size; min-height: 20rem; border-bottom: 1.1rem solid #3a3f47; background: var(--sky) }
 .day { --sky: linear-gradient(#6fb4ee, #d9eefc); --far: #a3c2da; --near: #5f9463; --lit: #e9f4fc }
 .twilight { --sky: linear-gradient(#414c8f, #c07a9c 60%, #fbc38a); --far: #8a6289; --near: #453c63; --lit: #ffe2a0 }
 .night { --sky: linear-gradient(#0c1330, #2c3d72); --far: #1c2750; --near: #101733; --lit: #ffd877 }
@@ -16,7 +16,7 @@ svg { position: absolute; bottom: 0; width: 100%; height: 8.5rem }
 
 /* The pole is the list's background, and runs behind the middle of each sign. */
 ul {
-  --sign-size: clamp(.78rem, 3.4vw, .95rem);
+  --sign-size: clamp(.72rem, 3.3cqw, .95rem);
   --middle: calc(1.1rem + 5.25 * var(--sign-size));
   position: relative;
   display: flex;

@@ -1,7 +1,7 @@
 .buttons { display: flex; gap: .35rem }
 .gallery { width: min(56rem, 100vw - 1rem); max-width: none; padding-bottom: 0 }
 .gallery h2 { font-size: 1.2rem }
-.plates { display: grid; grid-template-columns: repeat(auto-fill, minmax(9.2rem, 1fr)); gap: .5rem; margin-top: .75rem }
+.plates { display: grid; grid-template-columns: repeat(auto-fill, minmax(min(9.2rem, 45%), 1fr)); gap: .5rem; margin-top: .75rem }
 
 label {
   display: flex;

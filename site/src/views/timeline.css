@@ -14,7 +14,7 @@ section.panel { grid-column: 1 / -1; gap: .25rem }
 /* A bar of a single minute is still wide enough to see. */
 .bar { position: absolute; inset-block: 0; display: grid; place-items: center; min-width: 3px; border-radius: 4px; color: #fff; font-size: .72rem; container-type: inline-size; print-color-adjust: exact }
 .bar span { white-space: nowrap }
-@container (width < 5rem) { .bar span { display: none } }
+@container (width < 4.2rem) { .bar span { display: none } }
 
 .idle { color: var(--muted-foreground) }
 .allows { background: #14733f }
@@ -22,6 +22,10 @@ section.panel { grid-column: 1 / -1; gap: .25rem }
 .counts { background: #fbbf24; color: #221a02 }
 .lifted { background: light-dark(#cfe6d6, #26402f); color: var(--foreground) }
 .forbids { z-index: 1; background: repeating-linear-gradient(135deg, #b8232a 0 6px, #a01c23 6px 12px) }
+
+.key { display: flex; flex-wrap: wrap; gap: .1rem .8rem; color: var(--muted-foreground); font-size: .72rem }
+.swatch { display: inline-block; width: .65rem; height: .65rem; margin-right: .3rem; border-radius: 2px }
+header { display: flex; flex-wrap: wrap; align-items: center; justify-content: space-between; gap: .25rem 1rem }
 
 @media (width < 34rem) {
   .chart { grid-template-columns: minmax(0, 1fr); gap: .1rem; padding-inline: .5rem }

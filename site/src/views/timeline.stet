@@ -25,7 +25,14 @@ pub view Timeline(advice: Advice) {
   live stay = advice.question.stay
 
   <section class="panel">
-    <h2>"Your stay, minute by minute"</h2>
+    <header>
+      <h2>"Your stay, minute by minute"</h2>
+      <div class="key" aria-hidden="true">
+        for effect in Effect.all if effect != :idle {
+          <span><i class="swatch {effect.name}"></i>{effect_text(effect)}</span>
+        }
+      </div>
+    </header>
     <div class="chart">
       <div class="axis" aria-hidden="true">
         for minute in ticks(@stay) {
