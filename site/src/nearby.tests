@@ -48,5 +48,5 @@ test "the page says so when there's nowhere to go" {
   tab = open_at("2027-03-26 09:00")
   enter(tab, "Return", "2027-03-29 12:00")
   expect offers(tab).is_empty()
-  expect tab.is_visible("No other lot allows all of that time. Try an earlier return.")
+  expect tab.is_visible("No other lot allows all of that time. A shorter stay may find one.")
 }

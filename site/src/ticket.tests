@@ -57,6 +57,7 @@ test "looking at other stays leaves the ticket alone until one is chosen instead
   tab.click("Garage")
   tab.click("Track this stay instead")
   expect ticket(tab)[0] == "2 hr left"
+  expect tab.has_text(css("#ticket"), "Keep the meter paid until 12:00 PM today.")
 }
 
 test "a stay that's refused, or hasn't begun, can't be started" {

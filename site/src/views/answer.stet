@@ -50,7 +50,9 @@ view Ruling(question: Question, car: Parked, verdict: Verdict) {
   for i, sentence in explanation(car, @stay.back, verdict, now.minute) key i {
     <p class="why">{sentence}</p>
   }
-  if outlook(car, verdict, now.minute) is some(sentence) { <p class="outlook">{sentence}</p> }
+  if outlook(car, @stay.back, verdict, now.minute) is some(sentence) {
+    <p class="outlook">{sentence}</p>
+  }
   <p class="asked">
     "{question.lot.title} lot · {question.permit.title} · "
     "{length_text(@stay.back - @stay.arrive)} from {moment_text(@stay.arrive, now.minute)}"

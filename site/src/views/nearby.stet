@@ -35,14 +35,19 @@ pub view Nearby(advice: Advice) {
         }
       }
     }
-    <p class="caution">"Read the pole when you get there, in case it has a sign that's new."</p>
+    if not @whole.is_empty() or not advice.for_the_rest.is_empty() {
+      <p class="caution">
+        if advice.verdict is :move(_, _, _) { "If you move sooner, ask again. " }
+        "Read the pole when you get there, in case it has a sign that's new."
+      </p>
+    }
   </section>
 }
 
 view Lots(title: Str, here: Lot, found: [Alternative], most: Size) {
   <h2>{title}</h2>
   if found.is_empty() {
-    <p class="nowhere">"No other lot allows all of that time. Try an earlier return."</p>
+    <p class="nowhere">"No other lot allows all of that time. A shorter stay may find one."</p>
   } else {
     <ul>
       for alternative in found[..min(most, found.size)] {

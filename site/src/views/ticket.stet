@@ -44,6 +44,9 @@ pub view Ticket(question: Question) {
     <p>
       "Your car is in the {question.lot.title} lot. "
       {instruction(@verdict, @is_late, moment_text(@deadline, now.minute))}
+      if @verdict.bill() is some(bill) and now.minute < bill.until {
+        " Keep the meter paid until {moment_text(bill.until, now.minute)}."
+      }
     </p>
     if asked.question != question {
       <button class="small" on.click={asked.show_parked()}>"Show this stay"</button>

@@ -60,8 +60,9 @@ fn game_text(minute: Int) -> Text {
 
 // What comes after the answer: how long an allowed stay could go on, or when a refused one could
 // start.
-pub fn outlook(car: Parked, verdict: Verdict, now: Int) -> Text? {
+pub fn outlook(car: Parked, back: Int, verdict: Verdict, now: Int) -> Text? {
   match verdict {
+    :yes | :pay(_) if back < now => "That stay is already over."
     :yes | :pay(_) => if_late(judge(car, car.since + longest_stay), verdict, now)
     :move(last, _, _) if last < now => "That time has already passed."
     :move(_, _, _) => none

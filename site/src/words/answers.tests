@@ -8,7 +8,7 @@ fn said(question: Question) -> List<Text> {
   top = headline(verdict, now)
   var lines: List<Text> = ["{top.title} {top.day}".trim()]
   lines.append(explanation(car, question.stay.back, verdict, now))
-  if outlook(car, verdict, now) is some(line) { lines.push(line) }
+  if outlook(car, question.stay.back, verdict, now) is some(line) { lines.push(line) }
   lines
 }
 
@@ -55,6 +55,11 @@ test "a move-by time before midnight names its own day" {
 test "a move-by time that has passed says so" {
   expect said(asking(:bookstore, :staff, "2027-01-08 08:00", "2027-01-08 10:00")).last()
     == "That time has already passed."
+}
+
+test "a yes for a stay that's over says so" {
+  expect said(asking(:garage, :staff, "2027-01-08 08:00", "2027-01-08 08:59")).last()
+    == "That stay is already over."
 }
 
 test "a no says when the lot opens" {

@@ -8,7 +8,11 @@ import ./times { moment_text }
 
 pub fn note(role: Role, permit: Permit, stay: Stay, now: Int) -> Text {
   if role.first(:forbids) is some(span) { return "Rules you out {starting(span.from, stay, now)}." }
-  if role.first(:charges) is some(span) { return "Charges you {starting(span.from, stay, now)}." }
+  if role.first(:charges) is some(span) {
+    if span.from == stay.back { return "Starts charging just as you leave." }
+    return "Charges you {starting(span.from, stay, now)}."
+  }
+
   if role.first(:counts) is not none { return "You stay within this limit." }
   if role.first(:lifted) is not none { return "Would rule you out, but another sign lifts it." }
   span = role.first(:allows) else return why_idle(role.sign.schedule, stay)

@@ -30,6 +30,11 @@ test "a limit and a meter, with and without an exemption" {
     == ["Your Accessible permit is exempt.", "Your Accessible permit is exempt."]
 }
 
+test "a meter that starts at the minute of return costs nothing, and its note agrees" {
+  question = asking(:library, :staff, "2027-01-08 07:00", "2027-01-08 08:00")
+  expect question.answer() == :yes and notes(question)[1] == "Starts charging just as you leave."
+}
+
 test "a sign that's off for a holiday or a break names it" {
   expect notes(asking(:science, :visitor, "2027-01-18 09:00", "2027-01-18 12:00"))[..2] == [
     "Starts after you're back.",
