@@ -68,6 +68,11 @@ pub fn places_to_move(question: Question, verdict: Verdict) -> List<Alternative>
       and is_valid(found, question)
   }
 
+  claim if verdict is :no(_) { result == alternatives(question, question.stay) }
+  claim if verdict is :move(last, _, _) {
+    result == alternatives(question, Stay { arrive: last, back: question.stay.back })
+  }
+
   rest = rest_of(question.stay, verdict) else return []
   alternatives(question, rest)
 }

@@ -3,7 +3,7 @@ import time { DayNumber }
 import ./calendar
 import ./clock { Stay, longest_stay }
 import ./lot { Lot }
-import ./pole { Parked }
+import ./pole { Parked, is_allowed }
 import ./sign { Permit, closure_sign }
 import ./survey { Survey }
 import ./verdict { Verdict, judge, may_stay }
@@ -27,6 +27,11 @@ pub fn Question.car(self) -> Parked {
   claim result.permit == @permit and result.since == @stay.arrive
   claim every plate in @survey.at(@lot).plates { result.signs.has(plate.sign()) }
 
+  // Nothing else is hung there, so no sign that she hasn't seen can let her in.
+  claim every sign in result.signs {
+    sign.rule == :closed or @survey.at(@lot).plates.any(plate => plate.sign() == sign)
+  }
+
   seen = @survey.at(@lot)
   posted = calendar.closures(@lot, @stay.arrive, @stay.arrive + longest_stay)
   var signs = posted.map(closure => closure_sign(closure.reason, closure.span))
@@ -37,6 +42,9 @@ pub fn Question.car(self) -> Parked {
 
 pub fn Question.answer(self) -> Verdict {
   claim (result is :yes | :pay(_)) == may_stay(@car(), @stay.back)
+  claim if result is :move(last, _, _) {
+    may_stay(@car(), last) and not is_allowed(@car(), last + 1)
+  }
 
   // Whatever her permit, a driver is never told that she may be in a lot while it's closed.
   claim if result.last_minute(@stay.back) is some(last) {
@@ -52,4 +60,11 @@ pub fn Question.answer(self) -> Verdict {
   judge(@car(), @stay.back)
 }
 
-pub fn Question.in_lot(self, lot: Lot, stay: Stay) -> Question { Question { ..self, lot, stay } }
+pub fn Question.in_lot(self, lot: Lot, stay: Stay) -> Question {
+  claim result.lot == lot
+    and result.stay == stay
+    and result.permit == @permit
+    and result.survey == @survey
+
+  Question { ..self, lot, stay }
+}
