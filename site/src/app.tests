@@ -28,9 +28,17 @@ test "the return, the permit and the arrival each change the answer" {
 
 test "the answer follows the clock while the page is open" {
   tab = open_at("2027-03-12 16:59")
-  expect verdict_on(tab) == "No, not here"
+  expect verdict_on(tab) == "No, not here" and tab.count(css("#answer.tone-no")) == 1
   wait(61s)
-  expect verdict_on(tab) == "Yes, you can park"
+  expect verdict_on(tab) == "Yes, you can park" and tab.count(css("#answer.tone-yes")) == 1
+}
+
+test "the clock is right when the page comes back from a pocket" {
+  tab = open_at("2027-03-12 16:40")
+  tab.hide()
+  wait(25m + 30s)
+  tab.show()
+  expect tab.value("Arrival time") == "17:05"
 }
 
 test "now is the time on the driver's own clock" {

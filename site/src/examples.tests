@@ -19,3 +19,13 @@ test "examples can be tried without losing the driver's own stay" {
   expect tab.is_visible("Garage lot · No permit · 2 hr from 10:00 AM today")
   expect not tab.is_visible("Back to my own stay")
 }
+
+test "a permit that's tried in an example isn't remembered as the driver's" {
+  tab = open_at("2027-03-09 10:00")
+  tab.click("Resident")
+  tab.click("Try a tricky one")
+  tab.click("The night before a game")
+  tab.click("Game pass")
+  tab.reload()
+  expect tab.is_checked("Resident")
+}

@@ -47,3 +47,12 @@ test "a notice stays with its lot, which isn't offered from another" {
   expect tab.texts(css(".offer b")) == ["Field House lot", "Stadium lot"]
   expect tab.texts(css(".tone-move .name")).has("Science")
 }
+
+test "a pin sits on its lot" {
+  tab = open_at("2027-03-09 10:00")
+  tab.click("Riverside")
+  map = tab.bounding_box(css(".map"))
+  dot = tab.bounding_box(css(".pin:has(:checked) .dot"))
+  expect (dot.x + dot.width / 2.0 - map.x - map.width * 170.0 / 1000.0).abs() < 3.0
+  expect (dot.y + dot.height / 2.0 - map.y - map.height * 540.0 / 760.0).abs() < 3.0
+}

@@ -87,6 +87,7 @@ fn bill_for(car: Parked, leaving: Int) -> Bill? {
 
   var from = 0, until = 0, minutes = 0, rates = 0
   for minute in car.since..leaving {
+    // The bill so far fits the minutes that have been read.
     invariant minutes >= 0
     invariant if minutes == 0 {
       is_free(car, car.since, minute)
