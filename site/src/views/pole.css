@@ -38,7 +38,7 @@ li { display: flex; align-items: center; gap: 1rem; margin: 0 }
 .decides .note { background: var(--tone); color: var(--on-tone) }
 .decides .note::before { border-right-color: var(--tone) }
 h3 { margin: 0; color: inherit; font-size: .92rem }
-.note p { margin: .1rem 0 0; font-size: .85rem; line-height: 1.35 }
+.note p { margin: .1rem 0 0; font-size: .85rem; line-height: 1.35; text-wrap: wrap }
 
 .flag {
   display: inline-block;
