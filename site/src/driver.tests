@@ -20,3 +20,5 @@ pub fn enter(tab: BrowserTab, name: Str, when: Str) {
 }
 
 pub fn verdict_on(tab: BrowserTab) -> Text { tab.texts(css("#answer h2")).join("|") }
+
+pub fn ticket(tab: BrowserTab) -> List<Text> { tab.texts(css("#ticket b, #ticket p")) }

@@ -1,9 +1,7 @@
-import test_tabs { BrowserTab, css, open_blank_tab, open_tab, wait }
-import ./driver { enter, open_at, start_at, verdict_on }
+import test_tabs { css, open_blank_tab, open_tab, wait }
+import ./driver { enter, open_at, start_at, ticket, verdict_on }
 
 with test_tabs
-
-fn ticket(tab: BrowserTab) -> List<Text> { tab.texts(css("#ticket b, #ticket p")) }
 
 test "parking fixes the arrival, so a time limit counts down and runs out" {
   tab = open_at("2027-03-09 10:00")

@@ -1,0 +1,139 @@
+import test_tabs { BrowserTab, css, wait }
+import ./driver { enter, open_at, ticket, verdict_on }
+
+with test_tabs
+
+const cut_short: List<Text> = [
+  "59 min left",
+  "Your car is in the Stadium lot. Move it by 6:59 PM today.",
+]
+
+const whole_stay: List<Text> = [
+  "2 hr left",
+  "Your car is in the Stadium lot. You're due back at 8:00 PM today.",
+]
+
+fn park_in_stadium() -> BrowserTab {
+  tab = open_at("2027-03-09 18:00")
+  tab.click("I've parked here")
+  tab
+}
+
+fn hang_notice(tab: BrowserTab, from: Str, until: Str) {
+  tab.click("Closure")
+  enter(tab, "Closing", "2027-03-09 {from}")
+  enter(tab, "Opening", "2027-03-09 {until}")
+  tab.click("Hang it on the pole")
+}
+
+fn take_notice_down(tab: BrowserTab) {
+  tab.click("Closure")
+  tab.click("Take it down")
+}
+
+fn toggle_sign(tab: BrowserTab, title: Str) {
+  tab.click("Change signs")
+  tab.click(title)
+  tab.click("Done")
+}
+
+fn open_example(tab: BrowserTab) {
+  tab.click("Try a tricky one")
+  tab.click("The night before a game")
+}
+
+fn pole(tab: BrowserTab) -> List<Text> { tab.texts(css(".note h3")) }
+
+test "a notice that's found after parking counts until it's taken down" {
+  tab = park_in_stadium()
+  hang_notice(tab, "19:00", "23:00")
+  expect ticket(tab) == cut_short
+
+  tab.click("Garage")
+  tab.click("Show this stay")
+  for _ in 0..2 {
+    expect verdict_on(tab) == "Move by 6:59 PM today" and ticket(tab) == cut_short
+    expect tab.texts(css(".decides h3")) == ["Paper notice"]
+    tab.reload()
+  }
+
+  take_notice_down(tab)
+  expect verdict_on(tab) == "Yes, you can park" and ticket(tab) == whole_stay
+}
+
+test "a notice that's found after it began says that time's up" {
+  tab = park_in_stadium()
+  wait(70m + 1s)
+  hang_notice(tab, "19:00", "23:00")
+  expect ticket(tab)
+    == ["Time's up", "Your car is in the Stadium lot. Move it now. It had to go by 6:59 PM today."]
+}
+
+test "a sign that's ticked after parking shortens the countdown" {
+  tab = open_at("2027-03-09 08:00")
+  tab.click("Commuter")
+  tab.click("I've parked here")
+  toggle_sign(tab, "Sweeping")
+  expect ticket(tab) == ["59 min left", "Your car is in the Stadium lot. Move it by 8:59 AM today."]
+}
+
+test "a lot that's marked closed after parking isn't offered" {
+  tab = open_at("2027-03-09 10:00")
+  tab.click("Bookstore")
+  tab.click("I've parked here")
+  tab.click("Garage")
+  hang_notice(tab, "11:00", "15:00")
+  tab.click("Show this stay")
+  for _ in 0..2 {
+    expect ticket(tab)[0] == "30 min left"
+    expect tab.texts(css("[aria-label='Nearby lots'] :is(h2, .offer b, .price)")) == [
+      "At 10:30 AM today, move to",
+      "Library lot",
+      "$3.00",
+      "Or skip the move, and start in",
+      "Library lot",
+      "$4.00",
+    ]
+
+    tab.reload()
+  }
+}
+
+test "the signs in an example aren't the driver's" {
+  tab = park_in_stadium()
+  open_example(tab)
+  toggle_sign(tab, "Evenings")
+  expect not pole(tab).has("Evenings") and ticket(tab) == whole_stay
+  tab.click("Show this stay")
+  expect pole(tab).has("Evenings") and verdict_on(tab) == "Yes, you can park"
+}
+
+test "with no car parked, signs last until a reload" {
+  tab = park_in_stadium()
+  hang_notice(tab, "19:00", "23:00")
+  tab.click("I've left")
+  toggle_sign(tab, "Sweeping")
+  expect pole(tab) == ["Paper notice", "Commuter permits", "Evenings", "Game days", "Sweeping"]
+  tab.reload()
+  expect pole(tab) == ["Commuter permits", "Evenings", "Game days"]
+}
+
+test "a notice outlasts a reload when the car has overstayed" {
+  tab = open_at("2027-03-09 18:00")
+  hang_notice(tab, "19:00", "23:00")
+  tab.click("I've parked here")
+  wait(3h)
+  tab.reload()
+  expect ticket(tab)[0] == "Time's up" and verdict_on(tab) == "No, not here"
+}
+
+test "a stay that's tracked from an example is read under the driver's own signs" {
+  tab = open_at("2027-03-09 18:00")
+  hang_notice(tab, "19:00", "23:00")
+  tab.click("I've parked here")
+  open_example(tab)
+  tab.click("Now")
+  tab.click("4 hr")
+  tab.click("Track this stay instead")
+  expect verdict_on(tab) == "Move by 6:59 PM today" and ticket(tab) == cut_short
+}
