@@ -22,3 +22,29 @@ pub fn enter(tab: BrowserTab, name: Str, when: Str) {
 pub fn verdict_on(tab: BrowserTab) -> Text { tab.texts(css("#answer h2")).join("|") }
 
 pub fn ticket(tab: BrowserTab) -> List<Text> { tab.texts(css("#ticket b, #ticket p")) }
+
+// The times are on March 9.
+pub fn hang_notice(tab: BrowserTab, from: Str, until: Str) {
+  tab.click("Closure")
+  enter(tab, "Closing", "2027-03-09 {from}")
+  enter(tab, "Opening", "2027-03-09 {until}")
+  tab.click("Hang it on the pole")
+}
+
+pub fn take_notice_down(tab: BrowserTab) {
+  tab.click("Closure")
+  tab.click("Take it down")
+}
+
+pub fn toggle_sign(tab: BrowserTab, title: Str) {
+  tab.click("Change signs")
+  tab.click(title)
+  tab.click("Done")
+}
+
+pub fn open_example(tab: BrowserTab) {
+  tab.click("Try a tricky one")
+  tab.click("The night before a game")
+}
+
+pub fn pole(tab: BrowserTab) -> List<Text> { tab.texts(css(".note h3")) }

@@ -1,5 +1,5 @@
 import test_tabs { BrowserTab, css, wait }
-import ./driver { enter, open_at, ticket, verdict_on }
+import ./driver { hang_notice, open_at, open_example, pole, take_notice_down, ticket, toggle_sign, verdict_on }
 
 with test_tabs
 
@@ -18,31 +18,6 @@ fn park_in_stadium() -> BrowserTab {
   tab.click("I've parked here")
   tab
 }
-
-fn hang_notice(tab: BrowserTab, from: Str, until: Str) {
-  tab.click("Closure")
-  enter(tab, "Closing", "2027-03-09 {from}")
-  enter(tab, "Opening", "2027-03-09 {until}")
-  tab.click("Hang it on the pole")
-}
-
-fn take_notice_down(tab: BrowserTab) {
-  tab.click("Closure")
-  tab.click("Take it down")
-}
-
-fn toggle_sign(tab: BrowserTab, title: Str) {
-  tab.click("Change signs")
-  tab.click(title)
-  tab.click("Done")
-}
-
-fn open_example(tab: BrowserTab) {
-  tab.click("Try a tricky one")
-  tab.click("The night before a game")
-}
-
-fn pole(tab: BrowserTab) -> List<Text> { tab.texts(css(".note h3")) }
 
 test "a notice that's found after parking counts until it's taken down" {
   tab = park_in_stadium()

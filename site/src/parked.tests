@@ -1,0 +1,170 @@
+// A driver parks, and then does things in any order, in two tabs. She keeps her own notes of each
+// pole, and after every step the page has to agree with them.
+import test_tabs { BrowserTab, css, open_tab, wait }
+import ./driver {
+  hang_notice, open_at, open_example, pole, take_notice_down, ticket, toggle_sign, verdict_on,
+}
+import ./rules/clock { Span, Stay, at }
+import ./rules/lot { Lot }
+import ./rules/question { Question }
+import ./rules/sign { Permit, Plate }
+import ./rules/survey { Survey }
+import ./words/answers { headline }
+import ./words/times { length_text }
+
+with test_tabs
+
+// There are few of each thing, so that steps often meet. Each sign changes a Tuesday morning.
+table Place | lot: Lot {
+  stadium   | :stadium
+  garage    | :garage
+}
+
+table Tick  | plate: Plate {
+  sweeping  | :sweeping
+  half_hour | :half_hour
+  commuters | :commuters
+}
+
+table Notice | from: Str | until: Str {
+  begun      | "07:00"   | "09:00"
+  soon       | "08:45"   | "12:00"
+  later      | "09:30"   | "09:40"
+}
+
+type Step =
+  | choose(Place)
+  | change_permit
+  | change_return
+  | toggle(Tick)
+  | hang(Notice)
+  | take_down
+  | park
+  | show_stay
+  | leave
+  | try_example
+  | leave_example
+  | reload
+  | switch_tabs
+  | let_time_pass
+
+type Steps = List<Step> where 8 <= it.size <= 20
+
+data Notes { survey: Survey = Survey {}, car: Question? = none, now: Int }
+
+fn is_example(tab: BrowserTab) -> Bool { tab.is_visible("Back to my own stay") }
+
+fn lot_on(tab: BrowserTab) -> Lot {
+  Lot.all.first_where(lot => tab.is_checked(lot.title)) else panic("no lot is chosen")
+}
+
+fn minute_in(tab: BrowserTab, name: Str) -> Int {
+  at("{tab.value("{name} date")} {tab.value("{name} time")}")
+}
+
+// What the fields ask, under the signs in her notes. "Now" may have overtaken a fixed return.
+fn question_on(tab: BrowserTab, survey: Survey) -> Question? {
+  (arrive, back) = (minute_in(tab, "Arrival"), minute_in(tab, "Return"))
+  if back <= arrive { return none }
+  permit = Permit.all.first_where(it => tab.is_checked(it.title)) else panic("no permit is chosen")
+  Question { lot: lot_on(tab), survey, permit, stay: Stay { arrive, back } }
+}
+
+fn click_if_shown(tab: BrowserTab, label: Str) -> Bool {
+  if not tab.is_visible(label) { return false }
+  tab.click(label)
+  true
+}
+
+fn Notes.take_step(edit self, step: Step, edit tabs: List<BrowserTab>) {
+  tab = tabs[0]
+  (lot, is_hers) = (lot_on(tab), not is_example(tab))
+  match step {
+    :choose(place) => tab.click(place.lot.title)
+    :change_permit => tab.click(if tab.is_checked("Commuter") { "No permit" } else { "Commuter" })
+    :change_return => tab.click("4 hr")
+    :toggle(tick) => {
+      toggle_sign(tab, tick.plate.title)
+      if is_hers {
+        @survey.set_seen(lot, tick.plate, not @survey.at(lot).plates.has(tick.plate))
+      }
+    }
+    :hang(notice) => {
+      hang_notice(tab, notice.from, notice.until)
+      span = Span { from: at("2027-03-09 {notice.from}"), until: at("2027-03-09 {notice.until}") }
+      if is_hers { @survey.set_notice(lot, span) }
+    }
+    :take_down => if pole(tab).has("Paper notice") {
+      take_notice_down(tab)
+      if is_hers { @survey.set_notice(lot, none) }
+    }
+    :park => {
+      tab.click("Now")
+      tab.click("2 hr")
+      question = question_on(tab, @survey)
+      label = if @car is none { "I've parked here" } else { "Track this stay instead" }
+      if click_if_shown(tab, label) { @car = question }
+    }
+    :show_stay => _ = click_if_shown(tab, "Show this stay")
+    :leave => if click_if_shown(tab, "I've left") { @car = none }
+    :try_example => open_example(tab)
+    :leave_example => _ = click_if_shown(tab, "Back to my own stay")
+    :reload => {
+      tab.reload()
+      if @car is none { @survey = Survey {} }
+    }
+
+    // With no car parked, each tab has signs of its own.
+    :switch_tabs => if @car is not none { tabs.reverse() }
+    :let_time_pass => {
+      wait(70m)
+      @now += 70
+    }
+  }
+}
+
+fn Notes.check_countdown(self, tab: BrowserTab) {
+  car = @car else {
+    expect ticket(tab).is_empty()
+    return
+  }
+
+  expect ticket(tab)[0]
+    == match Question { ..car, survey: @survey }.answer().last_minute(car.stay.back) {
+      some(last) if @now <= last => "{length_text(last - @now)} left"
+      else => "Time's up"
+    }
+
+  expect ticket(tab)[1].starts_with("Your car is in the {car.lot.title} lot.")
+}
+
+fn Notes.check_answers(self, tab: BrowserTab) {
+  if is_example(tab) { return }
+  question = question_on(tab, @survey) else return
+  expect pole(tab) == question.car().signs.map(sign => sign.title)
+  expect verdict_on(tab).starts_with(headline(question.answer(), @now).title)
+
+  // No lot is offered, or has a pin that says yes, while her notice has it closed.
+  for lot in Lot.all {
+    notice = @survey.at(lot).notice else continue
+    if notice.until <= question.stay.arrive or question.stay.back < notice.from { continue }
+    expect not tab.texts(css(".tone-yes .name, .tone-pay .name")).has(lot.title)
+    moves_at = question.answer().last_minute(question.stay.back) else question.stay.arrive
+    if moves_at < notice.until { expect not tab.texts(css(".offer b")).has("{lot.title} lot") }
+  }
+}
+
+test "the countdown and the answers follow the signs that she has entered" (steps: Steps) {
+  set_time_limit(120s)
+  var tabs: List<BrowserTab> = [open_at("2027-03-09 08:00"), open_tab("/")]
+  var notes = Notes { now: at("2027-03-09 08:00") }
+  wait(1s)
+  tabs[0].click("Commuter")
+  notes.take_step(:park, edit tabs)
+  for step in steps {
+    notes.take_step(step, edit tabs)
+    for tab in tabs { notes.check_countdown(tab) }
+    notes.check_answers(tabs[0])
+    if notes.car is not none { notes.check_answers(tabs[1]) }
+  }
+}
