@@ -1,4 +1,5 @@
 // What the driver is asking, and the answer that follows from it.
+import ./entered
 import ./now
 import ./rules/advice { advise }
 import ./rules/alternatives { Alternative }
@@ -8,6 +9,7 @@ import ./rules/form { Arrival, Entry, Form, Return }
 import ./rules/lot { Lot }
 import ./rules/question { Question }
 import ./rules/sign { Permit, Plate }
+import ./rules/survey { Survey }
 import ./saved
 
 pub var form = first_form()
@@ -18,8 +20,9 @@ fn first_form() -> Form {
   Form { lot: :stadium, permit: saved.permit }
 }
 
-pub live sighting = @form.survey.at(@form.lot)
-pub live reading = @form.read(now.minute)
+pub live survey = if @put_by is none { entered.survey } else { @example_survey }
+pub live sighting = @survey.at(@form.lot)
+pub live reading = @form.read(@survey, now.minute)
 pub live question: Question? = if @reading is :asks(asks) { asks } else { none }
 pub live advice = @question.map(advise)
 pub live verdict = @advice?.verdict
@@ -36,9 +39,21 @@ pub fn follow(alternative: Alternative) {
   choose_lot(alternative.lot)
 }
 
-pub fn set_seen(plate: Plate, is_seen: Bool) { @form.survey.set_seen(@form.lot, plate, is_seen) }
+pub fn set_seen(plate: Plate, is_seen: Bool) {
+  if @put_by is none {
+    entered.set_seen(@form.lot, plate, is_seen)
+  } else {
+    @example_survey.set_seen(@form.lot, plate, is_seen)
+  }
+}
 
-pub fn set_notice(notice: Span?) { @form.survey.set_notice(@form.lot, notice) }
+pub fn set_notice(notice: Span?) {
+  if @put_by is none {
+    entered.set_notice(@form.lot, notice)
+  } else {
+    @example_survey.set_notice(@form.lot, notice)
+  }
+}
 
 pub fn choose_permit(permit: Permit) {
   @form.permit = permit
@@ -54,9 +69,14 @@ pub fn move_to_day(day: Int) { @form.move_to_day(day, now.minute) }
 // The driver's own form, which is put by for as long as she's looking at examples.
 pub var put_by: Form? = none
 
+// An example has signs of its own, which never become the driver's.
+var example_survey = Survey {}
+
 pub fn show_example(example: Example) {
   if @put_by is none { @put_by = @form }
-  @form = Form.asking(example.question(day_of(now.minute)))
+  tricky = example.question(day_of(now.minute))
+  @form = Form.asking(tricky)
+  @example_survey = tricky.survey
 }
 
 pub fn leave_examples() {
@@ -64,7 +84,7 @@ pub fn leave_examples() {
 }
 
 pub fn park() {
-  saved.set_parked(@question)
+  saved.set_parked(@question.map(it => Question { ..it, survey: entered.survey }))
   show_parked()
 }
 
@@ -75,10 +95,7 @@ pub fn show_parked() {
 }
 
 pub fn drive_away() {
-  if @question == saved.parked {
-    @form = Form { lot: @form.lot, permit: @form.permit, survey: @form.survey }
-  }
-
+  if @question == saved.parked { @form = Form { lot: @form.lot, permit: @form.permit } }
   saved.set_parked(none)
 }
 

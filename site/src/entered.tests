@@ -1,5 +1,7 @@
 import test_tabs { BrowserTab, css, wait }
-import ./driver { hang_notice, open_at, open_example, pole, take_notice_down, ticket, toggle_sign, verdict_on }
+import ./driver {
+  hang_notice, open_at, open_example, pole, take_notice_down, ticket, toggle_sign, verdict_on,
+}
 
 with test_tabs
 
@@ -42,6 +44,14 @@ test "a notice that's found after it began says that time's up" {
   hang_notice(tab, "19:00", "23:00")
   expect ticket(tab)
     == ["Time's up", "Your car is in the Stadium lot. Move it now. It had to go by 6:59 PM today."]
+}
+
+test "a notice that covers the arrival leaves no time, even in the first minute" {
+  tab = park_in_stadium()
+  hang_notice(tab, "17:00", "23:00")
+  expect verdict_on(tab) == "No, not here"
+  expect ticket(tab)
+    == ["Time's up", "Your car is in the Stadium lot. Move it now. It had to go by 6:00 PM today."]
 }
 
 test "a sign that's ticked after parking shortens the countdown" {
@@ -110,5 +120,16 @@ test "a stay that's tracked from an example is read under the driver's own signs
   tab.click("Now")
   tab.click("4 hr")
   tab.click("Track this stay instead")
+  expect verdict_on(tab) == "Move by 6:59 PM today" and ticket(tab) == cut_short
+}
+
+test "signs still count when the browser can't save them" {
+  tab = open_at("2027-03-09 18:00")
+  is_full_from_the_start = each(true, false)
+  tab.set_storage_full(is_full_from_the_start)
+  tab.click("I've parked here")
+  tab.set_storage_full(true)
+  hang_notice(tab, "19:00", "23:00")
+  toggle_sign(tab, "Sweeping")
   expect verdict_on(tab) == "Move by 6:59 PM today" and ticket(tab) == cut_short
 }

@@ -1,8 +1,10 @@
-// What the browser remembers: the driver's permit, and where she has left her car.
+// What the browser remembers: the driver's permit, where she has left her car, and with it the
+// signs that she has entered.
 import json { Json }
 import storage
 import ./rules/question { Question }
 import ./rules/sign { Permit }
+import ./rules/survey { Survey }
 
 // Until she says otherwise, the driver has no permit, which is the guess that can't get her towed.
 data Saved { permit: Permit = :visitor, parked: Question? = none }
@@ -16,3 +18,9 @@ pub live parked = @slot.value.parked
 pub fn set_permit(chosen: Permit) { @slot.change(it => it.permit = chosen) }
 
 pub fn set_parked(question: Question?) { @slot.change(it => it.parked = copy question) }
+
+// With no car parked, this saves nothing.
+pub fn set_survey(survey: Survey) {
+  if @parked is none { return }
+  @slot.change(it => if edit it.parked is some(car) { car.survey = copy survey })
+}

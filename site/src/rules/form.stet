@@ -1,4 +1,5 @@
-// What the driver has entered so far, which may be unfinished, and the question that it makes.
+// What the driver has entered so far, which may be unfinished, and the question that it makes. The
+// signs aren't part of a form, so that replacing one can't lose them.
 import time { Date, TimeOfDay }
 import ./clock { Stay, date_at, day_length, hour, longest_stay, minute_at, time_at }
 import ./lot { Lot }
@@ -26,18 +27,11 @@ pub type Mistake = no_arrival | no_return | a_day_behind | return_first | too_lo
 
 pub type Reading = asks(Question) | mistake(Mistake)
 
-pub data Form {
-  lot: Lot,
-  permit: Permit,
-  survey: Survey = Survey {},
-  arrival: Arrival = :now,
-  back: Return = :after(2 * hour),
-}
+pub data Form { lot: Lot, permit: Permit, arrival: Arrival = :now, back: Return = :after(2 * hour) }
 
 pub fn Form.asking(question: Question) -> Form {
   Form {
     lot: question.lot,
-    survey: question.survey,
     permit: question.permit,
     arrival: :at(Entry.of(question.stay.arrive)),
     back: :at(Entry.of(question.stay.back)),
@@ -61,15 +55,19 @@ pub fn Form.return_entry(self, now: Int) -> Entry {
 
 // Asks about another day, at the same time of day and for as long.
 pub fn Form.move_to_day(edit self, day: Int, now: Int) {
-  if @read(now) is :asks(question) { @back = :after(question.stay.back - question.stay.arrive) }
+  // Only the times matter here, so any signs will do.
+  if @read(Survey {}, now) is :asks(question) {
+    @back = :after(question.stay.back - question.stay.arrive)
+  }
+
   @arrival = :at(Entry { ..@arrival_entry(now), date: date_at(day * day_length) })
 }
 
 // An unfinished form asks nothing, so that no answer is given for times that aren't the driver's.
-pub fn Form.read(self, now: Int) -> Reading {
+pub fn Form.read(self, survey: Survey, now: Int) -> Reading {
   claim if result is :asks(question) {
     question.lot == @lot
-      and question.survey == @survey
+      and question.survey == survey
       and question.permit == @permit
       and @arrival_entry(now).minute() == question.stay.arrive
       and @return_entry(now).minute() == question.stay.back
@@ -82,5 +80,5 @@ pub fn Form.read(self, now: Int) -> Reading {
   if back > arrive + longest_stay { return :mistake(:too_long) }
 
   stay = Stay { arrive, back }
-  :asks(Question { lot: @lot, survey: @survey, permit: @permit, stay })
+  :asks(Question { lot: @lot, survey, permit: @permit, stay })
 }

@@ -38,7 +38,7 @@ pub view Pole() {
 
 // A sign that's been missed can turn a tow into a yes, so the driver is asked to look again.
 view MissingSigns() {
-  live missing = asked.form.survey.missing(asked.form.lot)
+  live missing = asked.survey.missing(asked.form.lot)
 
   if not @missing.is_empty() {
     <div class="missing">

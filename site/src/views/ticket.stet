@@ -30,7 +30,7 @@ pub view ParkButton(advice: Advice) {
 pub view Ticket(question: Question) {
   live verdict = question.answer()
   live deadline = @verdict.last_minute(question.stay.back) else question.stay.arrive
-  live is_late = now.minute > @deadline
+  live is_late = @verdict.has_run_out(question.stay.back, now.minute)
 
   <section
     id="ticket"
