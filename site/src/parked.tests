@@ -1,5 +1,6 @@
 // A driver parks, and then does things in any order, in two tabs. She keeps her own notes of each
 // pole, and after every step the page has to agree with them.
+import random
 import test_tabs { BrowserTab, css, open_tab, wait }
 import ./driver {
   hang_notice, open_at, open_example, pole, take_notice_down, ticket, toggle_sign, verdict_on,
@@ -48,7 +49,13 @@ type Step =
   | switch_tabs
   | let_time_pass
 
-type Steps = List<Step> where 8 <= it.size <= 20
+const every_step: List<Step> = Place.all.map(it => Step.choose(it))
+  + Tick.all.map(it => Step.toggle(it))
+  + Notice.all.map(it => Step.hang(it))
+  + [
+    :change_permit, :change_return, :take_down, :park, :show_stay, :leave, :try_example,
+    :leave_example, :reload, :switch_tabs, :let_time_pass,
+  ]
 
 data Notes { survey: Survey = Survey {}, car: Question? = none, now: Int }
 
@@ -154,8 +161,13 @@ fn Notes.check_answers(self, tab: BrowserTab) {
   }
 }
 
-test "the countdown and the answers follow the signs that she has entered" (steps: Steps) {
+// A page is too slow for hundreds of generated lists, so each session shuffles every step, twice.
+test "the countdown and the answers follow the signs that she has entered" {
   set_time_limit(120s)
+  var rng = random.new(each(0..8))
+  var steps = every_step + every_step + [:park, :park, :park]  // She's parked for most of it.
+  rng.shuffle(edit steps)
+
   var tabs: List<BrowserTab> = [open_at("2027-03-09 08:00"), open_tab("/")]
   var notes = Notes { now: at("2027-03-09 08:00") }
   wait(1s)
