@@ -84,7 +84,8 @@ pub fn leave_examples() {
 }
 
 pub fn park() {
-  saved.set_parked(@question.map(it => Question { ..it, survey: entered.survey }))
+  shown = @question else return
+  saved.park(Question { ..shown, survey: entered.survey })
   show_parked()
 }
 
@@ -96,7 +97,7 @@ pub fn show_parked() {
 
 pub fn drive_away() {
   if @question == saved.parked { @form = Form { lot: @form.lot, permit: @form.permit } }
-  saved.set_parked(none)
+  saved.drive_away()
 }
 
 pub fn return_a_day_later() {

@@ -8,24 +8,33 @@ import ./saved
 
 pub live survey = saved.parked?.survey else @in_tab
 
-// What's used while there's no car to save them with.
-var in_tab = Survey {}
+// `in_tab` is what this tab has when there's no car, and `shared` is what it last saw with one.
+// They differ by the changes that haven't been saved with a car yet.
+var in_tab = saved.parked?.survey else Survey {}
+var shared = @in_tab
 
 pub fn set_seen(lot: Lot, plate: Plate, is_seen: Bool) {
-  @in_tab = @survey
   @in_tab.set_seen(lot, plate, is_seen)
-  saved.set_survey(@in_tab)
+  share_with_car()
 }
 
 pub fn set_notice(lot: Lot, notice: Span?) {
-  @in_tab = @survey
   @in_tab.set_notice(lot, notice)
-  saved.set_survey(@in_tab)
+  share_with_car()
 }
 
-// The signs stay when the car leaves, whichever tab says that it has.
+// Any tab may park the car, change its signs or drive it away, and none of that loses a sign.
 task follow_car {
   restart on saved.parked
 
-  @in_tab = @survey
+  share_with_car()
+}
+
+fn share_with_car() {
+  if saved.parked is none { return }
+  if @in_tab != @survey { saved.merge_signs(@shared, @in_tab) }
+  if saved.parked is some(car) {
+    @in_tab = car.survey
+    @shared = car.survey
+  }
 }

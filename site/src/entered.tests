@@ -1,4 +1,4 @@
-import test_tabs { BrowserTab, css, wait }
+import test_tabs { BrowserTab, css, open_blank_tab, open_tab, wait }
 import ./driver {
   hang_notice, open_at, open_example, pole, take_notice_down, ticket, toggle_sign, verdict_on,
 }
@@ -132,4 +132,61 @@ test "signs still count when the browser can't save them" {
   hang_notice(tab, "19:00", "23:00")
   toggle_sign(tab, "Sweeping")
   expect verdict_on(tab) == "Move by 6:59 PM today" and ticket(tab) == cut_short
+}
+
+test "what two tabs had before the car was parked is all kept" {
+  (first, second) = (open_at("2027-03-09 18:00"), open_tab("/"))
+  toggle_sign(first, "Sweeping")
+  toggle_sign(second, "Game days")
+  hang_notice(second, "19:00", "23:00")
+  first.click("I've parked here")
+  for tab in [first, second] {
+    expect ticket(tab) == cut_short
+    expect pole(tab) == ["Paper notice", "Commuter permits", "Evenings", "Sweeping"]
+  }
+}
+
+test "two tabs' notices on one pole become one that covers both" {
+  (first, second) = (open_at("2027-03-09 18:00"), open_tab("/"))
+  hang_notice(first, "21:00", "23:00")
+  hang_notice(second, "19:00", "20:00")
+  first.click("I've parked here")
+  expect ticket(first) == cut_short
+  expect second.texts(css(".decides .when")) == ["Tue, Mar 9", "7:00 PM – 11:00 PM"]
+}
+
+test "a notice from the last stay counts in the next, unless it's been taken down" {
+  first = park_in_stadium()
+  hang_notice(first, "19:00", "23:00")
+  first.click("I've left")
+  second = open_tab("/")
+  second.click("I've parked here")
+  expect ticket(second) == cut_short
+
+  second.click("I've left")
+  take_notice_down(second)
+  second.click("I've parked here")
+  expect ticket(first) == whole_stay and ticket(second) == whole_stay
+}
+
+test "a tab that hasn't yet heard of a notice doesn't save over it" {
+  tab = park_in_stadium()
+  plain = tab.stored(:local, "parking")
+  hang_notice(tab, "19:00", "23:00")
+  with_notice = tab.stored(:local, "parking")
+  other = open_blank_tab(browser: "other")
+  other.store(:local, "parking", plain)
+  other.visit("/")
+  other.store(:local, "parking", with_notice, is_heard: false)
+  expect ticket(other) == whole_stay
+
+  if each(true, false) {
+    toggle_sign(other, "Sweeping")
+  } else {
+    other.click("4 hr")
+    other.click("Track this stay instead")
+  }
+
+  other.reload()
+  expect ticket(other) == cut_short
 }

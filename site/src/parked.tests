@@ -118,7 +118,10 @@ fn Notes.take_step(edit self, step: Step, edit tabs: List<BrowserTab>) {
     :leave_example => _ = click_if_shown(tab, "Back to my own stay")
     :reload => {
       tab.reload()
-      if @car is none { @survey = Survey {} }
+      if @car is none {
+        tabs[1].reload()  // Otherwise it would keep its signs, and bring them to the next stay.
+        @survey = Survey {}
+      }
     }
 
     // With no car parked, each tab has signs of its own.

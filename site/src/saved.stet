@@ -17,10 +17,13 @@ pub live parked = @slot.value.parked
 
 pub fn set_permit(chosen: Permit) { @slot.change(it => it.permit = chosen) }
 
-pub fn set_parked(question: Question?) { @slot.change(it => it.parked = copy question) }
+// If a car is parked already, its signs stay, since another tab may just have added to them.
+pub fn park(question: Question) {
+  @slot.change(it => it.parked = Question { ..question, survey: it.parked?.survey else question.survey })
+}
 
-// With no car parked, this saves nothing.
-pub fn set_survey(survey: Survey) {
-  if @parked is none { return }
-  @slot.change(it => if edit it.parked is some(car) { car.survey = copy survey })
+pub fn drive_away() { @slot.change(it => it.parked = none) }
+
+pub fn merge_signs(before: Survey, after: Survey) {
+  @slot.change(it => if edit it.parked is some(car) { car.survey.merge(before, after) })
 }

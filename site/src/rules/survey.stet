@@ -24,6 +24,49 @@ pub fn Survey.set_notice(edit self, lot: Lot, notice: Span?) {
   @seen[lot] = Sighting { ..@at(lot), notice }
 }
 
+// Takes in the changes by which another tab turned `before` into `after`.
+pub fn Survey.merge(edit self, before: Survey, after: Survey) {
+  for lot, sighting in after.seen {
+    @seen[lot] = if @seen.has(lot) { @at(lot).merged(before.at(lot), sighting) } else { sighting }
+  }
+}
+
+fn Sighting.merged(self, before: Sighting, after: Sighting) -> Sighting {
+  // What only one side has changed is as that side left it.
+  claim every plate in Plate.all {
+    if @plates.has(plate) == before.plates.has(plate) {
+      result.plates.has(plate) == after.plates.has(plate)
+    } else {
+      result.plates.has(plate) == @plates.has(plate)
+    }
+  }
+
+  claim if @notice == before.notice { result.notice == after.notice }
+  claim if after.notice == before.notice { result.notice == @notice }
+
+  // No minute of a new notice is lost, whichever side hung it.
+  claim every side in [self, after] {
+    if side.notice != before.notice and side.notice is some(hung) {
+      result.notice is some(kept) and kept.from <= hung.from and hung.until <= kept.until
+    }
+  }
+
+  plates = Plate.all.filter(it => {
+    if after.plates.has(it) == before.plates.has(it) { @plates.has(it) } else { after.plates.has(it) }
+  })
+
+  if @notice == before.notice { return Sighting { plates, notice: after.notice } }
+  if after.notice == before.notice { return Sighting { plates, notice: @notice } }
+
+  // A pole has room for one notice, so two become one that covers both.
+  notice = match (@notice, after.notice) {
+    (some(a), some(b)) => some(Span { from: min(a.from, b.from), until: max(a.until, b.until) })
+    (only, none) | (none, only) => only
+  }
+
+  Sighting { plates, notice }
+}
+
 // The lot's usual signs that the driver says she doesn't see.
 pub fn Survey.missing(self, lot: Lot) -> List<Plate> {
   usual_plates(lot).filter(plate => not @at(lot).plates.has(plate))
