@@ -38,7 +38,19 @@ SPEC.md leaves these open, so they're this page's own decisions.
 - A driver holds one permit, and a stay lasts at most seven days.
 - Campus time is your device's wall clock. When the clocks change, lengths and prices still go by
   their faces, and only the countdown allows for the hour.
-- The browser keeps your permit and your parked stay. Other changes to the signs last until a reload.
+
+## While your car is parked
+
+- The countdown follows the signs and the notice that you've entered for its lot, as soon as you
+  change them. Its lot, permit and times stay as they were. If they forbid even the minute of your
+  arrival, it says "Time's up" at once.
+- The browser keeps your permit, your parked stay and all that you've entered about every pole, even
+  once you're overdue. With no car parked, changes to the signs last until that tab is reloaded.
+- An example has signs of its own. Its answers don't use yours, and changing them doesn't touch
+  yours. If you track a stay from inside one, it's read under your own signs.
+- All tabs share the car's signs, and what another open tab had before you parked is added to them.
+  If two tabs hung a notice on one pole, it runs from the earlier closing to the later opening. What
+  a tab has left from an earlier stay counts only for lots that the new stay hasn't described.
 
 ## What's proved
 
@@ -57,6 +69,9 @@ them.
 - **Every alternative allows the rest of the stay,** from the move-by time to the return, and isn't
   closed for any of it. Getting there later is allowed too. The search misses no such lot, and gives
   the nearest first. The page shows only the first few.
+- **"Time's up" comes exactly when** you're overdue, or some minute since you arrived wasn't allowed,
+  so it always comes while the lot is closed. That the page gives this rule your latest signs is only
+  tested.
 
 The claims are about calls that return, and don't say that the page never panics.
 
@@ -66,7 +81,10 @@ The claims are about calls that return, and don't say that the page never panics
   price. The answers are compared with a separate model, a warden who knows each sign by heart.
 - Which sign is lit for a yes or a payment, and the order of the ranks below a closure.
 - Reading dates and times from the fields, and all that the page says and draws: the sentences, the
-  lettering, the map, the chart, the countdown and the calendar file.
+  lettering, the map, the chart, the time left on the countdown and the calendar file.
+- That the signs you've entered are kept, and that the countdown, the answer and the offers follow
+  them. Shuffled sessions in two tabs are compared with a driver's own notes. Of merging two tabs'
+  signs, only the rule for a single pole has claims.
 
 ## The code
 
@@ -74,7 +92,8 @@ The claims are about calls that return, and don't say that the page never panics
   and `alternatives`, in that order.
 - [site/src/words](site/src/words) puts their results into English, and
   [site/src/views](site/src/views) draws them.
-- `asked`, `now` and `saved`, in [site/src](site/src), hold the state. The page tests are beside them.
+- `asked`, `entered`, `now` and `saved`, in [site/src](site/src), hold the state. The page tests are
+  beside them.
 
 It uses Stet's look, dialogs, menus, tooltips, icons and data table. It leaves extra/zoomable, since
 the whole map fits a phone and dragging it would get in the way of scrolling. It leaves toasts, since
