@@ -1,6 +1,7 @@
 import test_tabs { BrowserTab, css, open_blank_tab, open_tab, wait }
 import ./driver {
-  hang_notice, open_at, open_example, pole, take_notice_down, ticket, toggle_sign, verdict_on,
+  enter, hang_notice, open_at, open_example, pole, take_notice_down, ticket, toggle_sign,
+  verdict_on,
 }
 
 with test_tabs
@@ -189,4 +190,16 @@ test "a tab that hasn't yet heard of a notice doesn't save over it" {
 
   other.reload()
   expect ticket(other) == cut_short
+}
+
+test "signs are put back in one press, on the longest stay" {
+  tab = open_at("2027-03-09 18:00")
+  for title in ["Commuter permits", "Game days"] { toggle_sign(tab, title) }
+  enter(tab, "Return", "2027-03-16 18:00")
+  tab.click("I've parked here")
+  expect ticket(tab)[0] == "7 days left"
+  tab.click("Put back")
+  expect pole(tab) == ["Commuter permits", "Evenings", "Game days"]
+  expect ticket(tab)
+    == ["12 hr 59 min left", "Your car is in the Stadium lot. Move it by 6:59 AM tomorrow."]
 }
