@@ -19,7 +19,10 @@ pub fn set_permit(chosen: Permit) { @slot.change(it => it.permit = chosen) }
 
 // If a car is parked already, its signs stay, since another tab may just have added to them.
 pub fn park(question: Question) {
-  @slot.change(it => it.parked = Question { ..question, survey: it.parked?.survey else question.survey })
+  @slot.change(it => it.parked = Question {
+    ..question,
+    survey: it.parked?.survey else question.survey,
+  })
 }
 
 pub fn drive_away() { @slot.change(it => it.parked = none) }

@@ -52,7 +52,11 @@ fn Sighting.merged(self, before: Sighting, after: Sighting) -> Sighting {
   }
 
   plates = Plate.all.filter(it => {
-    if after.plates.has(it) == before.plates.has(it) { @plates.has(it) } else { after.plates.has(it) }
+    if after.plates.has(it) == before.plates.has(it) {
+      @plates.has(it)
+    } else {
+      after.plates.has(it)
+    }
   })
 
   if @notice == before.notice { return Sighting { plates, notice: after.notice } }
