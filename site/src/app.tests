@@ -1,5 +1,5 @@
-import test_tabs { css, open_blank_tab, role, wait }
-import ./driver { enter, open_at, verdict_on, start_at }
+import test_tabs { css, role, wait }
+import ./driver { enter, open_at, open_in_chicago, verdict_on }
 
 with test_tabs
 
@@ -42,10 +42,7 @@ test "the clock is right when the page comes back from a pocket" {
 }
 
 test "now is the time on the driver's own clock" {
-  start_at("2027-03-13 02:30")
-  tab = open_blank_tab()
-  tab.set_time_zone("America/Chicago")
-  tab.visit("/")
+  tab = open_in_chicago("2027-03-13 02:30")
   expect (tab.value("Arrival date"), tab.value("Arrival time")) == ("2027-03-12", "20:30")
 }
 

@@ -1,17 +1,26 @@
 // Steps that the page tests share. The tests' clock starts on Monday, March 1, 2027. That month has
 // games on the 3rd, the 13th and the 27th.
 import tasks
-import test_tabs { BrowserTab, css, open_tab }
+import test_tabs { BrowserTab, css, open_blank_tab, open_tab }
 import ./rules/clock { at }
 
 // Sets the clock, before any tab is open.
-pub fn start_at(when: Str) {
+fn start_at(when: Str) {
   _ = tasks.sleep(Moment.from_ms(at(when) * 60_000) - Clock.now())
 }
 
 pub fn open_at(when: Str) -> BrowserTab {
   start_at(when)
   open_tab("/")
+}
+
+// `when` is in UTC.
+pub fn open_in_chicago(when: Str) -> BrowserTab {
+  start_at(when)
+  tab = open_blank_tab()
+  tab.set_time_zone("America/Chicago")
+  tab.visit("/")
+  tab
 }
 
 pub fn enter(tab: BrowserTab, name: Str, when: Str) {

@@ -1,19 +1,14 @@
 // The campus clock, which is taken to show what the device's does.
 import locale
-import ./rules/clock { date_at, time_at }
+import ./rules/zone { Zone, zone_from }
 
-pub var moment = Clock.now()
-pub live minute = campus_minute(@moment)
+var moment = Clock.now()
+pub live instant = @moment.ms().floor_div(60_000)
+pub live zone = device_zone(@instant)
+pub live minute = @zone.face(@instant)
 
-fn campus_minute(at: Moment) -> Int {
-  local = at + (locale.utc_offset(at) else 0s)
-  local.ms().floor_div(60_000)
-}
-
-// On the night that the clocks change, this differs from what their faces would say.
-pub fn minutes_until(later: Int) -> Int {
-  at = locale.moment_at(date_at(later), time_at(later)) else return later - @minute
-  max(0, (at - @moment).ms().ceil_div(60_000))
+fn device_zone(start: Int) -> Zone {
+  zone_from(start, at => (locale.utc_offset(Moment.from_ms(at * 60_000)) else 0s).ms() / 60_000)
 }
 
 task tick {

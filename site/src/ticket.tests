@@ -1,5 +1,5 @@
-import test_tabs { css, open_blank_tab, open_tab, wait }
-import ./driver { enter, open_at, start_at, ticket, verdict_on }
+import test_tabs { css, open_tab, wait }
+import ./driver { enter, open_at, open_in_chicago, ticket, verdict_on }
 
 with test_tabs
 
@@ -78,13 +78,29 @@ test "two tabs share one ticket" {
 }
 
 test "the countdown loses an hour on the night that the clocks go forward" {
-  start_at("2027-03-14 05:00")  // It's 11 PM in Chicago.
-  tab = open_blank_tab()
-  tab.set_time_zone("America/Chicago")
-  tab.visit("/")
+  tab = open_in_chicago("2027-03-14 05:00")  // It's 11 PM there.
   enter(tab, "Return", "2027-03-14 06:00")
   tab.click("I've parked here")
   expect ticket(tab)[0] == "6 hr left"
+}
+
+test "a move-by time that the clocks skip leaves only the minutes until they do" {
+  tab = open_in_chicago("2027-03-14 07:30")  // It's 1:30 AM there, and 3:00 follows 1:59.
+  tab.click("Library")
+  tab.click("I've parked here")
+  expect ticket(tab) == ["29 min left", "Your car is in the Library lot. Move it by 2:59 AM today."]
+  wait(29m + 1s)
+  expect ticket(tab)[0] == "0 min left"
+  wait(1m)
+  expect ticket(tab)[0] == "Time's up"
+}
+
+test "the countdown runs in the hour that the clocks repeat" {
+  tab = open_in_chicago(each("2027-11-07 06:10", "2027-11-07 07:10"))  // Both are 1:10 AM there.
+  tab.click("30 min")
+  tab.click("I've parked here")
+  expect ticket(tab)
+    == ["30 min left", "Your car is in the Stadium lot. You're due back at 1:40 AM today."]
 }
 
 test "a stay is still tracked when the browser can't save it" {

@@ -60,18 +60,6 @@ pub fn Question.answer(self) -> Verdict {
   judge(@car(), @stay.back)
 }
 
-pub proof fn countdown_ends_in_time(question: Question, now: Int) {
-  require question.stay.arrive <= now
-
-  spec is_late = question.answer().has_run_out(question.stay.back, now)
-
-  // It runs for as long as she isn't overdue and every minute so far has been allowed.
-  claim is_late == not (now <= question.stay.back and may_stay(question.car(), now))
-
-  // It never shows time left in a lot that's closed.
-  claim if is_shut(question.lot, question.survey, now) { is_late }
-}
-
 pub fn Question.in_lot(self, lot: Lot, stay: Stay) -> Question {
   claim result.lot == lot
     and result.stay == stay

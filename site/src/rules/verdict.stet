@@ -120,12 +120,6 @@ pub fn Verdict.last_minute(self, back: Int) -> Int? {
   }
 }
 
-// Whether the car should be gone by the minute `now`. A no leaves it no time at all.
-pub fn Verdict.has_run_out(self, back: Int, now: Int) -> Bool {
-  last = @last_minute(back) else return true
-  now > last
-}
-
 pub fn Verdict.bill(self) -> Bill? {
   match self {
     :pay(bill) => bill

@@ -4,6 +4,7 @@ import icons { Icon }
 import ../asked
 import ../now
 import ../rules/advice { Advice }
+import ../rules/countdown { minutes_left }
 import ../rules/question { Question }
 import ../rules/verdict { Verdict }
 import ../saved
@@ -30,7 +31,8 @@ pub view ParkButton(advice: Advice) {
 pub view Ticket(question: Question) {
   live verdict = question.answer()
   live deadline = @verdict.last_minute(question.stay.back) else question.stay.arrive
-  live is_late = @verdict.has_run_out(question.stay.back, now.minute)
+  live left = minutes_left(@verdict, question.stay.back, now.zone, now.instant)
+  live is_late = @left is none
 
   <section
     id="ticket"
@@ -39,7 +41,7 @@ pub view Ticket(question: Question) {
     tabindex="-1"
   >
     <b>
-      if @is_late { "Time's up" } else { "{length_text(now.minutes_until(@deadline))} left" }
+      if @left is some(left) { "{length_text(left)} left" } else { "Time's up" }
     </b>
     <p>
       "Your car is in the {question.lot.title} lot. "

@@ -1,0 +1,41 @@
+// The time that's left to a parked car.
+import ./question { Question, is_shut }
+import ./verdict { Verdict, may_stay }
+import ./zone { Zone }
+
+// How many real minutes the car has after the instant `now`, or none once its time is up. A no
+// leaves it no time at all.
+pub fn minutes_left(verdict: Verdict, back: Int, zone: Zone, now: Int) -> Int? {
+  deadline = try verdict.last_minute(back)
+  if zone.face(now) > deadline { return none }
+  zone.first_past(deadline, now) - 1 - now
+}
+
+// Whether she isn't overdue at this minute, and every minute so far has been allowed.
+spec fn is_in_time(question: Question, minute: Int) -> Bool {
+  minute <= question.stay.back and may_stay(question.car(), minute)
+}
+
+pub proof fn countdown_ends_in_time(question: Question, zone: Zone, now: Int) {
+  require question.stay.arrive <= zone.face(now)
+
+  spec left = minutes_left(question.answer(), question.stay.back, zone, now)
+
+  claim (left is not none) == is_in_time(question, zone.face(now))
+
+  // She has every minute that it shows, and not one more, even if the clocks change meanwhile.
+  claim if left is some(minutes) {
+    minutes >= 0
+      and not is_in_time(question, zone.face(now + minutes + 1))
+      and every instant in now..=now + minutes { is_in_time(question, zone.face(instant)) }
+  }
+
+  // A driver who trusts it is never in a lot that's closed. When the clocks go back, they may
+  // show a time before her arrival, and that's no part of the stay.
+  claim if left is some(minutes) {
+    every instant in now..=now + minutes {
+      zone.face(instant) < question.stay.arrive
+        or not is_shut(question.lot, question.survey, zone.face(instant))
+    }
+  }
+}

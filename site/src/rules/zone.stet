@@ -1,0 +1,39 @@
+// How the clock on the wall follows real time. An instant is a count of minutes since 1970 began in
+// UTC. Instants are never skipped or repeated, as the minutes on a clock's face are twice a year.
+import time { Offset }
+import ./clock { day_length, longest_stay }
+
+// The clock is `before` minutes ahead of UTC until the instant `change`, and `after` from then on.
+pub data Zone { before: Offset, change: Int, after: Offset }
+
+// This is time enough for any stay, and too little for the clocks to change twice.
+const reach = longest_stay + day_length
+
+// The zone over the days that follow `start`. `offset_at` says how far ahead the clock is.
+pub fn zone_from(start: Int, offset_at: fn(Int) -> Int) -> Zone {
+  (before, after) = (offset_at(start), offset_at(start + reach))
+  var unchanged = start, changed = start + reach
+  while before != after and changed - unchanged > 1 {
+    middle = unchanged + (changed - unchanged) / 2
+    if offset_at(middle) == before { unchanged = middle } else { changed = middle }
+  }
+
+  Zone { before, change: changed, after }
+}
+
+// The campus minute that the clock shows at this instant.
+pub fn Zone.face(self, instant: Int) -> Int {
+  instant + if instant < @change { @before } else { @after }
+}
+
+// The first instant after `start` at which the clock shows a time that's past `deadline`.
+pub fn Zone.first_past(self, deadline: Int, start: Int) -> Int {
+  require @face(start) <= deadline
+
+  claim start < result and @face(result) > deadline
+  claim every instant in start..result { @face(instant) <= deadline }
+
+  if_unchanged = deadline + 1 - @before
+  if start < @change and if_unchanged < @change { return if_unchanged }
+  max(deadline + 1 - @after, @change)
+}
