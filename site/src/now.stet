@@ -1,11 +1,15 @@
 // The campus clock, which is taken to show what the device's does.
 import locale
+import ./rules/clock { day_length }
 import ./rules/zone { Zone, zone_from }
 
 var moment = Clock.now()
 pub live instant = @moment.ms().floor_div(60_000)
 pub live zone = device_zone(@instant)
 pub live minute = @zone.face(@instant)
+
+// The zone on either side of a campus minute, however far off that is.
+pub fn zone_around(campus_minute: Int) -> Zone { device_zone(campus_minute - day_length) }
 
 fn device_zone(start: Int) -> Zone {
   zone_from(start, at => (locale.utc_offset(Moment.from_ms(at * 60_000)) else 0s).ms() / 60_000)

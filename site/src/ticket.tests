@@ -111,18 +111,3 @@ test "a stay is still tracked when the browser can't save it" {
   wait(5m)
   expect verdict_on(tab) == "Move by 10:30 AM today"
 }
-
-test "a move-by time can be put in a calendar" {
-  tab = open_at("2027-03-12 18:00")
-  expect not tab.is_visible("Add to my calendar")
-  tab.click("14 hr")
-  tab.click("Add to my calendar")
-  [file] = tab.downloads() else panic("there should be one download")
-  expect file.name == "move-your-car.ics"
-  expect file.body.utf8_lossy().split_text("\r\n").list()[5..9] == [
-    "DTSTAMP:20270312T180000Z",
-    "DTSTART:20270313T055900",
-    "SUMMARY:Move your car from the Stadium lot by 5:59 AM",
-    "DESCRIPTION:The Garage lot will take it from then.",
-  ]
-}

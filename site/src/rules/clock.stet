@@ -26,9 +26,15 @@ pub fn minute_at(date: Date, of_day: TimeOfDay) -> Int {
   date.day_number() * day_length + of_day.hour * hour + of_day.minute
 }
 
-pub fn date_at(minute: Int) -> Date { Date.from_day_number(day_of(minute)) }
+pub fn date_at(minute: Int) -> Date {
+  claim result.day_number() == day_of(minute)
+
+  Date.from_day_number(day_of(minute))
+}
 
 pub fn time_at(minute: Int) -> TimeOfDay {
+  claim result.hour * hour + result.minute == minute.floor_mod(day_length)
+
   TimeOfDay.from_ms_since_midnight(minute.floor_mod(day_length) * 60_000)
 }
 

@@ -6,7 +6,8 @@ import ../words/reminder { reminder }
 
 pub view ReminderButton(advice: Advice) {
   fn download(move_by: Int) {
-    text = reminder(advice.question.lot, move_by, advice.for_the_rest.first(), Clock.now())
+    (zone, next) = (now.zone_around(move_by), advice.for_the_rest.first())
+    text = reminder(advice.question.lot, move_by, zone, next, Clock.now())
     Files.download(File([text], "move-your-car.ics"))
   }
 

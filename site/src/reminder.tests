@@ -1,0 +1,56 @@
+import test_tabs { BrowserTab, wait }
+import ./driver { enter, open_at, open_in_chicago }
+
+with test_tabs
+
+fn download(tab: BrowserTab) -> List<Text> {
+  tab.click("Add to my calendar")
+  [file] = tab.downloads() else panic("there should be one download")
+  expect file.name == "move-your-car.ics"
+  file.body.utf8_lossy().split_text("\r\n").list().map(line => Text(line))
+}
+
+test "a move-by time can be put in a calendar" {
+  tab = open_at("2027-03-12 18:00")
+  expect not tab.is_visible("Add to my calendar")
+  tab.click("14 hr")
+  expect download(tab) == [
+    "BEGIN:VCALENDAR",
+    "VERSION:2.0",
+    "PRODID:-//Can I Park Here Now//EN",
+    "BEGIN:VEVENT",
+    "UID:can-i-park-here-now-stadium-30081959",
+    "DTSTAMP:20270312T180000Z",
+    "DTSTART:20270313T055900",
+    "SUMMARY:Move your car from the Stadium lot by 5:59 AM",
+    "DESCRIPTION:The Garage lot will take it from then.",
+    "BEGIN:VALARM",
+    "ACTION:DISPLAY",
+    "DESCRIPTION:Move your car",
+    "TRIGGER:-PT15M",
+    "END:VALARM",
+    "END:VEVENT",
+    "END:VCALENDAR",
+    "",
+  ]
+}
+
+test "a reminder for a time that the clocks skip is set for the minute before they do" {
+  // It's asked for on the night, or weeks ahead.
+  tab = open_in_chicago(each("2027-03-14 05:00", "2027-03-01 18:00"))
+  tab.click("Library")
+  enter(tab, "Arrival", "2027-03-13 23:00")
+  tab.click("14 hr")
+  expect download(tab)[6..8]
+    == ["DTSTART:20270314T015900", "SUMMARY:Move your car from the Library lot by 1:59 AM"]
+}
+
+test "no reminder is offered once the move-by time has come" {
+  tab = open_at("2027-03-09 10:00")
+  tab.click("Bookstore")
+  tab.click("I've parked here")
+  wait(29m + 1s)
+  expect tab.is_visible("Add to my calendar")
+  wait(1m)
+  expect not tab.is_visible("Add to my calendar")
+}
