@@ -1,6 +1,6 @@
 import widgets/tooltips
 import ./asked
-import ./now
+import ./now { DeviceClock, RealClock }
 import ./saved
 import ./views/answer { Answer }
 import ./views/answer_bar { AnswerBar }
@@ -15,6 +15,8 @@ import ./views/ticket { Ticket }
 import ./views/timeline { Timeline }
 import ./views/when { WhenPicker }
 import ./words/times { clock_text, date_text }
+
+with DeviceClock = RealClock {}
 
 view Page() {
   <header class="top">

@@ -3,7 +3,18 @@ import locale
 import ./rules/clock { day_length }
 import ./rules/zone { Zone, zone_from }
 
-var moment = Clock.now()
+// The time goes on while a phone sleeps, and its timers don't. A test's own Clock can't do that.
+pub port DeviceClock {
+  now() -> Moment
+}
+
+pub data RealClock {}
+
+pub RealClock is DeviceClock {
+  fn now(self) -> Moment { Clock.now() }
+}
+
+var moment = DeviceClock.now()
 pub live instant = @moment.ms().floor_div(60_000)
 pub live zone = device_zone(@instant)
 pub live minute = @zone.face(@instant)
@@ -16,9 +27,11 @@ fn device_zone(start: Int) -> Zone {
 }
 
 task tick {
+  restart on @moment  // A wait that began before a phone slept would end late.
+
   loop {
-    await sleep(Duration.from_ms(60_000 - Clock.now().ms().floor_mod(60_000)))
-    @moment = Clock.now()
+    await sleep(Duration.from_ms(60_000 - DeviceClock.now().ms().floor_mod(60_000)))
+    @moment = DeviceClock.now()
   }
 }
 
@@ -26,6 +39,6 @@ task tick {
 task catch_up {
   loop {
     await Window.wait_for(["visibilitychange", "focus"])
-    @moment = Clock.now()
+    @moment = DeviceClock.now()
   }
 }
