@@ -28,6 +28,25 @@ pub spec fn is_allowed(car: Parked, minute: Int) -> Bool {
   every sign in car.signs { not breaks(car, sign, minute) }
 }
 
+// Whether `sign` comes before `other` in README.md's order. It doesn't use `rank`, so that a slip
+// there can't change the claims too.
+spec fn outranks(sign: Sign, other: Sign) -> Bool {
+  match sign.rule {
+    :closed => other.rule is not :closed
+    :no_parking => other.rule is :game_pass_only | :permits_only(_) | :time_limit(_, _)
+    :game_pass_only => other.rule is :permits_only(_) | :time_limit(_, _)
+    :permits_only(_) => other.rule is :time_limit(_, _)
+    :time_limit(_, _) | :no_permit_needed | :meter(_, _) => false
+  }
+}
+
+// Whether `sign` forbids this minute, and no sign that outranks it does.
+pub spec fn decides(car: Parked, sign: Sign, minute: Int) -> Bool {
+  car.signs.has(sign)
+    and breaks(car, sign, minute)
+    and every other in car.signs { not (breaks(car, other, minute) and outranks(other, sign)) }
+}
+
 pub spec fn is_metered(car: Parked, minute: Int) -> Bool {
   any sign in car.signs {
     sign.rule is :meter(_, exempt) and not exempt.has(car.permit) and sign.schedule.covers(minute)
@@ -75,11 +94,7 @@ fn Parked.has_overstayed(self, sign: Sign, minute: Int) -> Bool {
 // The highest-ranking sign that forbids this minute, if any does.
 pub fn Parked.blocker(self, minute: Int) -> Sign? {
   claim (result is none) == is_allowed(self, minute)
-  claim if result is some(sign) {
-    @signs.has(sign) and breaks(self, sign, minute) and every other in @signs {
-      if breaks(self, other, minute) { rank(other.rule) <= rank(sign.rule) }
-    }
-  }
+  claim if result is some(sign) { decides(self, sign, minute) }
 
   var found: Sign? = none
   for sign in @signs {

@@ -43,6 +43,26 @@ test "a closure decides, wherever it hangs on the pole" (permit: Permit, place: 
   expect car.blocker(noon) == closure
 }
 
+// At 10:01 on this Saturday, which has a game, each of these forbids a visitor who came at 9:00.
+const by_rank: List<Sign> = [
+  closure_sign("Burst pipe", Span { from: at("2027-01-09 10:00"), until: at("2027-01-09 11:00") }),
+  Sign { ..Plate.commuters.sign(), rule: :no_parking },
+  Plate.game_days.sign(),
+  Plate.commuters.sign(),
+  Plate.half_hour.sign(),
+]
+
+test "of two signs that forbid a minute, the higher decides, whichever hangs on top" {
+  higher = each(0..by_rank.size)
+  for lower in by_rank[higher + 1..] {
+    for signs in [[by_rank[higher], lower], [lower, by_rank[higher]]] {
+      car = Parked { signs, permit: :visitor, since: at("2027-01-09 09:00") }
+      expect effects(car, "2027-01-09 10:01") == [:forbids, :forbids]
+      expect car.blocker(at("2027-01-09 10:01")) == by_rank[higher]
+    }
+  }
+}
+
 test "the dearer of two meters applies" {
   car = parked([:meter, :garage_rate], :visitor, "2027-01-08 12:00")
   expect car.rate(at("2027-01-08 19:59")) == 200

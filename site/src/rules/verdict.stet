@@ -1,7 +1,7 @@
 // Works through a stay, one minute after another, and gives the answer.
 import ./clock { hour }
-import ./pole { Parked, breaks, is_allowed, is_metered }
-import ./sign { Sign, rank }
+import ./pole { Parked, decides, is_allowed, is_metered }
+import ./sign { Sign }
 
 // The meter runs for some or all of the minutes from `from` up to `until`.
 pub data Bill { from: Int, until: Int, minutes: Int, cents: Int }
@@ -22,13 +22,6 @@ pub spec fn may_stay(car: Parked, last: Int) -> Bool {
 // Time is paid for up to the moment of leaving, so the minute `until` costs nothing.
 pub spec fn is_free(car: Parked, from: Int, until: Int) -> Bool {
   every minute in from..until { not is_metered(car, minute) }
-}
-
-// Whether `sign` forbids this minute, and no sign that outranks it does.
-spec fn decides(car: Parked, sign: Sign, minute: Int) -> Bool {
-  car.signs.has(sign) and breaks(car, sign, minute) and every other in car.signs {
-    if breaks(car, other, minute) { rank(other.rule) <= rank(sign.rule) }
-  }
 }
 
 // Whether the bill begins at the first metered minute before `leaving`, and ends after the last.
