@@ -3,7 +3,7 @@ import ./clock { Stay }
 import ./lot { Lot }
 import ./pole { Parked, breaks, is_allowed }
 import ./question { Question, is_shut }
-import ./verdict { Bill, Verdict, may_stay }
+import ./verdict { Bill, Verdict, is_owed, may_stay }
 
 pub data Alternative { key lot: Lot, stay: Stay, bill: Bill? }
 
@@ -27,6 +27,7 @@ spec fn is_valid(found: Alternative, question: Question) -> Bool {
 
   found.lot != question.lot
     and takes(found.lot, question, found.stay)
+    and is_owed(found.bill, question.in_lot(found.lot, found.stay).car(), found.stay.back)
     and every minute in found.stay.arrive..=found.stay.back {
       not is_shut(found.lot, question.survey, minute)
     }

@@ -53,6 +53,18 @@ pub spec fn is_metered(car: Parked, minute: Int) -> Bool {
   }
 }
 
+// The hourly rate that one sign asks of this car at this minute.
+pub spec fn asks(car: Parked, sign: Sign, minute: Int) -> Int {
+  match sign.rule {
+    :meter(rate, exempt) if not exempt.has(car.permit) and sign.schedule.covers(minute) => rate
+    else => 0
+  }
+}
+
+pub spec fn dearest_rate(car: Parked, minute: Int) -> Int {
+  car.signs.map(sign => asks(car, sign, minute)).max() else 0
+}
+
 // What one sign means for a car at one minute. A sign is `lifted` while another waives its permits.
 pub type Effect = idle | allows | lifted | counts | charges | forbids
 
@@ -108,6 +120,8 @@ pub fn Parked.blocker(self, minute: Int) -> Sign? {
 
 // What one sign charges for this minute, in cents an hour.
 pub fn Parked.charge(self, sign: Sign, minute: Int) -> Int {
+  claim result == asks(self, sign, minute)
+
   :meter(rate, _) = sign.rule else return 0
   if @effect(sign, minute) == :charges { rate } else { 0 }
 }
@@ -115,8 +129,15 @@ pub fn Parked.charge(self, sign: Sign, minute: Int) -> Int {
 // Nobody pays two meters for one space, so the dearest applies.
 pub fn Parked.rate(self, minute: Int) -> Int {
   claim result >= 0 and (result > 0) == is_metered(self, minute)
+  claim result == dearest_rate(self, minute)
 
   var dearest = 0
-  for sign in @signs { dearest = max(dearest, @charge(sign, minute)) }
+  for at, sign in @signs {
+    invariant dearest >= 0 and every seen in @signs[..at] { @charge(seen, minute) <= dearest }
+    invariant dearest == 0 or any seen in @signs[..at] { @charge(seen, minute) == dearest }
+
+    dearest = max(dearest, @charge(sign, minute))
+  }
+
   dearest
 }

@@ -6,7 +6,7 @@ import ./lot { Lot }
 import ./pole { Parked, is_allowed }
 import ./sign { Permit, closure_sign }
 import ./survey { Survey }
-import ./verdict { Verdict, judge, may_stay }
+import ./verdict { Verdict, is_owed, judge, may_stay }
 
 pub data Question { lot: Lot, survey: Survey, permit: Permit, stay: Stay }
 
@@ -45,6 +45,8 @@ pub fn Question.answer(self) -> Verdict {
   claim if result is :move(last, _, _) {
     may_stay(@car(), last) and not is_allowed(@car(), last + 1)
   }
+
+  claim if result.last_minute(@stay.back) is some(last) { is_owed(result.bill(), @car(), last) }
 
   // Whatever her permit, a driver is never told that she may be in a lot while it's closed.
   claim if result.last_minute(@stay.back) is some(last) {

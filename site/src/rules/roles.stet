@@ -1,6 +1,6 @@
 // The part that each sign plays in a stay, and which of them decides it.
 import ./clock { Span }
-import ./pole { Effect, Parked }
+import ./pole { Effect, Parked, asks, dearest_rate, is_metered }
 import ./sign { Sign }
 import ./verdict { Verdict }
 
@@ -41,6 +41,11 @@ pub fn Role.is_idle(self) -> Bool { @stretches.all(stretch => stretch.effect == 
 // `parts` are the roles of the car's signs in the stay that `verdict` is about.
 pub fn deciding_sign(car: Parked, parts: [Role], verdict: Verdict) -> Sign? {
   claim if verdict is :no(sign) | :move(_, sign, _) { result == sign }
+  claim if verdict is :pay(bill) and is_metered(car, bill.from) {
+    result is some(sign)
+      and car.signs.has(sign)
+      and asks(car, sign, bill.from) == dearest_rate(car, bill.from)
+  }
 
   match verdict {
     :no(sign) | :move(_, sign, _) => sign

@@ -1,6 +1,6 @@
 // Works through a stay, one minute after another, and gives the answer.
 import ./clock { hour }
-import ./pole { Parked, decides, is_allowed, is_metered }
+import ./pole { Parked, dearest_rate, decides, is_allowed, is_metered }
 import ./sign { Sign }
 
 // The meter runs for some or all of the minutes from `from` up to `until`.
@@ -33,11 +33,25 @@ spec fn fits(bill: Bill, car: Parked, leaving: Int) -> Bool {
     and is_free(car, bill.until, leaving)
 }
 
+// Whether the bill counts the metered minutes before `leaving`, and asks a sixtieth of the hourly
+// rate for each, with less than a cent added in all.
+spec fn adds_up(bill: Bill, car: Parked, leaving: Int) -> Bool {
+  rates = range_list(car.since, leaving).sum(minute => dearest_rate(car, minute))
+  bill.minutes == range_list(car.since, leaving).count(minute => is_metered(car, minute))
+    and rates <= bill.cents * 60 < rates + 60
+}
+
+// Whether `owed` is just what the car owes when it leaves.
+pub spec fn is_owed(owed: Bill?, car: Parked, leaving: Int) -> Bool {
+  bill = owed else return is_free(car, car.since, leaving)
+  fits(bill, car, leaving) and adds_up(bill, car, leaving)
+}
+
 pub fn judge(car: Parked, back: Int) -> Verdict {
   require car.since <= back
 
   claim (result is :yes) == (may_stay(car, back) and is_free(car, car.since, back))
-  claim if result is :pay(bill) { may_stay(car, back) and fits(bill, car, back) }
+  claim if result is :pay(bill) { may_stay(car, back) and is_owed(bill, car, back) }
   claim if result is :no(sign) { decides(car, sign, car.since) }
 
   // The move-by time is the last minute before the first restriction.
@@ -45,9 +59,7 @@ pub fn judge(car: Parked, back: Int) -> Verdict {
     car.since <= last < back and may_stay(car, last) and decides(car, sign, last + 1)
   }
 
-  claim if result is :move(last, _, owed) {
-    if owed is some(bill) { fits(bill, car, last) } else { is_free(car, car.since, last) }
-  }
+  claim if result is :move(last, _, owed) { is_owed(owed, car, last) }
 
   restriction = first_restriction(car, back) else {
     return if bill_for(car, back) is some(bill) { :pay(bill) } else { :yes }
@@ -76,12 +88,13 @@ pub fn first_restriction(car: Parked, last: Int) -> Restriction? {
 // Each metered minute costs a sixtieth of the hourly rate, and the total is rounded up to a cent.
 fn bill_for(car: Parked, leaving: Int) -> Bill? {
   claim (result is none) == is_free(car, car.since, leaving)
-  claim if result is some(bill) { fits(bill, car, leaving) }
+  claim is_owed(result, car, leaving)
 
   var from = 0, until = 0, minutes = 0, rates = 0
   for minute in car.since..leaving {
     // The bill so far fits the minutes that have been read.
-    invariant minutes >= 0
+    invariant minutes == range_list(car.since, minute).count(it => is_metered(car, it))
+    invariant rates == range_list(car.since, minute).sum(it => dearest_rate(car, it))
     invariant if minutes == 0 {
       is_free(car, car.since, minute)
     } else {
@@ -102,6 +115,23 @@ fn bill_for(car: Parked, leaving: Int) -> Bill? {
 
   if minutes == 0 { return none }
   Bill { from, until, minutes, cents: rates.ceil_div(hour) }
+}
+
+// Whatever the hours and the exemptions, nobody is asked for nothing at a meter that's running, or
+// for more than the dearest sign would ask for the whole time.
+pub proof fn price_is_fair(bill: Bill, car: Parked, leaving: Int, dearest: Int) {
+  require is_owed(bill, car, leaving)
+  require every sign in car.signs {
+    if sign.rule is :meter(rate, _) { rate <= dearest }
+  }
+
+  claim bill.cents > 0 and bill.cents * 60 < dearest * (leaving - car.since) + 60
+
+  prove 0 < dearest_rate(car, bill.from) <= dearest
+
+  prove range_list(car.since, leaving)[bill.from - car.since] == bill.from
+
+  sum_bounds(range_list(car.since, leaving), minute => dearest_rate(car, minute), 0, dearest)
 }
 
 // The last minute at which the car may stand, of a stay that's meant to end at `back`.

@@ -23,8 +23,14 @@ fn local_stamp(minute: Int) -> Text {
   (year, month, day) = (date.year.zero_pad(4), date.month.zero_pad(2), date.day.zero_pad(2))
   (hours, minutes) = (of_day.hour.zero_pad(2), of_day.minute.zero_pad(2))
   stamp = "{year}{month}{day}T{hours}{minutes}00"
-  prove year.size == 4 and month.size == 2 and day.size == 2 and hours.size == 2 and minutes.size == 2
-  prove stamp.bytes[..4] == year.bytes and stamp.bytes[4..6] == month.bytes and stamp.bytes[6..8] == day.bytes
+  prove year.size == 4
+    and month.size == 2
+    and day.size == 2
+    and hours.size == 2
+    and minutes.size == 2
+  prove stamp.bytes[..4] == year.bytes
+    and stamp.bytes[4..6] == month.bytes
+    and stamp.bytes[6..8] == day.bytes
   prove stamp.bytes[9..11] == hours.bytes and stamp.bytes[11..13] == minutes.bytes
   prove year.to_int() == date.year and month.to_int() == date.month and day.to_int() == date.day
   prove hours.to_int() == of_day.hour and minutes.to_int() == of_day.minute
@@ -36,7 +42,13 @@ pub fn reminder(lot: Lot, move_by: Int, zone: Zone, next: Alternative?, made_at:
   reminder_lines(lot, move_by, zone, next, made_at).join("\r\n") + "\r\n"
 }
 
-fn reminder_lines(lot: Lot, move_by: Int, zone: Zone, next: Alternative?, made_at: Moment) -> List<Text> {
+fn reminder_lines(
+  lot: Lot,
+  move_by: Int,
+  zone: Zone,
+  next: Alternative?,
+  made_at: Moment,
+) -> List<Text> {
   claim any line in result {
     line.starts_with("DTSTART:") and read_stamp(line.bytes[8..]) == zone.last_face_by(move_by)
   }
