@@ -17,6 +17,14 @@ pub data Advice {
 }
 
 pub fn advise(question: Question) -> Advice {
+  // The page shows these, so the claims about each of them hold for what it's given.
+  claim result.question == question
+    and result.car == question.car()
+    and result.verdict == question.answer()
+  claim result.for_the_rest == places_to_move(question, question.answer())
+  claim result.for_the_whole == alternatives(question, question.stay)
+  claim result.decider == deciding_sign(result.car, result.roles, result.verdict)
+
   (car, verdict) = (question.car(), question.answer())
   parts = roles(car, question.stay.back)
   Advice {

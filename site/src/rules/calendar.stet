@@ -101,8 +101,12 @@ pub fn Closure.shuts(self, lot: Lot, first: Int, last: Int) -> Bool {
   @lot == lot and @span.from <= last and first < @span.until
 }
 
+spec fn is_planned(closure: Closure) -> Bool {
+  any day: DayNumber { closure_starting(day) == closure }
+}
+
 pub fn closures(lot: Lot, first: Int, last: Int) -> List<Closure> {
-  claim every closure in result { closure.shuts(lot, first, last) }
+  claim every closure in result { closure.shuts(lot, first, last) and is_planned(closure) }
 
   // None is missed, however long ago it began.
   claim every day: DayNumber {

@@ -73,6 +73,11 @@ pub fn Form.read(self, survey: Survey, now: Int) -> Reading {
       and @return_entry(now).minute() == question.stay.back
   }
 
+  // Any stay from a minute to seven days gets an answer.
+  claim if @arrival_entry(now).minute() is some(from) and @return_entry(now).minute() is some(to) {
+    (result is :asks(_)) == (0 < to - from <= 7 * 24 * 60)
+  }
+
   arrive = @arrival_entry(now).minute() else return :mistake(:no_arrival)
   back = @return_entry(now).minute() else return :mistake(:no_return)
   if back <= arrive - day_length { return :mistake(:return_first) }

@@ -32,6 +32,12 @@ pub fn Question.car(self) -> Parked {
     sign.rule == :closed or @survey.at(@lot).plates.any(plate => plate.sign() == sign)
   }
 
+  // It shows a closure just when the lot is shut, for as long as any stay could go on.
+  claim every minute in @stay.arrive..=@stay.arrive + longest_stay {
+    is_shut(@lot, @survey, minute)
+      == any sign in result.signs { sign.rule == :closed and sign.schedule.covers(minute) }
+  }
+
   seen = @survey.at(@lot)
   posted = calendar.closures(@lot, @stay.arrive, @stay.arrive + longest_stay)
   var signs = posted.map(closure => closure_sign(closure.reason, closure.span))

@@ -15,12 +15,23 @@ pub fn Survey.at(self, lot: Lot) -> Sighting {
 }
 
 pub fn Survey.set_seen(edit self, lot: Lot, plate: Plate, is_seen: Bool) {
+  claim every other in Plate.all {
+    @at(lot).plates.has(other)
+      == if other == plate { is_seen } else { (old self).at(lot).plates.has(other) }
+  }
+
+  claim @at(lot).notice == (old self).at(lot).notice
+  claim every other in Lot.all { other == lot or @at(other) == (old self).at(other) }
+
   before = @at(lot)
   plates = Plate.all.filter(it => if it == plate { is_seen } else { before.plates.has(it) })
   @seen[lot] = Sighting { ..before, plates }
 }
 
 pub fn Survey.set_notice(edit self, lot: Lot, notice: Span?) {
+  claim @at(lot).notice == notice and @at(lot).plates == (old self).at(lot).plates
+  claim every other in Lot.all { other == lot or @at(other) == (old self).at(other) }
+
   @seen[lot] = Sighting { ..@at(lot), notice }
 }
 
