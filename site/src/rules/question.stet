@@ -76,3 +76,26 @@ pub fn Question.in_lot(self, lot: Lot, stay: Stay) -> Question {
 
   Question { ..self, lot, stay }
 }
+
+// What's promised about arriving later is read from the pole as it's hung for the first arrival.
+// That's safe: if she does come later and asks again, the new pole allows all that the first did.
+pub proof fn asking_again_agrees(
+  question: Question,
+  later: Stay,
+  first: Parked,
+  again: Parked,
+  minute: Int,
+) {
+  require first == question.car() and again == question.in_lot(question.lot, later).car()
+  require question.stay.arrive <= later.arrive <= minute <= question.stay.arrive + longest_stay
+  require is_allowed(Parked { ..first, since: later.arrive }, minute)
+
+  claim is_allowed(again, minute)
+
+  prove not is_shut(question.lot, question.survey, minute)
+  prove every sign in again.signs {
+    if sign.rule == :closed { not sign.schedule.covers(minute) } else { first.signs.has(sign) }
+  }
+
+  prove every sign in first.signs { sign.rule == :closed or again.signs.has(sign) }
+}

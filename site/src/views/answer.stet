@@ -50,7 +50,7 @@ view Ruling(question: Question, car: Parked, verdict: Verdict) {
   for i, sentence in explanation(car, @stay.back, verdict, now.minute) key i {
     <p class="why">{sentence}</p>
   }
-  if outlook(car, @stay.back, verdict, now.minute) is some(sentence) {
+  if outlook(question, verdict, now.minute) is some(sentence) {
     <p class="outlook">{sentence}</p>
   }
   <p class="asked">

@@ -1,9 +1,11 @@
 // The answer, in sentences. Each function takes the minute `now`, to know which day is today.
 import ../rules/calendar
 import ../rules/clock { day_of, longest_stay }
+import ../rules/outlook { Leeway, leeway, next_opening }
 import ../rules/pole { Parked }
+import ../rules/question { Question }
 import ../rules/sign { Permit, Sign }
-import ../rules/verdict { Bill, Verdict, judge }
+import ../rules/verdict { Bill, Verdict }
 import ./times { clock_text, day_text, length_text, moment_text, money_text }
 
 // `day` goes with the time in `title`, and is empty if there's none.
@@ -60,41 +62,30 @@ fn game_text(minute: Int) -> Text {
 
 // What comes after the answer: how long an allowed stay could go on, or when a refused one could
 // start.
-pub fn outlook(car: Parked, back: Int, verdict: Verdict, now: Int) -> Text? {
+pub fn outlook(question: Question, verdict: Verdict, now: Int) -> Text? {
   match verdict {
-    :yes | :pay(_) if back < now => "That stay is already over."
-    :yes | :pay(_) => if_late(judge(car, car.since + longest_stay), verdict, now)
+    :yes | :pay(_) if question.stay.back < now => "That stay is already over."
+    :yes | :pay(_) => if_late(try leeway(question), now)
     :move(last, _, _) if last < now => "That time has already passed."
     :move(_, _, _) => none
     :no(_) => {
-      opening = try next_opening(car)
+      opening = try next_opening(question)
       "The signs next let you in at {moment_text(opening, now)}."
     }
   }
 }
 
-// `longest` is the verdict on the longest stay that begins when this one does.
-fn if_late(longest: Verdict, verdict: Verdict, now: Int) -> Text {
-  until = match longest {
-    :move(last, _, _) => "until {moment_text(last, now)}"
-    else => "a full {length_text(longest_stay)}"
+fn if_late(spare: Leeway, now: Int) -> Text {
+  until = match spare.last {
+    some(last) => "until {moment_text(last, now)}"
+    none => "a full {length_text(longest_stay)}"
   }
 
-  paying = match longest.bill() {
-    some(bill) if verdict == :yes => ", but the meter starts at {moment_text(bill.from, now)}"
-    some(bill) if bill != verdict.bill() => ", if you pay for the extra time"
-    else => ""
+  paying = match spare.extra {
+    :nothing => ""
+    :starts(from) => ", but the meter starts at {moment_text(from, now)}"
+    :more => ", if you pay for the extra time"
   }
 
   "Running late? You could stay {until}{paying}."
-}
-
-fn next_opening(car: Parked) -> Int? {
-  var later = copy car
-  for minute in car.since..=car.since + longest_stay {
-    later.since = minute
-    if later.blocker(minute) is none { return minute }
-  }
-
-  none
 }

@@ -1,5 +1,5 @@
 import ../rules/clock { at }
-import ../rules/question { Question, asking }
+import ../rules/question { asking, seeing }
 
 const now = at("2027-01-08 09:00")
 
@@ -8,7 +8,7 @@ fn said(question: Question) -> List<Text> {
   top = headline(verdict, now)
   var lines: List<Text> = ["{top.title} {top.day}".trim()]
   lines.append(explanation(car, question.stay.back, verdict, now))
-  if outlook(car, question.stay.back, verdict, now) is some(line) { lines.push(line) }
+  if outlook(question, verdict, now) is some(line) { lines.push(line) }
   lines
 }
 
@@ -25,6 +25,22 @@ test "a yes says how long the stay could go on" {
 test "a yes warns of a meter that starts later" {
   expect said(asking(:library, :visitor, "2027-01-09 06:00", "2027-01-09 07:00")).last()
     == "Running late? You could stay until 2:59 AM on Sun, Jan 10, but the meter starts at 8:00 AM tomorrow."
+}
+
+test "running late costs no more once the meter has stopped for the night" {
+  expect said(asking(:library, :visitor, "2027-01-08 19:00", "2027-01-08 20:00")).last()
+    == "Running late? You could stay until 2:59 AM tomorrow."
+  expect said(asking(:library, :visitor, "2027-01-08 19:00", "2027-01-08 19:59")).last()
+    == "Running late? You could stay until 2:59 AM tomorrow, if you pay for the extra time."
+}
+
+test "running late stops short of a closure that's days away" {
+  expect said(asking(:science, :staff, "2027-01-19 11:00", "2027-01-19 12:00")).last()
+    == "Running late? You could stay until 12:59 PM on Wed, Jan 20."
+  expect said(asking(:garage, :staff, "2027-01-15 22:00", "2027-01-15 23:00")).last()
+    == "Running late? You could stay until 9:59 PM on Fri, Jan 22."
+  expect said(asking(:garage, :staff, "2027-01-15 21:59", "2027-01-15 23:00")).last()
+    == "Running late? You could stay a full 7 days."
 }
 
 test "a pay-until time gives the price, and when the meter starts" {
@@ -68,4 +84,15 @@ test "a no says when the lot opens" {
     "At 12:00 PM tomorrow, the lot is kept for game passes (Herons basketball).",
     "The signs next let you in at 11:00 PM tomorrow.",
   ]
+}
+
+test "a lot doesn't open when its permit sign ends, if a closure has begun by then" {
+  expect said(asking(:science, :visitor, "2027-01-20 12:00", "2027-01-20 12:30")).last()
+    == "The signs next let you in at 6:00 PM on Thu, Jan 21."
+}
+
+test "a lot that stays shut to her all week promises nothing" {
+  question = asking(:maple, :visitor, "2027-01-08 09:00", "2027-01-08 10:00")
+  expect said(seeing(question, [:residents]))
+    == ["No, not here", "At 9:00 AM today, the lot needs a permit, and you have none."]
 }

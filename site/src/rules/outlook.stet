@@ -1,0 +1,87 @@
+// What lies past the answer: how long an allowed stay could go on, and when a refused one could
+// start. A driver relies on these as she does on a yes.
+import ./clock { Stay, longest_stay }
+import ./pole { Parked, is_allowed, is_metered }
+import ./question { Question, is_shut }
+import ./verdict { is_free, judge, may_stay }
+
+// What staying on would cost. The meter `starts` after a stay that was free.
+pub type Extra = nothing | starts(minute: Int) | more
+
+// `last` is none if nothing would stop the longest stay.
+pub data Leeway { last: Int?, extra: Extra }
+
+spec fn is_cost_of_staying(extra: Extra, car: Parked, back: Int, last: Int) -> Bool {
+  match extra {
+    :nothing => is_free(car, back, last)
+    :starts(from) => back <= from < last and is_free(car, car.since, from) and is_metered(car, from)
+    :more => not is_free(car, car.since, back) and not is_free(car, back, last)
+  }
+}
+
+pub fn leeway(question: Question) -> Leeway? {
+  spec pole = question.car()
+  spec week_end = question.stay.arrive + longest_stay
+  claim (result is not none) == may_stay(pole, question.stay.back)
+
+  // Every minute until then is allowed, and the next one isn't.
+  claim if result is some(found) {
+    last = found.last else week_end
+    question.stay.back <= last <= week_end
+      and may_stay(pole, last)
+      and (found.last is none or not is_allowed(pole, last + 1))
+      and is_cost_of_staying(found.extra, pole, question.stay.back, last)
+  }
+
+  // A driver who runs late is never told that she could stay on into a closure.
+  claim if result is some(found) {
+    every minute in question.stay.arrive..=(found.last else week_end) {
+      not is_shut(question.lot, question.survey, minute)
+    }
+  }
+
+  back = question.stay.back
+  longest = judge(question.car(), question.stay.arrive + longest_stay)
+  last: Int? = match longest {
+    :yes | :pay(_) => none
+    :move(move_by, _, _) if back <= move_by => move_by
+    else => return none
+  }
+
+  extra: Extra = match longest.bill() {
+    some(bill) if back <= bill.from => :starts(bill.from)
+    some(bill) if back < bill.until => :more
+    else => :nothing
+  }
+
+  Leeway { last, extra }
+}
+
+// Whether a car that came at this minute could stand there.
+spec fn lets_in(car: Parked, minute: Int) -> Bool {
+  is_allowed(Parked { ..car, since: minute }, minute)
+}
+
+// The first minute, in the week from her arrival, at which the driver could arrive instead.
+pub fn next_opening(question: Question) -> Int? {
+  spec pole = question.car()
+  spec week_end = question.stay.arrive + longest_stay
+  claim if result is some(opening) {
+    question.stay.arrive <= opening <= week_end and lets_in(pole, opening)
+  }
+
+  claim every minute in question.stay.arrive..(result else week_end + 1) {
+    not lets_in(pole, minute)
+  }
+
+  // She's never sent back to a lot that's still closed.
+  claim if result is some(opening) { not is_shut(question.lot, question.survey, opening) }
+
+  var later = question.car()
+  for minute in question.stay.arrive..=question.stay.arrive + longest_stay {
+    later.since = minute
+    if later.blocker(minute) is none { return minute }
+  }
+
+  none
+}
