@@ -1,29 +1,31 @@
-// A parking warden who knows each sign by heart, and walks past once a minute. The warden shares
-// only the calendar with the real rules, so a slip in a sign's hours or price shows up here.
+// A parking warden who knows each sign by heart, carries the almanac, and walks past once a minute.
+// The warden shares no rule with the page, so a slip in a sign or in the calendar shows up here.
 import sim
 import time { Date }
-import ./calendar
+import ./almanac { almanac_for }
 import ./clock { at }
 import ./pole { Parked }
 import ./sign { Permit, Plate }
 import ./verdict { judge }
 
+const booklet = almanac_for(2026, 2028)
+
 fn is_posted(plate: Plate, minute: Int) -> Bool {
   (day, hour) = (minute / 1440, minute % 1440 / 60)
   weekday = Date.from_day_number(day).weekday()
-  is_open = calendar.holiday_on(day) is none
+  is_open = not booklet.holidays.has(day)
   match plate {
     :commuters | :residents | :garage_rate => true
     :staff => weekday <= 5 and is_open and 7 <= hour < 18
-    :any_permit => weekday <= 5 and is_open and calendar.break_on(day) is none and 7 <= hour < 17
+    :any_permit => weekday <= 5 and is_open and not booklet.breaks.has(day) and 7 <= hour < 17
     :two_hours => weekday <= 5 and is_open and 8 <= hour < 18
     :half_hour => 7 <= hour < 22
     :meter => weekday <= 6 and is_open and 8 <= hour < 20
     :evenings => hour >= 17 or hour < 7
     :weekends => weekday >= 6
-    :game_days => calendar.game_on(day) is not none and 6 <= hour < 23
-    :game_eves => (hour >= 22 and calendar.game_on(day + 1) is not none)
-      or (hour < 6 and calendar.game_on(day) is not none)
+    :game_days => booklet.games.has(day) and 6 <= hour < 23
+    :game_eves =>
+      (hour >= 22 and booklet.games.has(day + 1)) or (hour < 6 and booklet.games.has(day))
     :overnight => 3 <= hour < 6
     :sweeping => weekday == 2 and 9 <= hour < 11
   }
