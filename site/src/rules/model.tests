@@ -8,7 +8,7 @@ import ./pole { Parked }
 import ./sign { Permit, Plate }
 import ./verdict { judge }
 
-const booklet = almanac_for(2026, 2028)
+pub const booklet = almanac_for(2026, 2028)
 
 fn is_posted(plate: Plate, minute: Int) -> Bool {
   (day, hour) = (minute / 1440, minute % 1440 / 60)
@@ -42,7 +42,7 @@ fn gets_ticket(posted: [Plate], permit: Permit) -> Bool {
 }
 
 // Gives the last minute without a ticket, and the cents that are owed by then.
-fn patrol(plates: [Plate], permit: Permit, arrive: Int, back: Int) -> (Int?, Int) {
+pub fn patrol(plates: [Plate], permit: Permit, arrive: Int, back: Int) -> (Int?, Int) {
   var last: Int? = none, long_chalk = 0, short_chalk = 0, owed = 0, rate = 0
   for minute in arrive..=back {
     posted = plates.filter(plate => is_posted(plate, minute))
