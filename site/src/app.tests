@@ -1,5 +1,5 @@
 import test_tabs { css, role, wait }
-import ./driver { enter, open_at, open_in_chicago, verdict_on }
+import ./driver { enter, open_at, open_in, verdict_on }
 
 with test_tabs
 
@@ -42,8 +42,29 @@ test "the clock is right when the page comes back from a pocket" {
 }
 
 test "now is the time on the driver's own clock" {
-  tab = open_in_chicago("2027-03-13 02:30")
+  tab = open_in("America/Chicago", "2027-03-13 02:30")
   expect (tab.value("Arrival date"), tab.value("Arrival time")) == ("2027-03-12", "20:30")
+}
+
+test "a clock that's half an hour off the hour is read as it is" {
+  tab = open_in("America/St_Johns", "2027-03-09 12:00")
+  expect tab.value("Arrival time") == "08:30"
+}
+
+test "each kind of answer has its own symbol and color, in the phone's bar too" {
+  tab = open_at("2027-03-09 10:00")
+  tab.click("Commuter")
+  var symbols = Set<Text?>()
+  for (lot, tone) in [
+    ("Stadium", "yes"), ("Garage", "pay"), ("Bookstore", "move"), ("Science", "no"),
+  ] {
+    tab.click(lot)
+    expect tab.count(css("#answer.tone-{tone}")) == 1
+    expect tab.count(css(".answer-bar.tone-{tone}")) == 1
+    symbols.add(tab.attribute(css("#answer .symbol path:last-of-type"), "d"))
+  }
+
+  expect symbols.size == 4
 }
 
 test "an empty field takes the answer away until it's filled" {

@@ -15,10 +15,10 @@ pub fn open_at(when: Str) -> BrowserTab {
 }
 
 // `when` is in UTC.
-pub fn open_in_chicago(when: Str) -> BrowserTab {
+pub fn open_in(zone: Str, when: Str) -> BrowserTab {
   start_at(when)
   tab = open_blank_tab()
-  tab.set_time_zone("America/Chicago")
+  tab.set_time_zone(zone)
   tab.visit("/")
   tab
 }

@@ -24,6 +24,12 @@ test "a move-by time comes with lots for the rest of the stay, and one for all o
   ]
 }
 
+test "an offer's meter is paid only until it stops" {
+  tab = open_at("2027-03-09 19:00")
+  tab.click("Bookstore")
+  expect offers(tab)[..3] == ["Library lot", "3 min walk · pay until 8:00 PM today", "$1.00"]
+}
+
 test "following an alternative asks about that lot from the move-by time" {
   tab = open_at("2027-03-12 18:00")
   tab.click("14 hr")

@@ -1,5 +1,5 @@
 import test_tabs { BrowserTab, wait }
-import ./driver { enter, open_at, open_in_chicago }
+import ./driver { enter, open_at, open_in }
 
 with test_tabs
 
@@ -35,9 +35,16 @@ test "a move-by time can be put in a calendar" {
   ]
 }
 
+test "the reminder names the nearest lot for the rest of the stay, and not for all of it" {
+  tab = open_at("2027-03-09 10:00")
+  tab.click("Library")
+  enter(tab, "Return", "2027-03-09 12:20")
+  expect download(tab)[8] == "DESCRIPTION:The Bookstore lot will take it from then."
+}
+
 test "a reminder for a time that the clocks skip is set for the minute before they do" {
   // It's asked for on the night, or weeks ahead.
-  tab = open_in_chicago(each("2027-03-14 05:00", "2027-03-01 18:00"))
+  tab = open_in("America/Chicago", each("2027-03-14 05:00", "2027-03-01 18:00"))
   tab.click("Library")
   enter(tab, "Arrival", "2027-03-13 23:00")
   tab.click("14 hr")

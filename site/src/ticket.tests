@@ -1,5 +1,5 @@
 import test_tabs { css, open_tab, wait }
-import ./driver { enter, open_at, open_in_chicago, ticket, verdict_on }
+import ./driver { enter, open_at, open_in, ticket, verdict_on }
 
 with test_tabs
 
@@ -58,6 +58,36 @@ test "looking at other stays leaves the ticket alone until one is chosen instead
   expect tab.has_text(css("#ticket"), "Keep the meter paid until 12:00 PM today.")
 }
 
+test "the ticket asks for the meter to be fed only until it stops" {
+  tab = open_at("2027-03-09 19:00")
+  tab.click("Library")
+  tab.click("I've parked here")
+  due = "Your car is in the Library lot. You're due back at 9:00 PM today."
+  wait(59m + 1s)
+  expect ticket(tab) == ["1 hr 1 min left", "{due} Keep the meter paid until 8:00 PM today."]
+  wait(1m)
+  expect ticket(tab) == ["1 hr left", due]
+}
+
+test "a stay is under way through the minute of the return, and is red after it" {
+  tab = open_at("2027-03-09 18:00")
+  tab.click("I've parked here")
+  wait(2h + 1s)
+  tab.reload()
+  expect tab.value("Arrival time") == "18:00"
+  expect ticket(tab)[0] == "0 min left" and tab.count(css("#ticket.tone-yes")) == 1
+  wait(1m)
+  expect ticket(tab)[0] == "Time's up" and tab.count(css("#ticket.tone-no")) == 1
+}
+
+test "a stay that's over can't be started" {
+  tab = open_at("2027-03-09 20:00")
+  enter(tab, "Arrival", "2027-03-09 18:00")
+  expect tab.is_visible("I've parked here")
+  enter(tab, "Arrival", "2027-03-09 17:59")
+  expect verdict_on(tab) == "Yes, you can park" and not tab.is_visible("I've parked here")
+}
+
 test "a stay that's refused, or hasn't begun, can't be started" {
   tab = open_at("2027-03-09 10:00")
   expect not tab.is_visible("I've parked here")
@@ -78,14 +108,15 @@ test "two tabs share one ticket" {
 }
 
 test "the countdown loses an hour on the night that the clocks go forward" {
-  tab = open_in_chicago("2027-03-14 05:00")  // It's 11 PM there.
+  tab = open_in("America/Chicago", "2027-03-14 05:00")  // It's 11 PM there.
   enter(tab, "Return", "2027-03-14 06:00")
   tab.click("I've parked here")
   expect ticket(tab)[0] == "6 hr left"
 }
 
 test "a move-by time that the clocks skip leaves only the minutes until they do" {
-  tab = open_in_chicago("2027-03-14 07:30")  // It's 1:30 AM there, and 3:00 follows 1:59.
+  // It's 1:30 AM there, and 3:00 follows 1:59.
+  tab = open_in("America/Chicago", "2027-03-14 07:30")
   tab.click("Library")
   tab.click("I've parked here")
   expect ticket(tab) == ["29 min left", "Your car is in the Library lot. Move it by 2:59 AM today."]
@@ -96,7 +127,8 @@ test "a move-by time that the clocks skip leaves only the minutes until they do"
 }
 
 test "the countdown runs in the hour that the clocks repeat" {
-  tab = open_in_chicago(each("2027-11-07 06:10", "2027-11-07 07:10"))  // Both are 1:10 AM there.
+  // Both are 1:10 AM there.
+  tab = open_in("America/Chicago", each("2027-11-07 06:10", "2027-11-07 07:10"))
   tab.click("30 min")
   tab.click("I've parked here")
   expect ticket(tab)

@@ -27,6 +27,11 @@ test "the chart shows each sign through the night" {
   expect bars(tab, "Game days")[0] == "Not in force: 6:00 PM today to 5:59 AM tomorrow"
 }
 
+test "a no is drawn as not allowed throughout, even once the signs would let her in" {
+  tab = open_at("2027-03-09 16:00")
+  expect bars(tab, "Your car") == ["Not allowed: 4:00 PM today to 6:00 PM today"]
+}
+
 test "bars and labels are drawn where their times fall" {
   tab = open_at("2027-03-09 07:00")
   tab.click("Library")

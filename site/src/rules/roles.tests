@@ -20,6 +20,15 @@ test "a yes under idle signs is decided by one that's off duty, and not by next 
     == "Staff permits"
 }
 
+test "a yes is decided by a sign that's in force, before one that's off duty" {
+  expect decider(asking(:library, :accessible, "2027-01-08 19:00", "2027-01-08 19:30")) == "Meter"
+}
+
+test "of two waivers, the one that's needed first decides" {
+  game_day = asking(:stadium, :game_pass, "2027-01-06 05:00", "2027-01-06 08:00")
+  expect decider(seeing(game_day, [:commuters, :staff, :evenings, :game_days])) == "Evenings"
+}
+
 test "a payment is decided by the meter that charges" {
   question = asking(:library, :visitor, "2027-01-08 09:00", "2027-01-08 10:00")
   expect decider(question) == "Meter"

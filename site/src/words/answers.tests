@@ -52,6 +52,20 @@ test "a pay-until time gives the price, and when the meter starts" {
   ]
 }
 
+test "a payment over two days names the last, and counts only the meter's hours" {
+  question = asking(:library, :visitor, "2027-01-08 19:00", "2027-01-09 08:30")
+  expect said(seeing(question, [:meter]))[..2]
+    == ["Pay until 8:30 AM tomorrow", "That's $3.00 for 1 hr 30 min on the meter."]
+}
+
+test "paying stops with the meter, though the move comes later" {
+  expect said(asking(:library, :visitor, "2027-01-08 19:00", "2027-01-09 07:00")) == [
+    "Move by 2:59 AM tomorrow",
+    "At 3:00 AM tomorrow, nobody may park here (No overnight).",
+    "First, pay until 8:00 PM today. That's $2.00 for 1 hr on the meter.",
+  ]
+}
+
 test "a move-by time gives its reason, and what to pay first" {
   expect said(asking(:library, :visitor, "2027-01-08 09:00", "2027-01-08 13:00")) == [
     "Move by 11:00 AM today",
@@ -76,6 +90,13 @@ test "a move-by time that has passed says so" {
 test "a yes for a stay that's over says so" {
   expect said(asking(:garage, :staff, "2027-01-08 08:00", "2027-01-08 08:59")).last()
     == "That stay is already over."
+}
+
+test "a time that's this very minute hasn't passed" {
+  expect said(asking(:bookstore, :staff, "2027-01-08 08:30", "2027-01-08 10:00")).last()
+    == "It's free until you move."
+  expect said(asking(:garage, :staff, "2027-01-08 08:00", "2027-01-08 09:00")).last()
+    == "Running late? You could stay a full 7 days."
 }
 
 test "a no says when the lot opens" {
