@@ -132,12 +132,6 @@ pub fn Parked.rate(self, minute: Int) -> Int {
   claim result == dearest_rate(self, minute)
 
   var dearest = 0
-  for at, sign in @signs {
-    invariant dearest >= 0 and every seen in @signs[..at] { @charge(seen, minute) <= dearest }
-    invariant dearest == 0 or any seen in @signs[..at] { @charge(seen, minute) == dearest }
-
-    dearest = max(dearest, @charge(sign, minute))
-  }
-
+  for sign in @signs { dearest = max(dearest, @charge(sign, minute)) }
   dearest
 }

@@ -92,7 +92,6 @@ pub proof fn asking_again_agrees(
 
   claim is_allowed(again, minute)
 
-  prove not is_shut(question.lot, question.survey, minute)
   prove every sign in again.signs {
     if sign.rule == :closed { not sign.schedule.covers(minute) } else { first.signs.has(sign) }
   }

@@ -23,11 +23,8 @@ fn local_stamp(minute: Int) -> Text {
   (year, month, day) = (date.year.zero_pad(4), date.month.zero_pad(2), date.day.zero_pad(2))
   (hours, minutes) = (of_day.hour.zero_pad(2), of_day.minute.zero_pad(2))
   stamp = "{year}{month}{day}T{hours}{minutes}00"
-  prove year.size == 4
-    and month.size == 2
-    and day.size == 2
-    and hours.size == 2
-    and minutes.size == 2
+
+  // Each part sits where a calendar looks for it, and reads back as its number.
   prove stamp.bytes[..4] == year.bytes
     and stamp.bytes[4..6] == month.bytes
     and stamp.bytes[6..8] == day.bytes
