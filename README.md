@@ -23,7 +23,7 @@ SPEC.md leaves these open, so they're this page's own decisions.
 
 - A closure or a no-parking sign applies to everyone, and a game-day sign to everyone without a game
   pass. If several signs forbid the same minute, that's the order in which they decide, and then
-  come permits and time limits.
+  come permits, and last of all time limits.
 - "No permit needed" lifts the permit signs and nothing else. So does a game pass, while a game-day
   sign is in force.
 - Hours that run past midnight belong to the day on which they began.
@@ -37,7 +37,9 @@ SPEC.md leaves these open, so they're this page's own decisions.
 - An alternative is checked from the move-by time, and may not allow you any sooner.
 - A driver holds one permit, and a stay lasts at most seven days.
 - Campus time is your device's wall clock. When the clocks change, lengths and prices still go by
-  their faces, and only the countdown allows for the hour.
+  their faces, and only the countdown and the calendar reminder allow for the hour. A move-by time
+  of 2:59 that the clocks skip comes at 1:59. In the hour that they repeat, "Time's up" follows their
+  faces too, so it can come twice, and a calendar puts a reminder in the first of the two.
 
 ## While your car is parked
 
@@ -61,35 +63,57 @@ them.
 - **A yes means that every minute of the stay is allowed,** including past midnight, and that there's
   nothing to pay. Every such stay gets a yes.
 - **A pay-until time** is given only if every minute is allowed, and it's the end of the last metered
-  minute. The price is only tested.
+  minute.
+- **The price** is a sixtieth of the dearest running meter's rate for each minute until you leave,
+  rounded up to a cent once. It's never nothing, and never more than the dearest sign would ask for
+  the whole stay. The meter that's lit is the dearest when paying starts.
 - **The move-by time is the last minute before the first restriction.** A no means that the minute of
-  arrival is forbidden. Either way, the deciding sign is the highest-ranking one that forbids it.
+  arrival is forbidden. Either way, the deciding sign forbids that minute, and none that comes before
+  it in the order above does.
 - **A closure outranks any permit.** No answer lets a car stand in a lot while the calendar or a paper
-  notice has it closed, even if the closure began days earlier.
+  notice has it closed, even if the closure began days earlier. No lot is closed at any other time.
 - **Every alternative allows the rest of the stay,** from the move-by time to the return, and isn't
-  closed for any of it. Getting there later is allowed too. The search misses no such lot, and gives
-  the nearest first. The page shows only the first few.
+  closed for any of it. Its price is as above, and one without a price is free. Getting there later
+  is allowed too. The search misses no such lot, and gives the nearest first. The page shows only the
+  first few.
+- **"Running late? You could stay until"** gives the last minute before the first restriction, or a
+  full seven days if there's none. It mentions paying just when the extra time is metered.
+- **"The signs next let you in at"** gives the first minute of the coming week at which you could
+  arrive, so the lot isn't closed then. It promises that minute, and not a stay of any length.
 - **"Time's up" comes exactly when** you're overdue, or some minute since you arrived wasn't allowed,
-  so it always comes while the lot is closed. That the page gives this rule your latest signs is only
-  tested.
+  so it always comes while the lot is closed. Until then, **the time left** is just the real minutes
+  before that happens, even if the clocks change meanwhile.
+- **The calendar reminder starts at the move-by time** that it's given, or if the clocks skip that, at
+  the last minute before they do. The digits on its start line read back as that minute.
+- **Your entries reach the rules as they are.** Any stay from a minute to seven days gets an answer,
+  and ticking a sign or hanging a notice changes that and nothing else.
 
-The claims are about calls that return, and don't say that the page never panics.
+The proofs stop at the values that the page is given, and take the calendar, the signs, the map's
+distances and the device's time zone as they find them. They're about calls that return, and don't
+say that the page never panics. None of these rules relies on a check at run time.
 
 ## What's only tested
 
-- The calendar's dates, which days count as class days and so on, and each sign's hours, permits and
-  price. The answers are compared with a separate model, a warden who knows each sign by heart.
-- Which sign is lit for a yes or a payment, and the order of the ranks below a closure.
-- Reading dates and times from the fields, and all that the page says and draws: the sentences, the
-  lettering, the map, the chart, the time left on the countdown and the calendar file.
+- The calendar's dates and names. Every day of 31 years is compared with an almanac that's worked out
+  another way, and each holiday, game and closure of 2027 is also written out.
+- Which days count as class days and so on, each sign's hours, permits and rate, each lot's usual
+  signs, and which lots are nearest. The advice is compared with a separate model, a warden who knows
+  each sign by heart and carries the almanac.
+- Which sign is lit for a yes.
+- Reading dates and times from the fields, and that each proved time and price lands in the right
+  place in all that the page says and draws: the sentences, the lettering, the map, the chart, the
+  ticket and the rest of the calendar file.
+- Reading the device's clock, finding when its zone changes, and catching up when a phone wakes. The
+  sleeping phone is a fake, and no test tells the browser's two signs of waking apart.
 - That the signs you've entered are kept, and that the countdown, the answer and the offers follow
   them. Shuffled sessions in two tabs are compared with a driver's own notes. Of merging two tabs'
   signs, only the rule for a single pole has claims.
 
 ## The code
 
-- [site/src/rules](site/src/rules) has the rules and their claims. Read `pole`, `verdict`, `question`
-  and `alternatives`, in that order.
+- [site/src/rules](site/src/rules) has the rules and their claims. Read `pole`, `verdict`, `question`,
+  `alternatives`, `outlook` and `countdown`, in that order. The warden is in `model.tests` and
+  `campus.tests`.
 - [site/src/words](site/src/words) puts their results into English, and
   [site/src/views](site/src/views) draws them.
 - `asked`, `entered`, `now` and `saved`, in [site/src](site/src), hold the state. The page tests are
