@@ -65,7 +65,7 @@ them.
 - **A pay-until time** is given only if every minute is allowed, and it's the end of the last metered
   minute.
 - **The price** is a sixtieth of the dearest running meter's rate for each minute until you leave,
-  rounded up to a cent once. It's never nothing, and never more than the dearest sign would ask for
+  rounded up to a cent once. It's never zero, and never more than the dearest sign would ask for
   the whole stay. The meter that's lit is the dearest when paying starts.
 - **The move-by time is the last minute before the first restriction.** A no means that the minute of
   arrival is forbidden. Either way, the deciding sign forbids that minute, and none that comes before
