@@ -170,6 +170,19 @@ test "a notice from the last stay counts in the next, unless it's been taken dow
   expect ticket(first) == whole_stay and ticket(second) == whole_stay
 }
 
+test "a notice from the last stay isn't taken down by a tab that never had it" {
+  first = park_in_stadium()
+  hang_notice(first, "19:00", "23:00")
+  first.click("I've left")
+  second = open_tab("/")
+  toggle_sign(second, "Sweeping")
+  second.click("I've parked here")
+  for tab in [first, second] {
+    expect verdict_on(tab) == "Move by 6:59 PM today" and ticket(tab) == cut_short
+    expect pole(tab) == ["Paper notice", "Commuter permits", "Evenings", "Game days", "Sweeping"]
+  }
+}
+
 test "a tab that hasn't yet heard of a notice doesn't save over it" {
   tab = park_in_stadium()
   plain = tab.stored(:local, "parking")
