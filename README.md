@@ -52,7 +52,8 @@ SPEC.md leaves these open, so they're this page's own decisions.
   yours. If you track a stay from inside one, it's read under your own signs.
 - All tabs share the car's signs, and what another open tab had before you parked is added to them.
   If two tabs hung a notice on one pole, it runs from the earlier closing to the later opening. What
-  a tab has left from an earlier stay counts only for lots that the new stay hasn't described.
+  a tab has left from an earlier stay is added too, unless a tab that had it has changed it since.
+  A notice of that stay that has ended may be dropped.
 
 ## What's proved
 

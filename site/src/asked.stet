@@ -85,7 +85,7 @@ pub fn leave_examples() {
 
 pub fn park() {
   shown = @question else return
-  saved.park(Question { ..shown, survey: entered.survey })
+  entered.park(shown)
   show_parked()
 }
 

@@ -2,6 +2,7 @@
 // saved with it, and the countdown and the answer both read that one copy.
 import ./rules/clock { Span }
 import ./rules/lot { Lot }
+import ./rules/question { Question }
 import ./rules/sign { Plate }
 import ./rules/survey { Survey }
 import ./saved
@@ -12,6 +13,7 @@ pub live survey = saved.parked?.survey else @in_tab
 // They differ by the changes that haven't been saved with a car yet.
 var in_tab = saved.parked?.survey else Survey {}
 var shared = @in_tab
+var shared_edition = if saved.parked is none { 0 } else { saved.edition }  // 0 is for none.
 
 pub fn set_seen(lot: Lot, plate: Plate, is_seen: Bool) {
   @in_tab.set_seen(lot, plate, is_seen)
@@ -23,18 +25,23 @@ pub fn set_notice(lot: Lot, notice: Span?) {
   share_with_car()
 }
 
+pub fn park(question: Question) {
+  saved.park(Question { ..question, survey: @survey }, @shared_edition)
+}
+
 // Any tab may park the car, change its signs or drive it away, and none of that loses a sign.
 task follow_car {
-  restart on saved.parked
+  restart on saved.parked, saved.edition
 
   share_with_car()
 }
 
 fn share_with_car() {
   if saved.parked is none { return }
-  if @in_tab != @survey { saved.merge_signs(@shared, @in_tab) }
+  if @in_tab != @survey { saved.merge_signs(@shared_edition, @shared, @in_tab) }
   if saved.parked is some(car) {
     @in_tab = car.survey
     @shared = car.survey
+    @shared_edition = saved.edition
   }
 }

@@ -183,6 +183,16 @@ test "a notice from the last stay isn't taken down by a tab that never had it" {
   }
 }
 
+test "a notice from the last stay that has ended isn't joined to a new one" {
+  first = park_in_stadium()
+  hang_notice(first, "09:00", "18:00")
+  first.click("I've left")
+  second = open_tab("/")
+  hang_notice(second, "19:00", "23:00")
+  second.click("I've parked here")
+  expect ticket(first) == cut_short and ticket(second) == cut_short
+}
+
 test "a tab that hasn't yet heard of a notice doesn't save over it" {
   tab = park_in_stadium()
   plain = tab.stored(:local, "parking")

@@ -7,26 +7,47 @@ import ./rules/sign { Permit }
 import ./rules/survey { Survey }
 
 // Until she says otherwise, the driver has no permit, which is the guess that can't get her towed.
-data Saved { permit: Permit = :visitor, parked: Question? = none }
+// `edition` goes up whenever the signs change. Each edition is a change to the one before it, back
+// as far as `fresh_start`, which came from a tab that didn't have the earlier ones.
+data Saved {
+  permit: Permit = :visitor,
+  parked: Question? = none,
+  edition: Int = 1,
+  fresh_start: Int = 0,
+}
+
 Saved is Json
 
 live slot = storage.slot("parking", Saved {})
 
 pub live permit = @slot.value.permit
 pub live parked = @slot.value.parked
+pub live edition = @slot.value.edition
 
 pub fn set_permit(chosen: Permit) { @slot.change(it => it.permit = chosen) }
 
-// If a car is parked already, its signs stay, since another tab may just have added to them.
-pub fn park(question: Question) {
-  @slot.change(it => it.parked = Question {
-    ..question,
-    survey: it.parked?.survey else question.survey,
+// The question's signs grew from the edition `seen`. If a car is parked already, its signs stay,
+// since another tab may just have added to them.
+pub fn park(question: Question, seen: Int) {
+  @slot.change(it => {
+    if it.parked is none {
+      if seen != it.edition { it.fresh_start = it.edition + 1 }
+      it.edition += 1
+    }
+
+    it.parked = Question { ..question, survey: it.parked?.survey else question.survey }
   })
 }
 
 pub fn drive_away() { @slot.change(it => it.parked = none) }
 
-pub fn merge_signs(before: Survey, after: Survey) {
-  @slot.change(it => if edit it.parked is some(car) { car.survey.merge(before, after) })
+// Takes in the changes by which a tab turned `before`, which is the edition `seen`, into `after`.
+pub fn merge_signs(seen: Int, before: Survey, after: Survey) {
+  @slot.change(it => if edit it.parked is some(car) {
+    // Signs that were started afresh never had `before`, so all that still matters in it is new.
+    known = if seen < it.fresh_start { before.notices_over_by(car.stay.arrive) } else { before }
+    unmerged = copy car.survey
+    car.survey.merge(known, after)
+    if car.survey != unmerged { it.edition += 1 }
+  })
 }

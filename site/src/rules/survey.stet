@@ -82,6 +82,16 @@ fn Sighting.merged(self, before: Sighting, after: Sighting) -> Sighting {
   Sighting { plates, notice }
 }
 
+// The usual signs, with just those notices that have ended by this minute.
+pub fn Survey.notices_over_by(self, minute: Int) -> Survey {
+  var over = Survey {}
+  for lot, sighting in @seen {
+    if sighting.notice is some(span) and span.until <= minute { over.set_notice(lot, span) }
+  }
+
+  over
+}
+
 // The lot's usual signs that the driver says she doesn't see.
 pub fn Survey.missing(self, lot: Lot) -> List<Plate> {
   usual_plates(lot).filter(plate => not @at(lot).plates.has(plate))
