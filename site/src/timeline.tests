@@ -1,4 +1,4 @@
-import test_tabs { BrowserTab, css }
+import test_tabs { BrowserTab, css, role, wait }
 import ./driver { enter, open_at }
 
 with test_tabs
@@ -57,4 +57,12 @@ test "a week is labeled by its days, and a few minutes by the clock" {
   expect tab.texts(css(".axis span")) == ["7:55", "8 AM", "8:05", "8:10", "8:15", "8:20"]
   enter(tab, "Return", "2027-03-16 07:52")
   expect tab.texts(css(".axis span")) == ["Wed", "Thu", "Fri", "Sat", "Sun", "Mon", "Tue"]
+}
+
+test "the keyboard shows each bar's times, as the pointer does" {
+  tab = open_at("2027-03-12 18:00")
+  tab.click("14 hr")
+  tab.press_in(bar("Your car", 1), "tab")
+  wait(1s)
+  expect tab.texts(role(:tooltip)) == ["Not allowed: 6:00 AM tomorrow to 8:00 AM tomorrow"]
 }
