@@ -22,6 +22,15 @@ test "the page fits a narrow screen, and keeps the answer in sight" {
   expect 0.0 <= tab.bounding_box(css("#answer")).y < 350.0
 }
 
+test "whatever has a tooltip can be reached with Tab" {
+  tab = open_at("2027-03-12 18:00")
+  tab.click("1 day")
+  tab.click("I've parked here")
+  tab.click(each("Library", "Change signs", "Closure", "Campus calendar"))
+  expect tab.count(css("[data-tip]")) > 0
+  expect tab.count(css(":is([data-tip], [title]):not(button, input, a[href], [tabindex='0'])")) == 0
+}
+
 test "no run of clicks, typing and reloads breaks the page" {
   set_time_limit(120s)
   tab = open_at(each("2027-03-09 10:00", "2027-03-12 23:30", "2027-03-17 12:00"))
