@@ -62,6 +62,7 @@ test "a week is labeled by its days, and a few minutes by the clock" {
 test "the keyboard shows each bar's times, as the pointer does" {
   tab = open_at("2027-03-12 18:00")
   tab.click("14 hr")
+  tab.resize(1280, 1400)  // A scroll hides a tooltip until the focus comes again.
   tab.press_in(bar("Your car", 1), "tab")
   wait(1s)
   expect tab.texts(role(:tooltip)) == ["Not allowed: 6:00 AM tomorrow to 8:00 AM tomorrow"]

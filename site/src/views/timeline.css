@@ -13,6 +13,7 @@ section.panel { grid-column: 1 / -1; gap: .25rem }
 
 /* A bar of a single minute is still wide enough to see. */
 .bar { position: absolute; inset-block: 0; display: grid; place-items: center; min-width: 3px; border-radius: 4px; color: #fff; font-size: .72rem; container-type: inline-size; print-color-adjust: exact }
+.bar:focus-visible { z-index: 2 }
 .bar span { white-space: nowrap }
 @container (width < 4.2rem) { .bar span { display: none } }
 

@@ -71,6 +71,7 @@ view Bar(stay: Stay, stretch: Stretch) {
     role="img"
     aria-label={@description}
     data-tip={@description}
+    tabindex="0"
     style.left="{@left.round_to(2)}%"
     style.width="{@width.round_to(2)}%"
   >
