@@ -1,6 +1,11 @@
 // The night on which the clocks go forward.
 import test_tabs { BrowserTab, css }
 import ./driver { enter, open_in, verdict_on }
+import ./rules/clock { at, date_at, time_at }
+import ./rules/lot { Lot }
+import ./rules/model { patrol_at }
+import ./rules/sign { usual_plates }
+import ./words/times { clock_text, length_text, money_text }
 
 with test_tabs
 
@@ -29,4 +34,55 @@ test "a time that the clocks skip gets no answer" {
   enter(tab, each("Arrival", "Return"), "2027-03-14 {each("02:00", "02:59")}")
   expect verdict_on(tab) == "Check your times"
   expect tab.is_visible("The clocks go forward that night, and skip that time.")
+}
+
+// At `change`, which is in UTC, the clocks go from `before` minutes ahead of it to `after`. They
+// skip the hour before "No overnight" begins, the first hour of it, and half an hour.
+table Town  | zone: Str             | change: Str        | before: Int | after: Int {
+  chicago   | "America/Chicago"     | "2027-03-14 08:00" | -360        | -300
+  athens    | "Europe/Athens"       | "2027-03-28 01:00" | 120         | 180
+  lord_howe | "Australia/Lord_Howe" | "2027-10-02 15:30" | 630         | 660
+}
+
+// What the clock shows at each real minute of a stay that begins `early` minutes before it changes.
+fn Town.rounds(self, early: Int, length: Int) -> List<Int> {
+  List.filled_by(
+    length + 1,
+    i => at(@change) - early + i + if i < early { @before } else { @after },
+  )
+}
+
+fn written(minute: Int) -> Text {
+  of_day = time_at(minute)
+  "{date_at(minute)} {of_day.hour.zero_pad(2)}:{of_day.minute.zero_pad(2)}"
+}
+
+fn check(tab: BrowserTab, lot: Lot, rounds: [Int]) {
+  back = rounds[rounds.size - 1]
+  expect "{tab.value("Return date")} {tab.value("Return time")}" == written(back)
+  expect tab.has_text(css(".asked"), "· {length_text(rounds.size - 1)} from")
+
+  (last, cents) = patrol_at(usual_plates(lot), :visitor, rounds)
+  if last != back {
+    expect verdict_on(tab).starts_with(if last is none { "No" } else { "Move by" })
+  } else if cents == 0 {
+    expect verdict_on(tab) == "Yes, you can park"
+  } else {
+    expect verdict_on(tab).starts_with("Pay until {clock_text(back)}")
+    expect tab.has_text(css("#answer"), "{money_text(cents)} for {length_text(rounds.size - 1)} on")
+  }
+}
+
+// The stays end well before the change, a minute before it, on it and after it, or begin on it.
+test "the answer is that of a warden who walks past once in every real minute" {
+  set_time_limit(120s)
+  (town, early) = (each(Town.all), each(0, 1, 30, 121, 240))
+  tab = open_in(town.zone, written(at(town.change) - early))
+  for lot in [Lot.library, Lot.garage] {
+    tab.click(lot.title)
+    for length in [30, 120, 240, 14 * 60, 24 * 60] {
+      tab.click(length_text(length))
+      check(tab, lot, town.rounds(early, length))
+    }
+  }
 }

@@ -43,8 +43,13 @@ fn gets_ticket(posted: [Plate], permit: Permit) -> Bool {
 
 // Gives the last minute without a ticket, and the cents that are owed by then.
 pub fn patrol(plates: [Plate], permit: Permit, arrive: Int, back: Int) -> (Int?, Int) {
+  patrol_at(plates, permit, List.filled_by(max(back + 1 - arrive, 0), i => arrive + i))
+}
+
+// `rounds` are the times that the clock shows as the warden goes past.
+pub fn patrol_at(plates: [Plate], permit: Permit, rounds: [Int]) -> (Int?, Int) {
   var last: Int? = none, long_chalk = 0, short_chalk = 0, owed = 0, rate = 0
-  for minute in arrive..=back {
+  for minute in rounds {
     posted = plates.filter(plate => is_posted(plate, minute))
     if long_chalk > 120 or short_chalk > 30 or gets_ticket(posted, permit) { break }
     last = minute
