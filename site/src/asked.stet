@@ -22,7 +22,9 @@ fn first_form() -> Form {
 
 pub live survey = if @put_by is none { entered.survey } else { @example_survey }
 pub live sighting = @survey.at(@form.lot)
-pub live reading = @form.read(@survey, now.minute)
+live gap = now.zone_around(@form.arrival_entry(now.minute).minute() else now.minute).gap()
+pub live return_entry = @form.return_entry(now.minute, @gap)
+pub live reading = @form.read(@survey, now.minute, @gap)
 pub live question: Question? = if @reading is :asks(asks) { asks } else { none }
 pub live advice = @question.map(advise)
 pub live verdict = @advice?.verdict
@@ -64,7 +66,7 @@ pub fn set_arrival(arrival: Arrival) { @form.arrival = arrival }
 
 pub fn set_return(back: Return) { @form.back = back }
 
-pub fn move_to_day(day: Int) { @form.move_to_day(day, now.minute) }
+pub fn move_to_day(day: Int) { @form.move_to_day(day, now.minute, @gap) }
 
 // The driver's own form, which is put by for as long as she's looking at examples.
 pub var put_by: Form? = none
@@ -101,6 +103,6 @@ pub fn drive_away() {
 }
 
 pub fn return_a_day_later() {
-  back = @form.return_entry(now.minute).minute() else return
+  back = @return_entry.minute() else return
   @form.back = :at(Entry.of(back + day_length))
 }

@@ -14,8 +14,10 @@ fn overall_at(advice: Advice, minute: Int) -> Effect {
   last = advice.verdict.last_minute(advice.question.stay.back) else return :forbids
   if minute > last { return :forbids }
 
-  // The minute of leaving isn't paid for, so it's drawn like the one before it.
-  is_paid = advice.verdict.bill() is not none and advice.car.rate(min(minute, last - 1)) > 0
+  // The minute of leaving isn't paid for, nor is one that's skipped. Each is drawn like the one
+  // before.
+  drawn_as = advice.car.gap.minute_before(min(minute + 1, last))
+  is_paid = advice.verdict.bill() is not none and advice.car.rate(drawn_as) > 0
   if is_paid { :charges } else { :allows }
 }
 

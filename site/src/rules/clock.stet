@@ -8,8 +8,34 @@ pub const day_length = 24 * hour
 // The longest stay that the page will work through.
 pub const longest_stay = 7 * day_length
 
+// The minutes that the clocks skip when they go forward from `from` to `until`. Most weeks have
+// none.
+pub data Gap { from: Int = 0, until: Int = 0 } where from <= until
+
+pub fn Gap.has(self, minute: Int) -> Bool { @from <= minute < @until }
+
+// What the clock shows once this many real minutes have passed since it showed `start`.
+pub fn Gap.later(self, start: Int, minutes: Int) -> Int {
+  start + minutes + if start < @from <= start + minutes { @until - @from } else { 0 }
+}
+
+// The last minute before this one that the clock shows.
+pub fn Gap.minute_before(self, minute: Int) -> Int {
+  claim result < minute and not @has(result)
+  claim every between in result + 1..minute { @has(between) }
+
+  if @has(minute - 1) { @from - 1 } else { minute - 1 }
+}
+
 // A car is in its space at every minute from `arrive` to `back`, including both.
-pub data Stay { arrive: Int, back: Int } where arrive < back <= arrive + longest_stay
+pub data Stay { arrive: Int, back: Int, gap: Gap = Gap {} }
+  where arrive < back <= arrive + longest_stay and not gap.has(arrive) and not gap.has(back)
+
+pub fn Stay.length(self) -> Int {
+  claim @gap.later(@arrive, result) == @back
+
+  @back - @arrive - if @arrive < @gap.from <= @back { @gap.until - @gap.from } else { 0 }
+}
 
 // The minutes from `from` up to `until`, which is the first one outside the span.
 pub data Span { from: Int, until: Int }

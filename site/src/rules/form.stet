@@ -1,7 +1,7 @@
 // What the driver has entered so far, which may be unfinished, and the question that it makes. The
 // signs aren't part of a form, so that replacing one can't lose them.
 import time { Date, TimeOfDay }
-import ./clock { Stay, date_at, day_length, hour, longest_stay, minute_at, time_at }
+import ./clock { Gap, Stay, date_at, day_length, hour, longest_stay, minute_at, time_at }
 import ./lot { Lot }
 import ./question { Question }
 import ./sign { Permit }
@@ -23,7 +23,7 @@ pub type Arrival = now | at(Entry)
 pub type Return = after(minutes: Int) | at(Entry)
 
 // `a_day_behind` is a return that would make sense a day later, as 1 AM does when it's 10 PM.
-pub type Mistake = no_arrival | no_return | a_day_behind | return_first | too_long
+pub type Mistake = no_arrival | no_return | a_day_behind | return_first | too_long | skipped
 
 pub type Reading = asks(Question) | mistake(Mistake)
 
@@ -45,45 +45,50 @@ pub fn Form.arrival_entry(self, now: Int) -> Entry {
   }
 }
 
-pub fn Form.return_entry(self, now: Int) -> Entry {
+pub fn Form.return_entry(self, now: Int, gap: Gap) -> Entry {
   match (@back, @arrival_entry(now).minute()) {
     (:at(entry), _) => entry
-    (:after(minutes), some(arrive)) => Entry.of(arrive + minutes)
+    (:after(minutes), some(arrive)) => Entry.of(gap.later(arrive, minutes))
     (:after(_), none) => Entry { date: none, time: none }
   }
 }
 
 // Asks about another day, at the same time of day and for as long.
-pub fn Form.move_to_day(edit self, day: Int, now: Int) {
+pub fn Form.move_to_day(edit self, day: Int, now: Int, gap: Gap) {
   // Only the times matter here, so any signs will do.
-  if @read(Survey {}, now) is :asks(question) {
-    @back = :after(question.stay.back - question.stay.arrive)
-  }
+  if @read(Survey {}, now, gap) is :asks(question) { @back = :after(question.stay.length()) }
 
   @arrival = :at(Entry { ..@arrival_entry(now), date: date_at(day * day_length) })
 }
 
 // An unfinished form asks nothing, so that no answer is given for times that aren't the driver's.
-pub fn Form.read(self, survey: Survey, now: Int) -> Reading {
+pub fn Form.read(self, survey: Survey, now: Int, gap: Gap) -> Reading {
   claim if result is :asks(question) {
     question.lot == @lot
       and question.survey == survey
       and question.permit == @permit
       and @arrival_entry(now).minute() == question.stay.arrive
-      and @return_entry(now).minute() == question.stay.back
+      and @return_entry(now, gap).minute() == question.stay.back
+      and question.stay.gap == gap
   }
 
-  // Any stay from a minute to seven days gets an answer.
-  claim if @arrival_entry(now).minute() is some(from) and @return_entry(now).minute() is some(to) {
-    (result is :asks(_)) == (0 < to - from <= 7 * 24 * 60)
+  claim if result is :asks(question) and @back is :after(minutes) {
+    question.stay.back == gap.later(question.stay.arrive, minutes)
+  }
+
+  // Any stay from a minute to seven days gets an answer, if the clock shows both its ends.
+  claim if @arrival_entry(now).minute() is some(from)
+      and @return_entry(now, gap).minute() is some(to) {
+    (result is :asks(_)) == (0 < to - from <= 7 * 24 * 60 and not gap.has(from) and not gap.has(to))
   }
 
   arrive = @arrival_entry(now).minute() else return :mistake(:no_arrival)
-  back = @return_entry(now).minute() else return :mistake(:no_return)
+  back = @return_entry(now, gap).minute() else return :mistake(:no_return)
+  if gap.has(arrive) or gap.has(back) { return :mistake(:skipped) }
   if back <= arrive - day_length { return :mistake(:return_first) }
   if back <= arrive { return :mistake(:a_day_behind) }
   if back > arrive + longest_stay { return :mistake(:too_long) }
 
-  stay = Stay { arrive, back }
+  stay = Stay { arrive, back, gap }
   :asks(Question { lot: @lot, survey, permit: @permit, stay })
 }

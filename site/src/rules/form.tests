@@ -4,11 +4,11 @@ import ./question { asking, seeing }
 const now = at("2027-01-08 23:00")
 
 fn returning(when: Str) -> Reading {
-  Form { lot: :garage, permit: :staff, back: :at(Entry.of(at(when))) }.read(Survey {}, now)
+  Form { lot: :garage, permit: :staff, back: :at(Entry.of(at(when))) }.read(Survey {}, now, Gap {})
 }
 
 test "a new form asks about the next two hours" {
-  expect Form { lot: :garage, permit: :staff }.read(Survey {}, now)
+  expect Form { lot: :garage, permit: :staff }.read(Survey {}, now, Gap {})
     == :asks(asking(:garage, :staff, "2027-01-08 23:00", "2027-01-09 01:00"))
 }
 
@@ -26,11 +26,11 @@ test "a year that's half typed is unfinished" {
 
 test "any entries give an answer or a mistake" (arrive: Entry, back: Entry, lot: Lot) {
   form = Form { lot, permit: :visitor, arrival: :at(arrive), back: :at(back) }
-  if form.read(Survey {}, now) is :asks(question) { _ = question.answer() }
+  if form.read(Survey {}, now, Gap {}) is :asks(question) { _ = question.answer() }
 }
 
 test "a question survives being put back in the form" {
   days = asking(:maple, :resident, "2027-02-01 09:10", "2027-02-03 07:45")
   question = seeing(days, [:sweeping], notice: Span { from: now, until: now + 5 })
-  expect Form.asking(question).read(question.survey, now) == :asks(question)
+  expect Form.asking(question).read(question.survey, now, Gap {}) == :asks(question)
 }

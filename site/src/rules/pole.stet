@@ -1,8 +1,9 @@
 // Reads a pole of signs at one minute.
+import ./clock { Gap }
 import ./sign { Permit, Sign, rank }
 
 // A car that has stood under these signs since the minute `since`.
-pub data Parked { signs: List<Sign>, permit: Permit, since: Int }
+pub data Parked { signs: List<Sign>, permit: Permit, since: Int, gap: Gap = Gap {} }
 
 // The rules of parking, as README.md gives them. They're written apart from the code that follows
 // them, and every claim about an answer is in their terms.
@@ -47,14 +48,16 @@ pub spec fn decides(car: Parked, sign: Sign, minute: Int) -> Bool {
     and every other in car.signs { not (breaks(car, other, minute) and outranks(other, sign)) }
 }
 
+// No meter runs for a minute that the clocks skip.
 pub spec fn is_metered(car: Parked, minute: Int) -> Bool {
-  any sign in car.signs {
+  not car.gap.has(minute) and any sign in car.signs {
     sign.rule is :meter(_, exempt) and not exempt.has(car.permit) and sign.schedule.covers(minute)
   }
 }
 
 // The hourly rate that one sign asks of this car at this minute.
 pub spec fn asks(car: Parked, sign: Sign, minute: Int) -> Int {
+  if car.gap.has(minute) { return 0 }
   match sign.rule {
     :meter(rate, exempt) if not exempt.has(car.permit) and sign.schedule.covers(minute) => rate
     else => 0
@@ -123,7 +126,7 @@ pub fn Parked.charge(self, sign: Sign, minute: Int) -> Int {
   claim result == asks(self, sign, minute)
 
   :meter(rate, _) = sign.rule else return 0
-  if @effect(sign, minute) == :charges { rate } else { 0 }
+  if @effect(sign, minute) == :charges and not @gap.has(minute) { rate } else { 0 }
 }
 
 // Nobody pays two meters for one space, so the dearest applies.

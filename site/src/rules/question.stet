@@ -24,7 +24,7 @@ pub spec fn is_shut(lot: Lot, survey: Survey, minute: Int) -> Bool {
 // The calendar's closures go on the pole whether or not the driver has seen them. They're posted
 // as far ahead as the longest stay.
 pub fn Question.car(self) -> Parked {
-  claim result.permit == @permit and result.since == @stay.arrive
+  claim result.permit == @permit and result.since == @stay.arrive and result.gap == @stay.gap
   claim every plate in @survey.at(@lot).plates { result.signs.has(plate.sign()) }
 
   // Nothing else is hung there, so no sign that she hasn't seen can let her in.
@@ -43,7 +43,7 @@ pub fn Question.car(self) -> Parked {
   var signs = posted.map(closure => closure_sign(closure.reason, closure.span))
   if seen.notice is some(span) { signs.push(closure_sign(notice_title, span)) }
   signs.extend(seen.plates.map(plate => plate.sign()))
-  Parked { signs, permit: @permit, since: @stay.arrive }
+  Parked { signs, permit: @permit, since: @stay.arrive, gap: @stay.gap }
 }
 
 pub fn Question.answer(self) -> Verdict {

@@ -29,7 +29,7 @@ spec fn fits(bill: Bill, car: Parked, leaving: Int) -> Bool {
   car.since <= bill.from < bill.until <= leaving
     and is_free(car, car.since, bill.from)
     and is_metered(car, bill.from)
-    and is_metered(car, bill.until - 1)
+    and is_metered(car, car.gap.minute_before(bill.until))
     and is_free(car, bill.until, leaving)
 }
 
@@ -98,17 +98,18 @@ fn bill_for(car: Parked, leaving: Int) -> Bill? {
     invariant if minutes == 0 {
       is_free(car, car.since, minute)
     } else {
-      car.since <= from < until <= minute
+      car.since <= from < until <= leaving
+        and car.gap.minute_before(until) < minute
         and is_free(car, car.since, from)
         and is_metered(car, from)
-        and is_metered(car, until - 1)
+        and is_metered(car, car.gap.minute_before(until))
         and is_free(car, until, minute)
     }
 
     rate = car.rate(minute)
     if rate == 0 { continue }
     if minutes == 0 { from = minute }
-    until = minute + 1
+    until = min(car.gap.later(minute, 1), leaving)
     minutes += 1
     rates += rate
   }

@@ -55,6 +55,6 @@ view Ruling(question: Question, car: Parked, verdict: Verdict) {
   }
   <p class="asked">
     "{question.lot.title} lot · {question.permit.title} · "
-    "{length_text(@stay.back - @stay.arrive)} from {moment_text(@stay.arrive, now.minute)}"
+    "{length_text(@stay.length())} from {moment_text(@stay.arrive, now.minute)}"
   </p>
 }

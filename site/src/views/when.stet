@@ -32,11 +32,7 @@ pub view WhenPicker() {
         </button>
       }
     </div>
-    <EntryFields
-      name="Return"
-      entry={asked.form.return_entry(now.minute)}
-      on.enter={asked.set_return(:at(value))}
-    />
+    <EntryFields name="Return" entry={asked.return_entry} on.enter={asked.set_return(:at(value))}/>
     if asked.reading is :mistake(mistake) {
       <p class="alert warning" role="alert">{advice_on(mistake)}</p>
       if mistake == :a_day_behind {
@@ -51,4 +47,5 @@ table advice_on(mistake: Mistake) -> Str {
   :no_return                     => "Finish the date and time that you'll be back."
   :a_day_behind or :return_first => "Your return has to be after you arrive."
   :too_long                      => "This guide reads stays of up to 7 days."
+  :skipped                       => "The clocks go forward that night, and skip that time."
 }
