@@ -36,6 +36,25 @@ test "a time that the clocks skip gets no answer" {
   expect tab.is_visible("The clocks go forward that night, and skip that time.")
 }
 
+test "the time to be gone by is one that the clock will show" {
+  tab = open_in_chicago()
+  tab.click("Library")
+  expect tab.is_visible("Running late? You could stay until 1:59 AM tomorrow.")
+  tab.click("14 hr")
+  expect verdict_on(tab) == "Move by 1:59 AM tomorrow"
+  expect tab.is_visible("At 3:00 AM tomorrow, nobody may park here (No overnight).")
+  expect tab.is_visible("At 1:59 AM tomorrow, move to")
+}
+
+test "a lot that's closed until a time that's skipped lets her in when the clocks have jumped" {
+  tab = open_in_chicago()
+  tab.click("Closure")
+  enter(tab, "Closing", "2027-03-13 22:00")
+  enter(tab, "Opening", "2027-03-14 02:00")
+  tab.click("Hang it on the pole")
+  expect tab.is_visible("The signs next let you in at 3:00 AM tomorrow.")
+}
+
 // At `change`, which is in UTC, the clocks go from `before` minutes ahead of it to `after`. They
 // skip the hour before "No overnight" begins, the first hour of it, and half an hour.
 table Town  | zone: Str             | change: Str        | before: Int | after: Int {
