@@ -82,8 +82,14 @@ fn check(tab: BrowserTab, lot: Lot, rounds: [Int]) {
   expect tab.has_text(css(".asked"), "· {length_text(rounds.size - 1)} from")
 
   (last, cents) = patrol_at(usual_plates(lot), :visitor, rounds)
-  if last != back {
-    expect verdict_on(tab).starts_with(if last is none { "No" } else { "Move by" })
+  if last is none {
+    expect verdict_on(tab) == "No, not here"
+  } else if last is some(move_by) and move_by < back {
+    expect verdict_on(tab).starts_with("Move by {clock_text(move_by)}")
+    expect tab.has_text(
+      css("#answer"),
+      "At {clock_text(rounds[rounds.count(it => it <= move_by)])}",
+    )
   } else if cents == 0 {
     expect verdict_on(tab) == "Yes, you can park"
   } else {

@@ -40,6 +40,9 @@ pub fn leeway(question: Question) -> Leeway? {
     }
   }
 
+  // It's a time that the clock will show.
+  claim if result?.last is some(last) { not question.stay.gap.has(last) }
+
   back = question.stay.back
   longest = judge(question.car(), question.stay.arrive + longest_stay)
   last: Int? = match longest {
@@ -74,8 +77,9 @@ pub fn next_opening(question: Question) -> Int? {
     not lets_in(pole, minute)
   }
 
-  // She's never sent back to a lot that's still closed.
+  // She's never sent back to a lot that's still closed, or at a time that the clocks skip.
   claim if result is some(opening) { not is_shut(question.lot, question.survey, opening) }
+  claim if result is some(opening) { not question.stay.gap.has(opening) }
 
   var later = question.car()
   for minute in question.stay.arrive..=question.stay.arrive + longest_stay {

@@ -48,7 +48,7 @@ pub spec fn is_owed(owed: Bill?, car: Parked, leaving: Int) -> Bool {
 }
 
 pub fn judge(car: Parked, back: Int) -> Verdict {
-  require car.since <= back
+  require car.since <= back and not car.gap.has(car.since)
 
   claim (result is :yes) == (may_stay(car, back) and is_free(car, car.since, back))
   claim if result is :pay(bill) { may_stay(car, back) and is_owed(bill, car, back) }
@@ -58,6 +58,9 @@ pub fn judge(car: Parked, back: Int) -> Verdict {
   claim if result is :move(last, sign, _) {
     car.since <= last < back and may_stay(car, last) and decides(car, sign, last + 1)
   }
+
+  // A driver who watches the clock for it will see it come.
+  claim if result is :move(last, _, _) { not car.gap.has(last) }
 
   claim if result is :move(last, _, owed) { is_owed(owed, car, last) }
 
