@@ -119,7 +119,7 @@ test "a move-by time that the clocks skip leaves only the minutes until they do"
   tab = open_in("America/Chicago", "2027-03-14 07:30")
   tab.click("Library")
   tab.click("I've parked here")
-  expect ticket(tab) == ["29 min left", "Your car is in the Library lot. Move it by 2:59 AM today."]
+  expect ticket(tab) == ["29 min left", "Your car is in the Library lot. Move it by 1:59 AM today."]
   wait(29m + 1s)
   expect ticket(tab)[0] == "0 min left"
   wait(1m)

@@ -12,7 +12,7 @@ pub data Alternative { key lot: Lot, stay: Stay, bill: Bill? }
 pub fn rest_of(stay: Stay, verdict: Verdict) -> Stay? {
   match verdict {
     :yes | :pay(_) => none
-    :move(last, _, _) => Stay { ..stay, arrive: stay.gap.minute_before(last + 1) }
+    :move(last, _, _) => Stay { ..stay, arrive: last }
     :no(_) => stay
   }
 }
@@ -71,10 +71,7 @@ pub fn places_to_move(question: Question, verdict: Verdict) -> List<Alternative>
 
   claim if verdict is :no(_) { result == alternatives(question, question.stay) }
   claim if verdict is :move(last, _, _) {
-    result == alternatives(question, Stay {
-      ..question.stay,
-      arrive: question.stay.gap.minute_before(last + 1),
-    })
+    result == alternatives(question, Stay { ..question.stay, arrive: last })
   }
 
   rest = rest_of(question.stay, verdict) else return []

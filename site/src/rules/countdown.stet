@@ -1,4 +1,5 @@
 // The time that's left to a parked car.
+import ./clock { Gap }
 import ./question { Question, is_shut }
 import ./verdict { Verdict, may_stay }
 import ./zone { Zone }
@@ -16,8 +17,15 @@ spec fn is_in_time(question: Question, minute: Int) -> Bool {
   minute <= question.stay.back and may_stay(question.car(), minute)
 }
 
+// Whether the gap is empty, or is the zone's own, or has been left behind.
+spec fn agrees(gap: Gap, zone: Zone, now: Int) -> Bool {
+  gap.from == gap.until
+    or (gap.from == zone.change + zone.before and gap.until == zone.change + zone.after)
+    or gap.until <= now + min(zone.before, zone.after)
+}
+
 pub proof fn countdown_ends_in_time(question: Question, zone: Zone, now: Int) {
-  require question.stay.arrive <= zone.face(now)
+  require question.stay.arrive <= zone.face(now) and agrees(question.stay.gap, zone, now)
 
   spec left = minutes_left(question.answer(), question.stay.back, zone, now)
 
@@ -36,6 +44,17 @@ pub proof fn countdown_ends_in_time(question: Question, zone: Zone, now: Int) {
     every instant in now..=now + minutes {
       zone.face(instant) < question.stay.arrive
         or not is_shut(question.lot, question.survey, zone.face(instant))
+    }
+  }
+
+  if question.answer().last_minute(question.stay.back) is some(deadline) {
+    prove every minute: Int {
+      question.stay.gap.has(minute) or is_in_time(question, minute) == (minute <= deadline)
+    }
+
+    if left is some(minutes) {
+      prove zone.face(now + minutes + 1) > deadline and 0 <= minutes
+      prove not question.stay.gap.has(zone.face(now + minutes + 1))
     }
   }
 }

@@ -24,12 +24,12 @@ pub fn leeway(question: Question) -> Leeway? {
   spec week_end = question.stay.arrive + longest_stay
   claim (result is not none) == may_stay(pole, question.stay.back)
 
-  // Every minute until then is allowed, and the next one isn't.
+  // Every minute until then is allowed, and she couldn't stay for one more.
   claim if result is some(found) {
     last = found.last else week_end
     question.stay.back <= last <= week_end
       and may_stay(pole, last)
-      and (found.last is none or not is_allowed(pole, last + 1))
+      and (found.last is none or not may_stay(pole, pole.gap.later(last, 1)))
       and is_cost_of_staying(found.extra, pole, question.stay.back, last)
   }
 
@@ -62,7 +62,7 @@ pub fn leeway(question: Question) -> Leeway? {
 
 // Whether a car that came at this minute could stand there.
 spec fn lets_in(car: Parked, minute: Int) -> Bool {
-  is_allowed(Parked { ..car, since: minute }, minute)
+  not car.gap.has(minute) and is_allowed(Parked { ..car, since: minute }, minute)
 }
 
 // The first minute, in the week from her arrival, at which the driver could arrive instead.
@@ -84,7 +84,7 @@ pub fn next_opening(question: Question) -> Int? {
   var later = question.car()
   for minute in question.stay.arrive..=question.stay.arrive + longest_stay {
     later.since = minute
-    if later.blocker(minute) is none { return minute }
+    if not later.gap.has(minute) and later.blocker(minute) is none { return minute }
   }
 
   none

@@ -49,7 +49,10 @@ pub fn Question.car(self) -> Parked {
 pub fn Question.answer(self) -> Verdict {
   claim (result is :yes | :pay(_)) == may_stay(@car(), @stay.back)
   claim if result is :move(last, _, _) {
-    may_stay(@car(), last) and not is_allowed(@car(), last + 1)
+    last < @stay.back
+      and not @stay.gap.has(last)
+      and may_stay(@car(), last)
+      and not may_stay(@car(), @stay.gap.later(last, 1))
   }
 
   claim if result.last_minute(@stay.back) is some(last) { is_owed(result.bill(), @car(), last) }

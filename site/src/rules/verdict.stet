@@ -54,9 +54,13 @@ pub fn judge(car: Parked, back: Int) -> Verdict {
   claim if result is :pay(bill) { may_stay(car, back) and is_owed(bill, car, back) }
   claim if result is :no(sign) { decides(car, sign, car.since) }
 
-  // The move-by time is the last minute before the first restriction.
+  // The move-by time is the last minute that the clock shows before the first restriction.
   claim if result is :move(last, sign, _) {
-    car.since <= last < back and may_stay(car, last) and decides(car, sign, last + 1)
+    car.since <= last and any first in last + 1..=back {
+      last == car.gap.minute_before(first)
+        and may_stay(car, first - 1)
+        and decides(car, sign, first)
+    }
   }
 
   // A driver who watches the clock for it will see it come.
@@ -69,7 +73,7 @@ pub fn judge(car: Parked, back: Int) -> Verdict {
   }
 
   if restriction.minute == car.since { return :no(restriction.sign) }
-  last = restriction.minute - 1
+  last = car.gap.minute_before(restriction.minute)
   :move(last, restriction.sign, bill_for(car, last))
 }
 

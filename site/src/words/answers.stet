@@ -29,7 +29,8 @@ pub fn explanation(car: Parked, back: Int, verdict: Verdict, now: Int) -> List<T
     :yes => ["Every minute is allowed, and free, {until_back}."]
     :pay(bill) => [bill_text(bill, car, now), "Every minute is allowed {until_back}."]
     :move(last, sign, owed) => {
-      why = "At {moment_text(last + 1, now)}, {reason(sign, car.permit, last + 1)}."
+      next = car.gap.later(last, 1)
+      why = "At {moment_text(next, now)}, {reason(sign, car.permit, next)}."
       bill = owed else return [why, "It's free until you move."]
       [why, "First, pay until {moment_text(bill.until, now)}. {bill_text(bill, car, now)}"]
     }
