@@ -55,19 +55,3 @@ pub fn Zone.first_past(self, deadline: Int, start: Int) -> Int {
   if start < @change and if_unchanged < @change { return if_unchanged }
   max(deadline + 1 - @after, @change)
 }
-
-// The last time that the clock shows before it's past `deadline`. That's the deadline itself,
-// unless the clocks skip it.
-pub fn Zone.last_face_by(self, deadline: Int) -> Int {
-  spec start = deadline - day_length
-  claim result == deadline or @change + @before - 1 == result < deadline < @change + @after
-
-  // The clock does show it, and hasn't been past the deadline by then.
-  claim any past in start + 1..=@first_past(deadline, start) {
-    @face(past - 1) == result
-      and @face(past) > deadline
-      and every instant in start..past { @face(instant) <= deadline }
-  }
-
-  @face(@first_past(deadline, deadline - day_length) - 1)
-}

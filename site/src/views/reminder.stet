@@ -6,8 +6,7 @@ import ../words/reminder { reminder }
 
 pub view ReminderButton(advice: Advice) {
   fn download(move_by: Int) {
-    (zone, next) = (now.zone_around(move_by), advice.for_the_rest.first())
-    text = reminder(advice.question.lot, move_by, zone, next, Clock.now())
+    text = reminder(advice.question.lot, move_by, advice.for_the_rest.first(), Clock.now())
     Files.download(File([text], "move-your-car.ics"))
   }
 

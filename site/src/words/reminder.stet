@@ -3,7 +3,6 @@ import time { Date }
 import ../rules/alternatives { Alternative }
 import ../rules/clock { date_at, time_at }
 import ../rules/lot { Lot }
-import ../rules/zone { Zone }
 import ./times { clock_text }
 
 const minutes_of_warning = 15
@@ -35,23 +34,20 @@ fn local_stamp(minute: Int) -> Text {
   stamp
 }
 
-pub fn reminder(lot: Lot, move_by: Int, zone: Zone, next: Alternative?, made_at: Moment) -> Text {
-  reminder_lines(lot, move_by, zone, next, made_at).join("\r\n") + "\r\n"
+pub fn reminder(lot: Lot, move_by: Int, next: Alternative?, made_at: Moment) -> Text {
+  reminder_lines(lot, move_by, next, made_at).join("\r\n") + "\r\n"
 }
 
 fn reminder_lines(
   lot: Lot,
   move_by: Int,
-  zone: Zone,
   next: Alternative?,
   made_at: Moment,
 ) -> List<Text> {
   claim any line in result {
-    line.starts_with("DTSTART:") and read_stamp(line.bytes[8..]) == zone.last_face_by(move_by)
+    line.starts_with("DTSTART:") and read_stamp(line.bytes[8..]) == move_by
   }
 
-  // A calendar would put a time that the clocks skip an hour later, when the car has to be gone.
-  start = zone.last_face_by(move_by)
   var lines: List<Text> = [
     "BEGIN:VCALENDAR",
     "VERSION:2.0",
@@ -59,8 +55,8 @@ fn reminder_lines(
     "BEGIN:VEVENT",
     "UID:can-i-park-here-now-{lot.name}-{move_by}",
     "DTSTAMP:{local_stamp(made_at.ms().floor_div(60_000))}Z",
-    "DTSTART:{local_stamp(start)}",
-    "SUMMARY:Move your car from the {lot.title} lot by {clock_text(start)}",
+    "DTSTART:{local_stamp(move_by)}",
+    "SUMMARY:Move your car from the {lot.title} lot by {clock_text(move_by)}",
   ]
   if next is some(place) {
     lines.push("DESCRIPTION:The {place.lot.title} lot will take it from then.")
