@@ -23,7 +23,11 @@ pub live minute = @zone.face(@instant)
 pub fn zone_around(campus_minute: Int) -> Zone { device_zone(campus_minute - day_length) }
 
 fn device_zone(start: Int) -> Zone {
-  zone_from(start, at => (locale.utc_offset(Moment.from_ms(at * 60_000)) else 0s).ms() / 60_000)
+  zone_from(start, at => {
+    offset =
+      locale.utc_offset(Moment.from_ms(at * 60_000)) else panic("the device has no time zone")
+    offset.ms() / 60_000
+  })
 }
 
 task tick {
