@@ -1,6 +1,6 @@
 // The night on which the clocks go forward.
-import test_tabs { BrowserTab, css }
-import ./driver { enter, open_in, verdict_on }
+import test_tabs { BrowserTab, css, wait }
+import ./driver { enter, open_in, ticket, verdict_on }
 import ./rules/clock { at, date_at, time_at }
 import ./rules/lot { Lot }
 import ./rules/model { patrol_at }
@@ -53,6 +53,39 @@ test "a lot that's closed until a time that's skipped lets her in when the clock
   enter(tab, "Opening", "2027-03-14 02:00")
   tab.click("Hang it on the pole")
   expect tab.is_visible("The signs next let you in at 3:00 AM tomorrow.")
+}
+
+test "the change is found on the last night of the longest stay" {
+  tab = open_in("America/Chicago", "2027-03-07 09:00")  // It's 3 AM there.
+  tab.click("Garage")
+  enter(tab, "Return", "2027-03-14 03:00")
+  expect tab.is_visible("That's $250.50 for 6 days 23 hr on the meter.")
+}
+
+test "the chart draws the skipped hour like the minute before it" {
+  tab = open_in_chicago()
+  tab.click("Garage")
+  tab.click("4 hr")
+  expect tab.name_of(css(".track.bold .bar")) == "Pay: 10:30 PM today to 3:30 AM tomorrow"
+}
+
+test "a stay that's moved to another day keeps its real length" {
+  tab = open_in_chicago()
+  tab.click("4 hr")
+  tab.click("Campus calendar")
+  tab.click("Try Herons basketball, Sat, Mar 27")
+  expect (tab.value("Return date"), tab.value("Return time")) == ("2027-03-28", "02:30")
+}
+
+test "a parked stay is the same one after the change and a reload" {
+  tab = open_in_chicago()
+  tab.click("Garage")
+  tab.click("4 hr")
+  tab.click("I've parked here")
+  wait(3h + 45m)
+  tab.reload()
+  expect ticket(tab)[0] == "15 min left" and verdict_on(tab) == "Pay until 3:30 AM today"
+  expect not tab.is_visible("Show this stay")
 }
 
 // At `change`, which is in UTC, the clocks go from `before` minutes ahead of it to `after`. They

@@ -135,6 +135,15 @@ test "the countdown runs in the hour that the clocks repeat" {
     == ["30 min left", "Your car is in the Stadium lot. You're due back at 1:40 AM today."]
 }
 
+test "a stay that the first release saved is still tracked" {
+  tab = open_at("2027-03-09 18:00")
+  stay = `{"arrive":30076920,"back":30077040}`
+  car = `{"lot":"stadium","survey":{"seen":[]},"permit":"visitor","stay":` + stay + `}`
+  tab.store(:local, "parking", `{"permit":"visitor","parked":` + car + `}`)
+  tab.reload()
+  expect ticket(tab)[0] == "2 hr left" and not tab.is_visible("Show this stay")
+}
+
 test "a stay is still tracked when the browser can't save it" {
   tab = open_at("2027-03-09 10:00")
   tab.set_storage_full(true)
