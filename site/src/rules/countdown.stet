@@ -48,10 +48,6 @@ pub proof fn countdown_ends_in_time(question: Question, zone: Zone, now: Int) {
   }
 
   if question.answer().last_minute(question.stay.back) is some(deadline) {
-    prove every minute: Int {
-      question.stay.gap.has(minute) or is_in_time(question, minute) == (minute <= deadline)
-    }
-
     if left is some(minutes) {
       prove zone.face(now + minutes + 1) > deadline and 0 <= minutes
       prove not question.stay.gap.has(zone.face(now + minutes + 1))
