@@ -17,6 +17,29 @@ only in Chromium.
     stet prove          # proves the claims
     stet release        # writes the site to site/dist
 
+## Questions for the owner
+
+SPEC.md doesn't settle these, and each could cost a driver a ticket.
+
+1. **Should a time limit remember the parked car?** Park at the Bookstore at 10:00, and at 10:35 ask
+   about 30 minutes there from now. It's a yes, and "Track this stay instead" starts a new half
+   hour, since the page takes it for a new arrival. It could count from the first, until "I've left".
+2. **Should an example be able to become your stay?** Open one and press "Now". It can say yes in a
+   lot that your own notice has closed, and "I've parked here" keeps the example's permit, even
+   after "I've left". Examples could hide that button, or show your notices.
+3. **Should the hour that the clocks repeat count twice?** That night "Back in 4 hr" checks five real
+   hours, and a price is an hour short of a meter that bills real time. For a return or a notice in
+   that hour, "Time's up" can be taken back and come again, and a calendar puts a reminder in the
+   first of the two. Counting it twice means saving which of the two each time is in.
+4. **Does the campus have a time zone of its own?** If you fly to another zone while you're parked,
+   the countdown follows your phone, and is out by the difference.
+5. **Should a pole hold several notices?** A second replaces the first, and two tabs' notices are
+   joined, which closes the time between them.
+6. **Should "The signs next let you in at" look for a stay as long as yours?** It says 5:00 PM even
+   if a closure starts at 5:01.
+7. **Should an alternative allow for moving early?** The reminder rings 15 minutes ahead, but the
+   lot that it names is checked only from the move-by time, and its limit counts from then.
+
 ## How the signs are read
 
 SPEC.md leaves these open, so they're this page's own decisions.
@@ -36,10 +59,11 @@ SPEC.md leaves these open, so they're this page's own decisions.
   taken to have its usual signs.
 - An alternative is checked from the move-by time, and may not allow you any sooner.
 - A driver holds one permit, and a stay lasts at most seven days.
-- Campus time is your device's wall clock. When the clocks change, lengths and prices still go by
-  their faces, and only the countdown and the calendar reminder allow for the hour. A move-by time
-  of 2:59 that the clocks skip comes at 1:59. In the hour that they repeat, "Time's up" follows their
-  faces too, so it can come twice, and a calendar puts a reminder in the first of the two.
+- Campus time is your device's wall clock.
+- The hour that the clocks skip is no part of a stay. "Back in 4 hr" is four real hours, no meter
+  charges for it, and you move by 1:59 for a sign that starts at 3:00. A stay can't begin or end in
+  it. The chart still leaves room for it, and a time limit or a notice would still count it.
+- The hour that the clocks repeat counts once, except on the countdown.
 
 ## While your car is parked
 
@@ -66,13 +90,15 @@ them.
 - **A pay-until time** is given only if every minute is allowed, and it's the end of the last metered
   minute.
 - **The price** is a sixtieth of the dearest running meter's rate for each minute until you leave,
-  rounded up to a cent once. It's never zero, and never more than the dearest sign would ask for
-  the whole stay. The meter that's lit is the dearest when paying starts.
-- **The move-by time is the last minute before the first restriction.** A no means that the minute of
-  arrival is forbidden. Either way, the deciding sign forbids that minute, and none that comes before
-  it in the order above does.
-- **A closure outranks any permit.** No answer lets a car stand in a lot while the calendar or a paper
-  notice has it closed, even if the closure began days earlier. No lot is closed at any other time.
+  apart from any that the clocks skip, rounded up to a cent once. It's never zero, and never more
+  than the dearest sign would ask for the whole stay. The meter that's lit is the dearest when
+  paying starts.
+- **The move-by time is the last minute before the first restriction,** of those that the clock
+  shows. A no means that the minute of arrival is forbidden. Either way, the deciding sign forbids
+  the first minute that isn't allowed, and none that comes before it in the order above does.
+- **A closure outranks any permit.** No answer lets a car stand in a lot while the calendar or a
+  paper notice has it closed, even if the closure began days earlier. No lot is closed at any other
+  time.
 - **Every alternative allows the rest of the stay,** from the move-by time to the return, and isn't
   closed for any of it. Its price is as above, and one without a price is free. Getting there later
   is allowed too. The search misses no such lot, and gives the nearest first. The page shows only the
@@ -84,10 +110,13 @@ them.
 - **"Time's up" comes exactly when** you're overdue, or some minute since you arrived wasn't allowed,
   so it always comes while the lot is closed. Until then, **the time left** is just the real minutes
   before that happens, even if the clocks change meanwhile.
-- **The calendar reminder starts at the move-by time** that it's given, or if the clocks skip that, at
-  the last minute before they do. The digits on its start line read back as that minute.
+- **The calendar reminder starts at the move-by time** that it's given. The digits on its start line
+  read back as that minute.
+- **"Back in" never checks less time than really passes,** and checks just that much unless the
+  clocks go back.
 - **Your entries reach the rules as they are.** Any stay from a minute to seven days gets an answer,
-  and ticking a sign or hanging a notice changes that and nothing else.
+  unless it begins or ends at a time that the clocks skip. Ticking a sign or hanging a notice changes
+  that and nothing else.
 
 The proofs stop at the values that the page is given, and take the calendar, the signs, the map's
 distances and the device's time zone as they find them. They're about calls that return, and don't
@@ -104,17 +133,19 @@ say that the page never panics. None of these rules relies on a check at run tim
 - Reading dates and times from the fields, and that each proved time and price lands in the right
   place in all that the page says and draws: the sentences, the lettering, the map, the chart, the
   ticket and the rest of the calendar file.
-- Reading the device's clock, finding when its zone changes, and catching up when a phone wakes. The
-  sleeping phone is a fake, and no test tells the browser's two signs of waking apart.
+- Reading the device's clock, finding when its zone changes, handing that change to the rules, and
+  catching up when a phone wakes. The night that the clocks go forward is compared with the warden
+  in three zones. The sleeping phone is a fake, and no test tells the browser's two signs of waking
+  apart.
 - That the signs you've entered are kept, and that the countdown, the answer and the offers follow
   them. Shuffled sessions in two tabs are compared with a driver's own notes. Of merging two tabs'
-  signs, only the rule for a single pole has claims.
+  signs, only the rule for a single pole has claims, and choosing what it starts from is only tested.
 
 ## The code
 
-- [site/src/rules](site/src/rules) has the rules and their claims. Read `pole`, `verdict`, `question`,
-  `alternatives`, `outlook` and `countdown`, in that order. The warden is in `model.tests` and
-  `campus.tests`.
+- [site/src/rules](site/src/rules) has the rules and their claims. Read `pole`, `verdict`,
+  `question`, `alternatives`, `outlook` and `countdown`, in that order. The warden is in
+  `model.tests` and `campus.tests`.
 - [site/src/words](site/src/words) puts their results into English, and
   [site/src/views](site/src/views) draws them.
 - `asked`, `entered`, `now` and `saved`, in [site/src](site/src), hold the state. The page tests are
