@@ -38,12 +38,7 @@ pub fn reminder(lot: Lot, move_by: Int, next: Alternative?, made_at: Moment) -> 
   reminder_lines(lot, move_by, next, made_at).join("\r\n") + "\r\n"
 }
 
-fn reminder_lines(
-  lot: Lot,
-  move_by: Int,
-  next: Alternative?,
-  made_at: Moment,
-) -> List<Text> {
+fn reminder_lines(lot: Lot, move_by: Int, next: Alternative?, made_at: Moment) -> List<Text> {
   claim any line in result {
     line.starts_with("DTSTART:") and read_stamp(line.bytes[8..]) == move_by
   }
