@@ -17,24 +17,13 @@ spec fn is_in_time(question: Question, minute: Int) -> Bool {
   minute <= question.stay.back and may_stay(question.car(), minute)
 }
 
-// Whether the gap is empty, or is the zone's own, or has been left behind.
-spec fn agrees(gap: Gap, zone: Zone, now: Int) -> Bool {
-  gap.from == gap.until
-    or (gap.from == zone.change + zone.before and gap.until == zone.change + zone.after)
-    or gap.until <= now + min(zone.before, zone.after)
-}
-
+// This holds whatever the stay's gap and the device's zone are, and even if the clocks change.
 pub proof fn countdown_ends_in_time(question: Question, zone: Zone, now: Int) {
-  require question.stay.arrive <= zone.face(now) and agrees(question.stay.gap, zone, now)
-
   spec left = minutes_left(question.answer(), question.stay.back, zone, now)
 
-  claim (left is not none) == is_in_time(question, zone.face(now))
-
-  // She has every minute that it shows, and not one more, even if the clocks change meanwhile.
+  // She has every minute that it shows.
   claim if left is some(minutes) {
     minutes >= 0
-      and not is_in_time(question, zone.face(now + minutes + 1))
       and every instant in now..=now + minutes { is_in_time(question, zone.face(instant)) }
   }
 
@@ -46,6 +35,23 @@ pub proof fn countdown_ends_in_time(question: Question, zone: Zone, now: Int) {
         or not is_shut(question.lot, question.survey, zone.face(instant))
     }
   }
+}
+
+// Whether the gap is empty, or is the zone's own, or has been left behind.
+spec fn agrees(gap: Gap, zone: Zone, now: Int) -> Bool {
+  gap.from == gap.until
+    or (gap.from == zone.change + zone.before and gap.until == zone.change + zone.after)
+    or gap.until <= now + min(zone.before, zone.after)
+}
+
+// If the stay and the device agree about the minutes that are skipped, it doesn't end early either.
+pub proof fn countdown_is_exact(question: Question, zone: Zone, now: Int) {
+  require question.stay.arrive <= zone.face(now) and agrees(question.stay.gap, zone, now)
+
+  spec left = minutes_left(question.answer(), question.stay.back, zone, now)
+
+  claim (left is not none) == is_in_time(question, zone.face(now))
+  claim if left is some(minutes) { not is_in_time(question, zone.face(now + minutes + 1)) }
 
   if question.answer().last_minute(question.stay.back) is some(deadline) {
     if left is some(minutes) {
