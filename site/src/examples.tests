@@ -1,5 +1,5 @@
 import test_tabs
-import ./driver { open_at, verdict_on }
+import ./driver { open_at, open_example, verdict_on }
 
 with test_tabs
 
@@ -28,4 +28,24 @@ test "a permit that's tried in an example isn't remembered as the driver's" {
   tab.click("Game pass")
   tab.reload()
   expect tab.is_checked("Resident")
+}
+
+test "an example can't be parked, whether or not a car is tracked" {
+  tab = open_at("2027-03-09 10:00")
+  has_car = each(false, true)
+  if has_car {
+    tab.click("Garage")
+    tab.click("I've parked here")
+  }
+
+  open_example(tab)
+  tab.click("Now")
+  tab.click("2 hr")
+  expect verdict_on(tab) == "Yes, you can park"
+  expect not tab.is_visible("I've parked here") and not tab.is_visible("Track this stay instead")
+
+  if has_car { return }
+  tab.click("Back to my own stay")
+  expect tab.is_visible("Stadium lot · No permit · 2 hr from 10:00 AM today")
+  expect verdict_on(tab) == "No, not here"
 }
