@@ -1,5 +1,6 @@
-import test_tabs
-import ./driver { open_at, open_example, verdict_on }
+import test_tabs { BrowserTab, css }
+import ./driver { hang_notice, open_at, open_example, toggle_sign, verdict_on }
+import ./rules/examples { Example }
 
 with test_tabs
 
@@ -48,4 +49,35 @@ test "an example can't be parked, whether or not a car is tracked" {
   tab.click("Back to my own stay")
   expect tab.is_visible("Stadium lot · No permit · 2 hr from 10:00 AM today")
   expect verdict_on(tab) == "No, not here"
+}
+
+// The buttons are found by their place, so one that's added later is tried too.
+fn press_each_button(tab: BrowserTab) {
+  for label in tab.texts(css("#answer button")) { tab.click(label) }
+  if tab.count(css(".offer")) > 0 {
+    tab.click(css(".outcome ul:first-of-type li:first-child .offer"))
+  }
+}
+
+test "whatever she does in an example, her own page and what's saved stay as they were" {
+  set_time_limit(120s)
+  tab = open_at("2027-03-09 10:00")
+  tab.click("Resident")
+  tab.click("Maple Hall")
+  if each(false, true) { tab.click("I've parked here") }
+  (own_page, saved) = (tab.screen(), tab.stored(:local, "parking"))
+
+  tab.click("Try a tricky one")
+  tab.click(each(Example.all).title)
+  for label in ["Now", "2 hr", "Accessible", "Maple Hall", "1 day"] {
+    tab.click(label)
+    press_each_button(tab)
+    expect tab.stored(:local, "parking") == saved
+  }
+
+  tab.click("Maple Hall")
+  hang_notice(tab, "11:00", "12:00")
+  toggle_sign(tab, "Meter")
+  tab.click("Back to my own stay")
+  expect tab.screen() == own_page and tab.stored(:local, "parking") == saved
 }
