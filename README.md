@@ -24,9 +24,6 @@ SPEC.md doesn't settle these, and each could cost a driver a ticket.
 1. **Should a time limit remember the parked car?** Park at the Bookstore at 10:00, and at 10:35 ask
    about 30 minutes there from now. It's a yes, and "Track this stay instead" starts a new half
    hour, since the page takes it for a new arrival. It could count from the first, until "I've left".
-2. **Should an example be able to become your stay?** Open one and press "Now". It can say yes in a
-   lot that your own notice has closed, and "I've parked here" keeps the example's permit, even
-   after "I've left". Examples could hide that button, or show your notices.
 3. **Should the hour that the clocks repeat count twice?** That night "Back in 4 hr" checks five real
    hours, and a price is an hour short of a meter that bills real time. For a return or a notice in
    that hour, "Time's up" can be taken back and come again, and a calendar puts a reminder in the
@@ -72,8 +69,8 @@ SPEC.md leaves these open, so they're this page's own decisions.
   arrival, it says "Time's up" at once.
 - The browser keeps your permit, your parked stay and all that you've entered about every pole, even
   once you're overdue. With no car parked, changes to the signs last until that tab is reloaded.
-- An example has signs of its own. Its answers don't use yours, and changing them doesn't touch
-  yours. If you track a stay from inside one, it's read under your own signs.
+- An example has a permit and signs of its own. Its answers don't use yours, and changing them
+  doesn't touch yours. It can't be tracked.
 - All tabs share the car's signs, and what another open tab had before you parked is added to them.
   If two tabs hung a notice on one pole, it runs from the earlier closing to the later opening. What
   a tab has left from an earlier stay is added too, unless a tab that had it has changed it since.

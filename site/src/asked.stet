@@ -85,9 +85,16 @@ pub fn leave_examples() {
   if @put_by.take() is some(own) { @form = own }
 }
 
+// A stay can be tracked if it's her own, it's under way and it isn't refused.
+pub live can_park = @put_by is none
+  and @question is some(shown)
+  and shown.stay.arrive <= now.minute <= shown.stay.back
+  and @verdict is not some(:no(_))
+  and saved.parked != shown
+
 pub fn park() {
-  shown = @question else return
-  entered.park(shown)
+  if not @can_park { return }
+  entered.park(@question else return)
   show_parked()
 }
 

@@ -113,15 +113,17 @@ test "a notice outlasts a reload when the car has overstayed" {
   expect ticket(tab)[0] == "Time's up" and verdict_on(tab) == "No, not here"
 }
 
-test "a stay that's tracked from an example is read under the driver's own signs" {
+test "her notices don't bind an example, and its banner says so" {
   tab = open_at("2027-03-09 18:00")
   hang_notice(tab, "19:00", "23:00")
   tab.click("I've parked here")
   open_example(tab)
   tab.click("Now")
   tab.click("4 hr")
-  tab.click("Track this stay instead")
-  expect verdict_on(tab) == "Move by 6:59 PM today" and ticket(tab) == cut_short
+  expect verdict_on(tab) == "Yes, you can park" and ticket(tab) == cut_short
+  expect tab.has_text(css("main"), "It doesn't use your permit, signs or notices.")
+  tab.click("Show this stay")
+  expect verdict_on(tab) == "Move by 6:59 PM today"
 }
 
 test "signs still count when the browser can't save them" {

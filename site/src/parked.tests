@@ -110,7 +110,10 @@ fn Notes.take_step(edit self, step: Step, edit tabs: List<BrowserTab>) {
       tab.click("2 hr")
       question = question_on(tab, @survey)
       label = if @car is none { "I've parked here" } else { "Track this stay instead" }
-      if click_if_shown(tab, label) { @car = question }
+      if click_if_shown(tab, label) {
+        expect is_hers
+        @car = question
+      }
     }
     :show_stay => _ = click_if_shown(tab, "Show this stay")
     :leave => if click_if_shown(tab, "I've left") { @car = none }

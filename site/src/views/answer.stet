@@ -32,7 +32,7 @@ pub view Answer() {
     <span class="symbol"><VerdictIcon verdict={asked.verdict}/></span>
     if asked.advice is some(advice) {
       <Ruling question={advice.question} car={advice.car} verdict={advice.verdict}/>
-      <div class="actions"><ParkButton advice={advice}/><ReminderButton advice={advice}/></div>
+      <div class="actions"><ParkButton/><ReminderButton advice={advice}/></div>
     } else {
       <h2>"Check your times"</h2>
       <p>"There's no answer until the times in step 3 make a stay."</p>

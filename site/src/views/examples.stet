@@ -15,7 +15,10 @@ pub view ExamplesMenu() {
 pub view ExampleBanner() {
   if asked.put_by is not none {
     <div class="banner">
-      <p>"This is an example. Change anything in it, and see what happens."</p>
+      <p>
+        "This is an example. It doesn't use your permit, signs or notices. "
+        "Change anything in it, and see what happens."
+      </p>
       <button class="primary small" on.click={asked.leave_examples()}>"Back to my own stay"</button>
     </div>
   }

@@ -3,7 +3,6 @@
 import icons { Icon }
 import ../asked
 import ../now
-import ../rules/advice { Advice }
 import ../rules/countdown { minutes_left }
 import ../rules/question { Question }
 import ../rules/verdict { Verdict }
@@ -11,11 +10,8 @@ import ../saved
 import ../words/times { length_text, moment_text }
 import ./answer { tone }
 
-pub view ParkButton(advice: Advice) {
-  live stay = advice.question.stay
-  live has_begun = @stay.arrive <= now.minute <= @stay.back
-
-  if @has_begun and advice.verdict is not :no(_) and saved.parked != advice.question {
+pub view ParkButton() {
+  if asked.can_park {
     <button
       on.click={
         asked.park()
