@@ -1,0 +1,95 @@
+// Asking again in the lot where the car is tracked. The times are on Tuesday, March 9.
+import test_tabs { BrowserTab, css, wait }
+import ./driver { enter, open_at, ticket, verdict_on }
+
+with test_tabs
+
+fn park_at(time: Str, lot: Str, length: Str) -> BrowserTab {
+  tab = open_at("2027-03-09 {time}")
+  tab.click(lot)
+  tab.click(length)
+  tab.click("I've parked here")
+  wait(1s)  // Each later wait then ends just after the clock has ticked.
+  tab
+}
+
+fn ask_from_now(tab: BrowserTab, length: Str) {
+  tab.click("Now")
+  tab.click(length)
+}
+
+fn lit(tab: BrowserTab) -> List<Text> { tab.texts(css(".decides h3")) }
+
+test "asking again doesn't restart a time limit, until she has left" {
+  tab = park_at("10:00", "Bookstore", "30 min")
+  wait(10m)
+  tab.click("Now")
+  enter(tab, "Return", "2027-03-09 10:20")
+  expect verdict_on(tab) == "Yes, you can park"
+  expect tab.is_visible("Running late? You could stay until 10:30 AM today.")
+
+  wait(25m)
+  ask_from_now(tab, "30 min")
+  expect verdict_on(tab) == "No, not here" and lit(tab) == ["30-minute limit"]
+  expect not tab.has_text(css("#answer"), "next let you in")
+  expect not tab.is_visible("Track this stay instead")
+
+  tab.click("I've left")
+  expect verdict_on(tab) == "Yes, you can park"
+}
+
+test "the lot where her time is up isn't offered from another" {
+  tab = park_at("10:00", "Bookstore", "30 min")
+  wait(35m)
+  tab.click("Library")
+  ask_from_now(tab, "30 min")
+  expect verdict_on(tab) == "Pay until 11:05 AM today"
+  expect tab.is_visible("That's $1.00 for 30 min on the meter.")
+  expect tab.texts(css(".offer b, .offer .price")) == ["Garage lot", "$0.75"]
+  expect tab.texts(css(".tone-no .name")).has("Bookstore")
+}
+
+test "tracking the same visit keeps its first arrival, and the price is from the new one" {
+  tab = park_at("09:00", "Library", "2 hr")
+  wait(90m)
+  ask_from_now(tab, "2 hr")
+  expect verdict_on(tab) == "Move by 11:00 AM today" and lit(tab) == ["Two-hour limit"]
+  expect tab.is_visible("First, pay until 11:00 AM today. That's $1.00 for 30 min on the meter.")
+  expect tab.texts(css(".decides p")) == ["Rules you out from 11:01 AM today."]
+  expect tab.name_of(css("[aria-label='Two-hour limit, over time'] .bar.counts"))
+    == "Timed: 10:30 AM today to 11:00 AM today"
+
+  tab.click("Track this stay instead")
+  expect ticket(tab)[0] == "30 min left"
+
+  wait(20m)
+  tab.reload()
+  expect not tab.is_visible("Track this stay instead") and not tab.is_visible("Show this stay")
+  ask_from_now(tab, "2 hr")
+  expect verdict_on(tab) == "Move by 11:00 AM today"
+  expect tab.is_visible("First, pay until 11:00 AM today. That's $0.34 for 10 min on the meter.")
+}
+
+test "an arrival is the same visit until the countdown ends, and a new one after it" {
+  tab = park_at("09:00", "Library", "2 hr")
+  wait(90m)
+  tab.click("30 min")
+  enter(tab, "Arrival", "2027-03-09 11:00")
+  expect verdict_on(tab) == "Move by 11:00 AM today"
+  enter(tab, "Arrival", "2027-03-09 11:01")
+  expect verdict_on(tab) == "Pay until 11:31 AM today"
+
+  tab.click("2 hr")
+  enter(tab, "Arrival", "2027-03-09 14:00")
+  expect verdict_on(tab) == "Pay until 4:00 PM today"
+  expect tab.is_visible("That's $4.00 for 2 hr on the meter.")
+}
+
+test "a car that was never marked as gone changes nothing in a lot with no limit" {
+  tab = park_at("08:00", "Garage", "2 hr")
+  wait(24h)
+  ask_from_now(tab, "2 hr")
+  expect verdict_on(tab) == "Pay until 10:00 AM today"
+  expect tab.is_visible("That's $3.00 for 2 hr on the meter.")
+  expect not tab.has_text(css("#answer"), "limit")
+}
