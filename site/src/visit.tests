@@ -1,6 +1,12 @@
 // Asking again in the lot where the car is tracked. The times are on Tuesday, March 9.
-import test_tabs { BrowserTab, css, wait }
+import random
+import test_tabs { BrowserTab, css, open_tab, wait }
 import ./driver { enter, open_at, ticket, verdict_on }
+import ./rules/clock { at }
+import ./rules/lot { Lot }
+import ./rules/model { patrol }
+import ./rules/sign { usual_plates }
+import ./words/times { clock_text, length_text }
 
 with test_tabs
 
@@ -92,4 +98,59 @@ test "a car that was never marked as gone changes nothing in a lot with no limit
   expect verdict_on(tab) == "Pay until 10:00 AM today"
   expect tab.is_visible("That's $3.00 for 2 hr on the meter.")
   expect not tab.has_text(css("#answer"), "limit")
+}
+
+type Step = wait_for(minutes: Int) | track | change_permit | reload | switch_tabs
+
+const every_step: List<Step> = [
+  :wait_for(1), :wait_for(14), :wait_for(15), :wait_for(45), :track, :track, :change_permit,
+  :reload, :switch_tabs,
+]
+
+// `last` is the last minute at which the warden leaves the car alone.
+fn check(tab: BrowserTab, lot: Lot, now: Int, last: Int) {
+  tab.click("Garage")
+  ask_from_now(tab, "30 min")
+  expect tab.texts(css(".tone-yes .name, .tone-pay .name")).has(lot.title) == (now + 30 <= last)
+  if last < now + 30 { expect not tab.texts(css(".offer b")).has("{lot.title} lot") }
+
+  tab.click(lot.title)
+  if now + 30 <= last {
+    expect tab.has_text(css(".outlook"), "stay until {clock_text(last)}")
+  }
+
+  tab.click("4 hr")
+  expect verdict_on(tab)
+    == if last < now { "No, not here" } else { "Move by {clock_text(last)} today" }
+  expect ticket(tab)[0] == if last < now { "Time's up" } else { "{length_text(last - now)} left" }
+}
+
+// The warden chalks the car once. She never moves it, and does everything else in any order.
+test "a car that hasn't moved has just the time that the warden gives it" {
+  set_time_limit(120s)
+  (lot, time) = (each(Lot.bookstore, Lot.library), each("06:20", "07:45", "10:00"))
+  var now = at("2027-03-09 {time}")
+  last = patrol(usual_plates(lot), :visitor, now, now + 4 * 60).0 else panic("she can't park")
+  var tabs: List<BrowserTab> = [park_at(time, lot.title, "4 hr"), open_tab("/")]
+
+  var rng = random.new(now + Int(lot))
+  var steps = every_step + every_step
+  rng.shuffle(edit steps)
+  for step in steps {
+    tab = tabs[0]
+    match step {
+      :wait_for(minutes) => {
+        wait(1m * minutes)
+        now += minutes
+      }
+      :track => if tab.is_visible("Track this stay instead") {
+        tab.click("Track this stay instead")
+      }
+      :change_permit => tab.click(if tab.is_checked("Staff") { "No permit" } else { "Staff" })
+      :reload => tab.reload()
+      :switch_tabs => tabs.reverse()
+    }
+
+    check(tabs[0], lot, now, last)
+  }
 }
