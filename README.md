@@ -21,9 +21,6 @@ only in Chromium.
 
 SPEC.md doesn't settle these, and each could cost a driver a ticket.
 
-1. **Should a time limit remember the parked car?** Park at the Bookstore at 10:00, and at 10:35 ask
-   about 30 minutes there from now. It's a yes, and "Track this stay instead" starts a new half
-   hour, since the page takes it for a new arrival. It could count from the first, until "I've left".
 3. **Should the hour that the clocks repeat count twice?** That night "Back in 4 hr" checks five real
    hours, and a price is an hour short of a meter that bills real time. For a return or a notice in
    that hour, "Time's up" can be taken back and come again, and a calendar puts a reminder in the
@@ -67,10 +64,16 @@ SPEC.md leaves these open, so they're this page's own decisions.
 - The countdown follows the signs and the notice that you've entered for its lot, as soon as you
   change them. Its lot, permit and times stay as they were. If they forbid even the minute of your
   arrival, it says "Time's up" at once.
+- An arrival in the car's lot is the *same visit* if it lies from the car's first arrival to the
+  later of now and the end of its countdown, both included. Time limits then count from the first
+  arrival, in the answer, on the map and in any offer of that lot. All else, including the price, is
+  read from the arrival that you ask about. Any other arrival is a new visit.
+- "Track this stay instead" keeps the visit's first arrival. "I've left", or tracking a new visit,
+  forgets it.
 - The browser keeps your permit, your parked stay and all that you've entered about every pole, even
   once you're overdue. With no car parked, changes to the signs last until that tab is reloaded.
 - An example has a permit and signs of its own. Its answers don't use yours, and changing them
-  doesn't touch yours. It can't be tracked.
+  doesn't touch yours. It ignores your car, and can't be tracked.
 - All tabs share the car's signs, and what another open tab had before you parked is added to them.
   If two tabs hung a notice on one pole, it runs from the earlier closing to the later opening. What
   a tab has left from an earlier stay is added too, unless a tab that had it has changed it since.

@@ -10,6 +10,7 @@ import ./rules/lot { Lot }
 import ./rules/question { Question }
 import ./rules/sign { Permit, Plate }
 import ./rules/survey { Survey }
+import ./rules/visit { Visit, visit_of }
 import ./saved
 
 pub var form = first_form()
@@ -25,9 +26,26 @@ pub live sighting = @survey.at(@form.lot)
 live gap = now.zone_around(@form.arrival_entry(now.minute).minute() else now.minute).gap()
 pub live return_entry = @form.return_entry(now.minute, @gap)
 pub live reading = @form.read(@survey, now.minute, @gap)
-pub live question: Question? = if @reading is :asks(asks) { asks } else { none }
+
+pub live question: Question? = if @reading is :asks(asks) {
+  Question { ..asks, visit: @visit }
+} else {
+  none
+}
+
 pub live advice = @question.map(advise)
 pub live verdict = @advice?.verdict
+
+// Examples ignore the tracked car.
+live visit: Visit? = if @put_by is none {
+  saved.parked.map(it => visit_of(it, now.minute))
+} else {
+  none
+}
+
+pub live shows_parked = @put_by is none
+  and saved.parked is some(parked)
+  and @question == Question { ..parked, visit: @visit }
 
 pub fn choose_lot(lot: Lot) { @form.lot = lot }
 
@@ -90,11 +108,11 @@ pub live can_park = @put_by is none
   and @question is some(shown)
   and shown.stay.arrive <= now.minute <= shown.stay.back
   and @verdict is not some(:no(_))
-  and saved.parked != shown
+  and not @shows_parked
 
 pub fn park() {
   if not @can_park { return }
-  entered.park(@question else return)
+  entered.park(@question else return, now.minute)
   show_parked()
 }
 
@@ -105,7 +123,7 @@ pub fn show_parked() {
 }
 
 pub fn drive_away() {
-  if @question == saved.parked { @form = Form { lot: @form.lot, permit: @form.permit } }
+  if @shows_parked { @form = Form { lot: @form.lot, permit: @form.permit } }
   saved.drive_away()
 }
 

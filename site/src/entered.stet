@@ -25,8 +25,8 @@ pub fn set_notice(lot: Lot, notice: Span?) {
   share_with_car()
 }
 
-pub fn park(question: Question) {
-  saved.park(Question { ..question, survey: @survey }, @shared_edition)
+pub fn park(question: Question, now: Int) {
+  saved.park(Question { ..question, survey: @survey }, @shared_edition, now)
 }
 
 // Any tab may park the car, change its signs or drive it away, and none of that loses a sign.

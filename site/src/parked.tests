@@ -10,6 +10,7 @@ import ./rules/lot { Lot }
 import ./rules/question { Question }
 import ./rules/sign { Permit, Plate }
 import ./rules/survey { Survey }
+import ./rules/visit { Visit }
 import ./words/answers { headline }
 import ./words/times { length_text }
 
@@ -83,6 +84,16 @@ fn click_if_shown(tab: BrowserTab, label: Str) -> Bool {
   true
 }
 
+// The car's visit, if the question is about that.
+fn Notes.visit_for(self, question: Question) -> Visit? {
+  car = try @car
+  first = car.visit?.first else car.stay.arrive
+  deadline = Question { ..car, survey: @survey }.answer().last_minute(car.stay.back)
+  last = max(@now, deadline else @now)
+  if question.lot != car.lot or not first <= question.stay.arrive <= last { return none }
+  Visit { lot: car.lot, first, last }
+}
+
 fn Notes.take_step(edit self, step: Step, edit tabs: List<BrowserTab>) {
   tab = tabs[0]
   (lot, is_hers) = (lot_on(tab), not is_example(tab))
@@ -112,7 +123,7 @@ fn Notes.take_step(edit self, step: Step, edit tabs: List<BrowserTab>) {
       label = if @car is none { "I've parked here" } else { "Track this stay instead" }
       if click_if_shown(tab, label) {
         expect is_hers
-        @car = question
+        @car = question.map(it => Question { ..it, visit: @visit_for(it) })
       }
     }
     :show_stay => _ = click_if_shown(tab, "Show this stay")
@@ -153,7 +164,8 @@ fn Notes.check_countdown(self, tab: BrowserTab) {
 
 fn Notes.check_answers(self, tab: BrowserTab) {
   if is_example(tab) { return }
-  question = question_on(tab, @survey) else return
+  entered = question_on(tab, @survey) else return
+  question = Question { ..entered, visit: @visit_for(entered) }
   expect pole(tab) == question.car().signs.map(sign => sign.title)
   expect verdict_on(tab).starts_with(headline(question.answer(), @now).title)
 

@@ -5,6 +5,7 @@ import storage
 import ./rules/question { Question }
 import ./rules/sign { Permit }
 import ./rules/survey { Survey }
+import ./rules/visit { tracked_after }
 
 // Until she says otherwise, the driver has no permit, which is the guess that can't get her towed.
 // `edition` goes up whenever the signs change. Each edition is a change to the one before it, back
@@ -27,15 +28,16 @@ pub live edition = @slot.value.edition
 pub fn set_permit(chosen: Permit) { @slot.change(it => it.permit = chosen) }
 
 // The question's signs grew from the edition `seen`. If a car is parked already, its signs stay,
-// since another tab may just have added to them.
-pub fn park(question: Question, seen: Int) {
+// since another tab may just have added to them, and its visit may go on.
+pub fn park(question: Question, seen: Int, now: Int) {
   @slot.change(it => {
     if it.parked is none {
       if seen != it.edition { it.fresh_start = it.edition + 1 }
       it.edition += 1
     }
 
-    it.parked = Question { ..question, survey: it.parked?.survey else question.survey }
+    tracked = tracked_after(it.parked, question, now)
+    it.parked = Question { ..tracked, survey: it.parked?.survey else question.survey }
   })
 }
 

@@ -1,7 +1,7 @@
 // Asking again in the lot where the car is tracked. The times are on Tuesday, March 9.
 import random
 import test_tabs { BrowserTab, css, open_tab, wait }
-import ./driver { enter, open_at, ticket, verdict_on }
+import ./driver { enter, open_at, open_example, ticket, verdict_on }
 import ./rules/clock { at }
 import ./rules/lot { Lot }
 import ./rules/model { patrol }
@@ -98,6 +98,38 @@ test "a car that was never marked as gone changes nothing in a lot with no limit
   expect verdict_on(tab) == "Pay until 10:00 AM today"
   expect tab.is_visible("That's $3.00 for 2 hr on the meter.")
   expect not tab.has_text(css("#answer"), "limit")
+}
+
+test "tracking a new visit forgets the first arrival" {
+  tab = park_at("10:00", "Bookstore", "30 min")
+  wait(35m)
+  ask_from_now(tab, "30 min")
+  for lot in ["Garage", "Bookstore"] {
+    tab.click(lot)
+    tab.click("Track this stay instead")
+  }
+
+  expect ticket(tab)
+    == ["30 min left", "Your car is in the Bookstore lot. You're due back at 11:05 AM today."]
+}
+
+test "an example ignores the tracked car" {
+  tab = park_at("10:00", "Bookstore", "30 min")
+  wait(35m)
+  open_example(tab)
+  tab.click("Bookstore")
+  ask_from_now(tab, "30 min")
+  expect verdict_on(tab) == "Yes, you can park" and ticket(tab)[0] == "Time's up"
+}
+
+test "a tab that hasn't yet heard of the car doesn't restart its limit" {
+  parked = park_at("10:00", "Bookstore", "30 min").stored(:local, "parking")
+  wait(20m)
+  other = open_tab("/", browser: "other")
+  other.store(:local, "parking", parked, is_heard: false)
+  other.click("Bookstore")
+  other.click("I've parked here")
+  expect ticket(other)[0] == "10 min left" and verdict_on(other) == "Move by 10:30 AM today"
 }
 
 type Step = wait_for(minutes: Int) | track | change_permit | reload | switch_tabs

@@ -65,7 +65,13 @@ pub fn patrol_at(plates: [Plate], permit: Permit, rounds: [Int]) -> (Int?, Int) 
 }
 
 fn check(plates: [Plate], permit: Permit, arrive: Int, back: Int) {
-  car = Parked { signs: plates.map(plate => plate.sign()), permit, since: arrive }
+  car = Parked {
+    signs: plates.map(plate => plate.sign()),
+    permit,
+    since: arrive,
+    timed_from: arrive,
+  }
+
   verdict = judge(car, back)
   expect (verdict.last_minute(back), verdict.bill()?.cents else 0)
     == patrol(plates, permit, arrive, back)

@@ -60,9 +60,10 @@ pub fn leeway(question: Question) -> Leeway? {
   Leeway { last, extra }
 }
 
-// Whether a car that came at this minute could stand there.
-spec fn lets_in(car: Parked, minute: Int) -> Bool {
-  not car.gap.has(minute) and is_allowed(Parked { ..car, since: minute }, minute)
+// Whether the car could stand there, if it were said to come at this minute.
+spec fn lets_in(question: Question, car: Parked, minute: Int) -> Bool {
+  not car.gap.has(minute)
+    and is_allowed(Parked { ..car, since: minute, timed_from: question.timed_from(minute) }, minute)
 }
 
 // The first minute, in the week from her arrival, at which the driver could arrive instead.
@@ -70,11 +71,11 @@ pub fn next_opening(question: Question) -> Int? {
   spec pole = question.car()
   spec week_end = question.stay.arrive + longest_stay
   claim if result is some(opening) {
-    question.stay.arrive <= opening <= week_end and lets_in(pole, opening)
+    question.stay.arrive <= opening <= week_end and lets_in(question, pole, opening)
   }
 
   claim every minute in question.stay.arrive..(result else week_end + 1) {
-    not lets_in(pole, minute)
+    not lets_in(question, pole, minute)
   }
 
   // She's never sent back to a lot that's still closed, or at a time that the clocks skip.
@@ -84,6 +85,7 @@ pub fn next_opening(question: Question) -> Int? {
   var later = question.car()
   for minute in question.stay.arrive..=question.stay.arrive + longest_stay {
     later.since = minute
+    later.timed_from = question.timed_from(minute)
     if not later.gap.has(minute) and later.blocker(minute) is none { return minute }
   }
 

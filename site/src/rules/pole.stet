@@ -2,8 +2,15 @@
 import ./clock { Gap }
 import ./sign { Permit, Sign, rank }
 
-// A car that has stood under these signs since the minute `since`.
-pub data Parked { signs: List<Sign>, permit: Permit, since: Int, gap: Gap = Gap {} }
+// A car whose stay under these signs began at the minute `since`. Time limits count from
+// `timed_from`, which is earlier if the car was there already.
+pub data Parked {
+  signs: List<Sign>,
+  permit: Permit,
+  since: Int,
+  timed_from: Int,
+  gap: Gap = Gap {},
+}
 
 // The rules of parking, as README.md gives them. They're written apart from the code that follows
 // them, and every claim about an answer is in their terms.
@@ -15,7 +22,7 @@ pub spec fn breaks(car: Parked, sign: Sign, minute: Int) -> Bool {
       and not permits.has(car.permit)
       and not any other in car.signs { other.schedule.covers(minute) and waives(other, car.permit) }
     :time_limit(limit, exempt) => not exempt.has(car.permit)
-      and minute - car.since > limit
+      and minute - car.timed_from > limit
       and every earlier in minute - limit - 1..minute { sign.schedule.covers(earlier) }
     :no_permit_needed | :meter(_, _) => false
   }
@@ -98,7 +105,7 @@ pub fn Parked.is_waiver(self, sign: Sign, minute: Int) -> Bool {
 // A limit counts only the minutes for which its sign is in force, and starts afresh after a gap.
 fn Parked.has_overstayed(self, sign: Sign, minute: Int) -> Bool {
   :time_limit(limit, exempt) = sign.rule else return false
-  if exempt.has(@permit) or minute - @since <= limit { return false }
+  if exempt.has(@permit) or minute - @timed_from <= limit { return false }
   for earlier in minute - limit - 1..minute {
     if not sign.schedule.covers(earlier) { return false }
   }

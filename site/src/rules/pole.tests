@@ -2,7 +2,12 @@ import ./clock { Span, at }
 import ./sign { Plate, closure_sign }
 
 pub fn parked(plates: [Plate], permit: Permit, since: Str) -> Parked {
-  Parked { signs: plates.map(plate => plate.sign()), permit, since: at(since) }
+  Parked {
+    signs: plates.map(plate => plate.sign()),
+    permit,
+    since: at(since),
+    timed_from: at(since),
+  }
 }
 
 fn effects(car: Parked, when: Str) -> List<Effect> {
@@ -56,7 +61,7 @@ test "of two signs that forbid a minute, the higher decides, whichever hangs on 
   higher = each(0..by_rank.size)
   for lower in by_rank[higher + 1..] {
     for signs in [[by_rank[higher], lower], [lower, by_rank[higher]]] {
-      car = Parked { signs, permit: :visitor, since: at("2027-01-09 09:00") }
+      car = Parked { ..parked([], :visitor, "2027-01-09 09:00"), signs }
       expect effects(car, "2027-01-09 10:01") == [:forbids, :forbids]
       expect car.blocker(at("2027-01-09 10:01")) == by_rank[higher]
     }

@@ -7,8 +7,10 @@ import ./pole { Parked, is_allowed }
 import ./sign { Permit, closure_sign }
 import ./survey { Survey }
 import ./verdict { Verdict, is_owed, judge, may_stay }
+import ./visit { Visit }
 
-pub data Question { lot: Lot, survey: Survey, permit: Permit, stay: Stay }
+// `visit` is that of the tracked car, which may be in another lot.
+pub data Question { lot: Lot, survey: Survey, permit: Permit, stay: Stay, visit: Visit? = none }
 
 pub const notice_title = "Paper notice"
 
@@ -21,10 +23,16 @@ pub spec fn is_shut(lot: Lot, survey: Survey, minute: Int) -> Bool {
   }
 }
 
+// When time limits would count from, for a car that's said to come at `arrival`.
+pub fn Question.timed_from(self, arrival: Int) -> Int {
+  if @visit is some(visit) and visit.has(@lot, arrival) { visit.first } else { arrival }
+}
+
 // The calendar's closures go on the pole whether or not the driver has seen them. They're posted
 // as far ahead as the longest stay.
 pub fn Question.car(self) -> Parked {
   claim result.permit == @permit and result.since == @stay.arrive and result.gap == @stay.gap
+  claim result.timed_from == @timed_from(@stay.arrive)
   claim every plate in @survey.at(@lot).plates { result.signs.has(plate.sign()) }
 
   // Nothing else is hung there, so no sign that she hasn't seen can let her in.
@@ -43,7 +51,8 @@ pub fn Question.car(self) -> Parked {
   var signs = posted.map(closure => closure_sign(closure.reason, closure.span))
   if seen.notice is some(span) { signs.push(closure_sign(notice_title, span)) }
   signs.extend(seen.plates.map(plate => plate.sign()))
-  Parked { signs, permit: @permit, since: @stay.arrive, gap: @stay.gap }
+  timed_from = @timed_from(@stay.arrive)
+  Parked { signs, permit: @permit, since: @stay.arrive, timed_from, gap: @stay.gap }
 }
 
 pub fn Question.answer(self) -> Verdict {
@@ -76,6 +85,7 @@ pub fn Question.in_lot(self, lot: Lot, stay: Stay) -> Question {
     and result.stay == stay
     and result.permit == @permit
     and result.survey == @survey
+    and result.visit == @visit
 
   Question { ..self, lot, stay }
 }
@@ -91,7 +101,7 @@ pub proof fn asking_again_agrees(
 ) {
   require first == question.car() and again == question.in_lot(question.lot, later).car()
   require question.stay.arrive <= later.arrive <= minute <= question.stay.arrive + longest_stay
-  require is_allowed(Parked { ..first, since: later.arrive }, minute)
+  require is_allowed(Parked { ..first, timed_from: question.timed_from(later.arrive) }, minute)
 
   claim is_allowed(again, minute)
 

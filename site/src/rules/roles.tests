@@ -41,6 +41,7 @@ test "stretches cover the stay exactly, with the right effect at each end" (late
   car = Parked {
     ..asking(:library, :visitor, "2027-01-08 09:00", "2027-01-08 10:00").car(),
     since: arrive,
+    timed_from: arrive,
   }
 
   back = arrive + 1 + Int(long) * 7

@@ -46,7 +46,7 @@ pub view Ticket(question: Question) {
         " Keep the meter paid until {moment_text(bill.until, now.minute)}."
       }
     </p>
-    if asked.question != question {
+    if not asked.shows_parked {
       <button class="small" on.click={asked.show_parked()}>"Show this stay"</button>
     }
     <button class="small" on.click={asked.drive_away()}>"I've left"</button>

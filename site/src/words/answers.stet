@@ -69,6 +69,7 @@ pub fn outlook(question: Question, verdict: Verdict, now: Int) -> Text? {
     :yes | :pay(_) => if_late(try leeway(question), now)
     :move(last, _, _) if last < now => "That time has already passed."
     :move(_, _, _) => none
+    :no(sign) if sign.rule is :time_limit(_, _) => none
     :no(_) => {
       opening = try next_opening(question)
       "The signs next let you in at {moment_text(opening, now)}."
