@@ -1,7 +1,7 @@
 // Asking again in the lot where the car is tracked. The times are on Tuesday, March 9.
 import random
 import test_tabs { BrowserTab, css, open_tab, wait }
-import ./driver { enter, open_at, open_example, ticket, verdict_on }
+import ./driver { enter, hang_notice, open_at, open_example, ticket, verdict_on }
 import ./rules/clock { at }
 import ./rules/lot { Lot }
 import ./rules/model { patrol }
@@ -37,7 +37,11 @@ test "asking again doesn't restart a time limit, until she has left" {
   wait(25m)
   ask_from_now(tab, "30 min")
   expect verdict_on(tab) == "No, not here" and lit(tab) == ["30-minute limit"]
-  expect not tab.has_text(css("#answer"), "next let you in")
+  expect tab.texts(css(".why, .outlook")) == [
+    "At 10:35 AM today, you'd be over the limit of 30 min.",
+    "The time limit counts from 10:00 AM today, when you first parked here. "
+      + "If you've been away since, press “I've left”.",
+  ]
   expect not tab.is_visible("Track this stay instead")
 
   tab.click("I've left")
@@ -98,6 +102,30 @@ test "a car that was never marked as gone changes nothing in a lot with no limit
   expect verdict_on(tab) == "Pay until 10:00 AM today"
   expect tab.is_visible("That's $3.00 for 2 hr on the meter.")
   expect not tab.has_text(css("#answer"), "limit")
+}
+
+test "the first arrival is named only if a limit binds her, and it's not the one that she asks about" {
+  tab = park_at("09:00", "Library", "2 hr")
+  wait(10m)
+  expect not tab.has_text(css("#answer"), "counts from")
+  ask_from_now(tab, "30 min")
+  expect tab.has_text(css("#answer"), "counts from 9:00 AM today")
+  tab.click("Accessible")
+  expect not tab.has_text(css("#answer"), "counts from")
+}
+
+test "a no that another sign decides still says when she's next let in" {
+  tab = park_at("10:00", "Bookstore", "30 min")
+  hang_notice(tab, "10:32", "10:40")
+  wait(35m)
+  ask_from_now(tab, "30 min")
+  expect lit(tab) == ["Paper notice"]
+  expect tab.is_visible("The signs next let you in at 10:40 AM today.")
+
+  // By now an arrival at 10:40 is the same visit, and would be refused.
+  wait(10m)
+  enter(tab, "Arrival", "2027-03-09 10:35")
+  expect tab.is_visible("The signs next let you in at 10:46 AM today.")
 }
 
 test "tracking a new visit forgets the first arrival" {

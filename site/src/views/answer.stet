@@ -4,7 +4,7 @@ import ../now
 import ../rules/pole { Parked }
 import ../rules/question { Question }
 import ../rules/verdict { Verdict }
-import ../words/answers { explanation, headline, outlook }
+import ../words/answers { explanation, headline, limit_text, outlook }
 import ../words/times { length_text, moment_text }
 import ./reminder { ReminderButton }
 import ./ticket { ParkButton }
@@ -50,6 +50,7 @@ view Ruling(question: Question, car: Parked, verdict: Verdict) {
   for i, sentence in explanation(car, @stay.back, verdict, now.minute) key i {
     <p class="why">{sentence}</p>
   }
+  if limit_text(car, now.minute) is some(sentence) { <p class="why">{sentence}</p> }
   if outlook(question, verdict, now.minute) is some(sentence) {
     <p class="outlook">{sentence}</p>
   }
