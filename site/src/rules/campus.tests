@@ -9,6 +9,7 @@ import ./outlook { leeway, next_opening }
 import ./question { Question }
 import ./sign { Permit, Plate }
 import ./survey { Survey }
+import ./visit { visit_of }
 
 const week = 7 * 1440
 
@@ -35,7 +36,16 @@ table walks_from(lot: Lot) -> List<Lot> {
   :riverside   => [:stadium, :science, :garage, :library, :bookstore, :field_house, :maple]
 }
 
-data Driver { permit: Permit, notice: (Lot, Span)? = none }
+// `car` is one that's tracked, and has been in its lot since the start of that stay.
+data Driver { permit: Permit, notice: (Lot, Span)? = none, car: (Lot, Stay)? = none, now: Int = 0 }
+
+// How long the car has stood in the lot, if this arrival is the same visit.
+fn Driver.stood(self, lot: Lot, arrive: Int) -> Int {
+  (parked_in, stay) = @car else return 0
+  if lot != parked_in or arrive <= stay.arrive { return 0 }
+  countdown_end = @watch(lot, stay.arrive, stay.back).0 else stay.arrive
+  if arrive <= @now or arrive <= countdown_end { arrive - stay.arrive } else { 0 }
+}
 
 // Gives the last minute without a ticket or a tow, and the cents that are owed by then.
 fn Driver.watch(self, lot: Lot, arrive: Int, back: Int) -> (Int?, Int) {
@@ -47,7 +57,7 @@ fn Driver.watch(self, lot: Lot, arrive: Int, back: Int) -> (Int?, Int) {
     if arrive < until { last = min(last, from - 1) }
   }
 
-  patrol(pole_in(lot), @permit, arrive, last)
+  patrol(pole_in(lot), @permit, arrive, last, stood: @stood(lot, arrive))
 }
 
 fn Driver.other_lots(self, here: Lot, arrive: Int, back: Int) -> List<(Lot, Int)> {
@@ -60,7 +70,9 @@ fn Driver.other_lots(self, here: Lot, arrive: Int, back: Int) -> List<(Lot, Int)
 fn Driver.check(self, lot: Lot, arrive: Int, back: Int) {
   var survey = Survey {}
   if @notice is some((hung_in, span)) { survey.set_notice(hung_in, span) }
-  question = Question { lot, survey, permit: @permit, stay: Stay { arrive, back } }
+  tracked = @car.map(it => Question { lot: it.0, survey, permit: @permit, stay: it.1 })
+  visit = tracked.map(it => visit_of(it, @now))
+  question = Question { lot, survey, permit: @permit, stay: Stay { arrive, back }, visit }
   advice = advise(question)
 
   (last, cents) = @watch(lot, arrive, back)
@@ -93,6 +105,20 @@ test "any question gets the warden's advice" (lot: Lot, permit: Permit, noticed:
   from = arrive - 120 + Sim.below(12 * 60)
   notice = (noticed, Span { from, until: from + 1 + Sim.below(4 * 60) })
   Driver { permit, notice }.check(lot, arrive, arrive + 1 + Sim.below(16 * 60))
+}
+
+// She asks about the car's lot or its neighbor, from before the car came to long after.
+test "a question about a tracked car's lot gets the warden's advice" (permit: Permit) {
+  set_time_limit(120s)
+  lots = [Lot.library, Lot.bookstore]
+  came = at("2027-01-01 06:00") + Sim.below(365) * 1440 + Sim.below(16 * 60)
+  car = (sim.one_of(lots), Stay { arrive: came, back: came + 1 + Sim.below(3 * 60) })
+  arrive = came - 10 + Sim.below(3 * 60)
+  Driver { permit, car, now: came + Sim.below(3 * 60) }.check(
+    sim.one_of(lots),
+    arrive,
+    arrive + 1 + Sim.below(2 * 60),
+  )
 }
 
 // A drawn stay seldom meets a closure, so these touch both ends of every one, and just miss them.

@@ -42,18 +42,29 @@ fn gets_ticket(posted: [Plate], permit: Permit) -> Bool {
 }
 
 // Gives the last minute without a ticket, and the cents that are owed by then.
-pub fn patrol(plates: [Plate], permit: Permit, arrive: Int, back: Int) -> (Int?, Int) {
-  patrol_at(plates, permit, List.filled_by(max(back + 1 - arrive, 0), i => arrive + i))
+// The car had already stood there for `stood` minutes, in which the warden only chalked it.
+pub fn patrol(
+  plates: [Plate],
+  permit: Permit,
+  arrive: Int,
+  back: Int,
+  stood: Int = 0,
+) -> (Int?, Int) {
+  rounds = List.filled_by(stood + max(back + 1 - arrive, 0), i => arrive - stood + i)
+  patrol_at(plates, permit, rounds, stood: stood)
 }
 
 // `rounds` are the times that the clock shows as the warden goes past.
-pub fn patrol_at(plates: [Plate], permit: Permit, rounds: [Int]) -> (Int?, Int) {
+pub fn patrol_at(plates: [Plate], permit: Permit, rounds: [Int], stood: Int = 0) -> (Int?, Int) {
   var last: Int? = none, long_chalk = 0, short_chalk = 0, owed = 0, rate = 0
-  for minute in rounds {
+  for round, minute in rounds {
     posted = plates.filter(plate => is_posted(plate, minute))
-    if long_chalk > 120 or short_chalk > 30 or gets_ticket(posted, permit) { break }
-    last = minute
-    owed += rate
+    if round >= stood {
+      if long_chalk > 120 or short_chalk > 30 or gets_ticket(posted, permit) { break }
+      last = minute
+      if round > stood { owed += rate }
+    }
+
     long_chalk = if posted.has(:two_hours) and permit != :accessible { long_chalk + 1 } else { 0 }
     short_chalk = if posted.has(:half_hour) { short_chalk + 1 } else { 0 }
     rate = 0
