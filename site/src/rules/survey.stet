@@ -7,6 +7,10 @@ import ./sign { Plate, usual_plates }
 // `notice` is a paper closure notice that the driver has found.
 pub data Sighting { plates: List<Plate>, notice: Span? = none }
 
+pub spec fn is_closed(sighting: Sighting, minute: Int) -> Bool {
+  sighting.notice is some(span) and span.has(minute)
+}
+
 pub data Survey { seen: Map<Lot, Sighting> = Map() }
 
 // A lot that the driver hasn't described is taken to have its usual signs.
@@ -31,6 +35,13 @@ pub fn Survey.set_seen(edit self, lot: Lot, plate: Plate, is_seen: Bool) {
 pub fn Survey.set_notice(edit self, lot: Lot, notice: Span?) {
   claim @at(lot).notice == notice and @at(lot).plates == (old self).at(lot).plates
   claim every other in Lot.all { other == lot or @at(other) == (old self).at(other) }
+
+  // Hanging a notice closes the lot for its times, and opens it for none.
+  claim if notice is some(span) {
+    every minute: Int {
+      is_closed(@at(lot), minute) == (span.has(minute) or is_closed((old self).at(lot), minute))
+    }
+  }
 
   @seen[lot] = Sighting { ..@at(lot), notice }
 }
@@ -60,6 +71,11 @@ fn Sighting.merged(self, before: Sighting, after: Sighting) -> Sighting {
     if side.notice != before.notice and side.notice is some(hung) {
       result.notice is some(kept) and kept.from <= hung.from and hung.until <= kept.until
     }
+  }
+
+  // The lot is closed only when a notice that one side has says so.
+  claim every minute: Int {
+    if is_closed(result, minute) { is_closed(self, minute) or is_closed(after, minute) }
   }
 
   plates = Plate.all.filter(it => {

@@ -40,7 +40,8 @@ pub fn explanation(car: Parked, back: Int, verdict: Verdict, now: Int) -> List<T
 
 // Says when the time limit counts from, if that isn't the arrival that she asked about.
 pub fn limit_text(car: Parked, now: Int) -> Text? {
-  is_bound = car.signs.any(sign => sign.rule is :time_limit(_, exempt) and not exempt.has(car.permit))
+  is_bound =
+    car.signs.any(sign => sign.rule is :time_limit(_, exempt) and not exempt.has(car.permit))
   if not is_bound or car.timed_from == car.since { return none }
   "The time limit counts from {moment_text(car.timed_from, now)}, when you first parked here. "
     + "If you've been away since, press “I've left”."
