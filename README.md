@@ -27,8 +27,6 @@ SPEC.md doesn't settle these, and each could cost a driver a ticket.
    first of the two. Counting it twice means saving which of the two each time is in.
 4. **Does the campus have a time zone of its own?** If you fly to another zone while you're parked,
    the countdown follows your phone, and is out by the difference.
-5. **Should a pole hold several notices?** A second replaces the first, and two tabs' notices are
-   joined, which closes the time between them.
 6. **Should "The signs next let you in at" look for a stay as long as yours?** It says 5:00 PM even
    if a closure starts at 5:01.
 7. **Should an alternative allow for moving early?** The reminder rings 15 minutes ahead, but the
@@ -52,6 +50,8 @@ SPEC.md leaves these open, so they're this page's own decisions.
 - The calendar's closures apply whether or not you've seen them. A lot that you haven't described is
   taken to have its usual signs.
 - An alternative is checked from the move-by time, and may not allow you any sooner.
+- A pole holds several notices, and each closes the lot for just its own times. They may overlap,
+  and two with the same times are one. "Closure" lists them, earliest first, to correct or take down.
 - A driver holds one permit, and a stay lasts at most seven days.
 - Campus time is your device's wall clock.
 - The hour that the clocks skip is no part of a stay. "Back in 4 hr" is four real hours, no meter

@@ -67,11 +67,19 @@ pub fn set_seen(plate: Plate, is_seen: Bool) {
   }
 }
 
-pub fn set_notice(notice: Span?) {
+pub fn hang(notice: Span) {
   if @put_by is none {
-    entered.set_notice(@form.lot, notice)
+    entered.hang(@form.lot, notice)
   } else {
-    @example_survey.set_notice(@form.lot, notice)
+    @example_survey.hang(@form.lot, notice)
+  }
+}
+
+pub fn take_down(notice: Span) {
+  if @put_by is none {
+    entered.take_down(@form.lot, notice)
+  } else {
+    @example_survey.take_down(@form.lot, notice)
   }
 }
 

@@ -40,9 +40,25 @@ pub fn hang_notice(tab: BrowserTab, from: Str, until: Str) {
   tab.click("Hang it on the pole")
 }
 
-pub fn take_notice_down(tab: BrowserTab) {
+// The notices are counted from 1, as "Closure" lists them.
+pub fn take_notice_down(tab: BrowserTab, place: Int = 1) {
   tab.click("Closure")
-  tab.click("Take it down")
+  tab.click(css("dialog li:nth-child({place}) button", text: "Take down"))
+}
+
+pub fn correct_notice(tab: BrowserTab, place: Int, from: Str, until: Str) {
+  tab.click("Closure")
+  tab.click(css("dialog li:nth-child({place}) button", text: "Correct"))
+  enter(tab, "Closing", "2027-03-09 {from}")
+  enter(tab, "Opening", "2027-03-09 {until}")
+  tab.click("Save the correction")
+}
+
+pub fn notices(tab: BrowserTab) -> List<Text> {
+  tab.click("Closure")
+  listed = tab.texts(css("dialog .times"))
+  tab.click("Cancel")
+  listed
 }
 
 pub fn toggle_sign(tab: BrowserTab, title: Str) {

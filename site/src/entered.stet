@@ -20,8 +20,13 @@ pub fn set_seen(lot: Lot, plate: Plate, is_seen: Bool) {
   share_with_car()
 }
 
-pub fn set_notice(lot: Lot, notice: Span?) {
-  @in_tab.set_notice(lot, notice)
+pub fn hang(lot: Lot, notice: Span) {
+  @in_tab.hang(lot, notice)
+  share_with_car()
+}
+
+pub fn take_down(lot: Lot, notice: Span) {
+  @in_tab.take_down(lot, notice)
   share_with_car()
 }
 

@@ -149,15 +149,6 @@ test "what two tabs had before the car was parked is all kept" {
   }
 }
 
-test "two tabs' notices on one pole become one that covers both" {
-  (first, second) = (open_at("2027-03-09 18:00"), open_tab("/"))
-  hang_notice(first, "21:00", "23:00")
-  hang_notice(second, "19:00", "20:00")
-  first.click("I've parked here")
-  expect ticket(first) == cut_short
-  expect second.texts(css(".decides .when")) == ["Tue, Mar 9", "7:00 PM – 11:00 PM"]
-}
-
 test "a notice from the last stay counts in the next, unless it's been taken down" {
   first = park_in_stadium()
   hang_notice(first, "19:00", "23:00")

@@ -110,11 +110,11 @@ fn Notes.take_step(edit self, step: Step, edit tabs: List<BrowserTab>) {
     :hang(notice) => {
       hang_notice(tab, notice.from, notice.until)
       span = Span { from: at("2027-03-09 {notice.from}"), until: at("2027-03-09 {notice.until}") }
-      if is_hers { @survey.set_notice(lot, span) }
+      if is_hers { @survey.hang(lot, span) }
     }
     :take_down => if pole(tab).has("Paper notice") {
       take_notice_down(tab)
-      if is_hers { @survey.set_notice(lot, none) }
+      if is_hers { @survey.take_down(lot, copy @survey.at(lot).notices[0]) }
     }
     :park => {
       tab.click("Now")
@@ -171,11 +171,12 @@ fn Notes.check_answers(self, tab: BrowserTab) {
 
   // No lot is offered, or has a pin that says yes, while her notice has it closed.
   for lot in Lot.all {
-    notice = @survey.at(lot).notice else continue
-    if notice.until <= question.stay.arrive or question.stay.back < notice.from { continue }
-    expect not tab.texts(css(".tone-yes .name, .tone-pay .name")).has(lot.title)
-    moves_at = question.answer().last_minute(question.stay.back) else question.stay.arrive
-    if moves_at < notice.until { expect not tab.texts(css(".offer b")).has("{lot.title} lot") }
+    for notice in @survey.at(lot).notices {
+      if notice.until <= question.stay.arrive or question.stay.back < notice.from { continue }
+      expect not tab.texts(css(".tone-yes .name, .tone-pay .name")).has(lot.title)
+      moves_at = question.answer().last_minute(question.stay.back) else question.stay.arrive
+      if moves_at < notice.until { expect not tab.texts(css(".offer b")).has("{lot.title} lot") }
+    }
   }
 }
 

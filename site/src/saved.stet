@@ -17,7 +17,7 @@ data Saved {
   fresh_start: Int = 0,
 }
 
-Saved is Json
+Saved is Json { is_saved = true }
 
 live slot = storage.slot("parking", Saved {})
 
@@ -46,8 +46,8 @@ pub fn drive_away() { @slot.change(it => it.parked = none) }
 // Takes in the changes by which a tab turned `before`, which is the edition `seen`, into `after`.
 pub fn merge_signs(seen: Int, before: Survey, after: Survey) {
   @slot.change(it => if edit it.parked is some(car) {
-    // Signs that were started afresh never had `before`, so all that still matters in it is new.
-    known = if seen < it.fresh_start { before.notices_over_by(car.stay.arrive) } else { before }
+    // Signs that were started afresh never had `before`, so all that is in it is new.
+    known = if seen < it.fresh_start { Survey {} } else { before }
     unmerged = copy car.survey
     car.survey.merge(known, after)
     if car.survey != unmerged { it.edition += 1 }

@@ -72,8 +72,9 @@ test "a paper notice outranks a permit until it's taken down" {
   expect tab.texts(css(".decides .when")) == ["Tue, Mar 9", "9:30 AM – 1:00 PM"]
 
   tab.click("Closure")
-  expect tab.value("Closing time") == "09:30"
-  tab.click("Take it down")
+  tab.click("Correct 9:30 AM today to 1:00 PM today")
+  expect tab.value("Closing time") == "09:30" and tab.value("Opening time") == "13:00"
+  tab.click("Take down 9:30 AM today to 1:00 PM today")
   expect verdict_on(tab) == "Yes, you can park"
 }
 

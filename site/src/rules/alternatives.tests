@@ -27,7 +27,7 @@ test "a time limit elsewhere counts from the move" {
 test "a lot where a notice was found isn't offered while it's closed" {
   var question = asking(:stadium, :visitor, "2027-01-08 09:00", "2027-01-08 12:00")
   expect places(question) == [(:garage, 450)]
-  question.survey.set_notice(:garage, Span {
+  question.survey.hang(:garage, Span {
     from: at("2027-01-08 12:00"),
     until: at("2027-01-08 13:00"),
   })

@@ -37,7 +37,12 @@ table walks_from(lot: Lot) -> List<Lot> {
 }
 
 // `car` is one that's tracked, and has been in its lot since the start of that stay.
-data Driver { permit: Permit, notice: (Lot, Span)? = none, car: (Lot, Stay)? = none, now: Int = 0 }
+data Driver {
+  permit: Permit,
+  notices: List<(Lot, Span)> = [],
+  car: (Lot, Stay)? = none,
+  now: Int = 0,
+}
 
 // How long the car has stood in the lot, if this arrival is the same visit.
 fn Driver.stood(self, lot: Lot, arrive: Int) -> Int {
@@ -50,7 +55,9 @@ fn Driver.stood(self, lot: Lot, arrive: Int) -> Int {
 // Gives the last minute without a ticket or a tow, and the cents that are owed by then.
 fn Driver.watch(self, lot: Lot, arrive: Int, back: Int) -> (Int?, Int) {
   var closed = booklet.shutdowns.filter(it => it.lot == lot).map(it => (it.from, it.until))
-  if @notice is some((hung_in, span)) and hung_in == lot { closed.push((span.from, span.until)) }
+  for (hung_in, span) in @notices {
+    if hung_in == lot { closed.push((span.from, span.until)) }
+  }
 
   var last = back
   for (from, until) in closed {
@@ -69,7 +76,7 @@ fn Driver.other_lots(self, here: Lot, arrive: Int, back: Int) -> List<(Lot, Int)
 
 fn Driver.check(self, lot: Lot, arrive: Int, back: Int) {
   var survey = Survey {}
-  if @notice is some((hung_in, span)) { survey.set_notice(hung_in, span) }
+  for (hung_in, span) in @notices { survey.hang(hung_in, span) }
   tracked = @car.map(it => Question { lot: it.0, survey, permit: @permit, stay: it.1 })
   visit = tracked.map(it => visit_of(it, @now))
   question = Question { lot, survey, permit: @permit, stay: Stay { arrive, back }, visit }
@@ -102,9 +109,15 @@ fn Driver.first_let_in(self, lot: Lot, from: Int) -> Int? {
 test "any question gets the warden's advice" (lot: Lot, permit: Permit, noticed: Lot) {
   set_time_limit(120s)
   arrive = at("2027-01-01 00:00") + Sim.below(365 * 1440)
-  from = arrive - 120 + Sim.below(12 * 60)
-  notice = (noticed, Span { from, until: from + 1 + Sim.below(4 * 60) })
-  Driver { permit, notice }.check(lot, arrive, arrive + 1 + Sim.below(16 * 60))
+  var notices = List<(Lot, Span)>()
+  for _ in 0..=Sim.below(3) {
+    from = arrive - 120 + Sim.below(12 * 60)
+    notices.push(
+      (sim.one_of([noticed, noticed, lot]), Span { from, until: from + 1 + Sim.below(4 * 60) })
+    )
+  }
+
+  Driver { permit, notices }.check(lot, arrive, arrive + 1 + Sim.below(16 * 60))
 }
 
 // She asks about the car's lot or its neighbor, from before the car came to long after.

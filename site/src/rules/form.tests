@@ -31,6 +31,6 @@ test "any entries give an answer or a mistake" (arrive: Entry, back: Entry, lot:
 
 test "a question survives being put back in the form" {
   days = asking(:maple, :resident, "2027-02-01 09:10", "2027-02-03 07:45")
-  question = seeing(days, [:sweeping], notice: Span { from: now, until: now + 5 })
+  question = seeing(days, [:sweeping], notices: [Span { from: now, until: now + 5 }])
   expect Form.asking(question).read(question.survey, now, Gap {}) == :asks(question)
 }

@@ -5,7 +5,7 @@ import ./clock { Stay, longest_stay }
 import ./lot { Lot }
 import ./pole { Parked, is_allowed }
 import ./sign { Permit, closure_sign }
-import ./survey { Survey }
+import ./survey { Survey, is_closed }
 import ./verdict { Verdict, is_owed, judge, may_stay }
 import ./visit { Visit }
 
@@ -16,7 +16,7 @@ pub const notice_title = "Paper notice"
 
 // Whether a paper notice or the campus calendar has the lot closed at this minute.
 pub spec fn is_shut(lot: Lot, survey: Survey, minute: Int) -> Bool {
-  (survey.at(lot).notice is some(span) and span.has(minute)) or any day: DayNumber {
+  is_closed(survey.at(lot), minute) or any day: DayNumber {
     calendar.closure_starting(day) is some(closure)
       and closure.lot == lot
       and closure.span.has(minute)
@@ -49,7 +49,7 @@ pub fn Question.car(self) -> Parked {
   seen = @survey.at(@lot)
   posted = calendar.closures(@lot, @stay.arrive, @stay.arrive + longest_stay)
   var signs = posted.map(closure => closure_sign(closure.reason, closure.span))
-  if seen.notice is some(span) { signs.push(closure_sign(notice_title, span)) }
+  signs.extend(seen.notices.map(span => closure_sign(notice_title, span)))
   signs.extend(seen.plates.map(plate => plate.sign()))
   timed_from = @timed_from(@stay.arrive)
   Parked { signs, permit: @permit, since: @stay.arrive, timed_from, gap: @stay.gap }

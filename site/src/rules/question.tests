@@ -8,8 +8,8 @@ pub fn asking(lot: Lot, permit: Permit, arrive: Str, back: Str) -> Question {
   Question { lot, survey: Survey {}, permit, stay }
 }
 
-pub fn seeing(take question: Question, plates: List<Plate>, notice: Span? = none) -> Question {
-  question.survey.seen[question.lot] = Sighting { plates, notice }
+pub fn seeing(take question: Question, plates: List<Plate>, notices: List<Span> = []) -> Question {
+  question.survey.seen[question.lot] = Sighting { plates, notices }
   question
 }
 
@@ -30,7 +30,7 @@ test "a closure applies to every permit, though no sign was seen" (permit: Permi
 test "a paper notice closes the lot that it hangs in, and no other" {
   span = Span { from: at("2027-01-13 12:00"), until: at("2027-01-13 13:00") }
   day = asking(:science, :staff, "2027-01-13 09:00", "2027-01-13 17:00")
-  question = seeing(day, [:staff], notice: span)
+  question = seeing(day, [:staff], notices: [span])
   expect question.answer() == :move(span.from - 1, closure_sign("Paper notice", span), none)
   expect question.in_lot(:garage, question.stay).answer() == :yes
 }

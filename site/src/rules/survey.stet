@@ -1,14 +1,44 @@
 // What's known of the pole in each lot. It's remembered when the driver turns to another lot, so
 // that she's never sent back to one where she has found a closure notice.
+import json { Json }
 import ./clock { Span }
 import ./lot { Lot }
 import ./sign { Plate, usual_plates }
 
-// `notice` is a paper closure notice that the driver has found.
-pub data Sighting { plates: List<Plate>, notice: Span? = none }
+// `notices` are the paper closure notices that the driver has found. They may overlap.
+pub data Sighting { plates: List<Plate>, notices: List<Span> = [] } where is_in_order(notices)
+
+pub Sighting is Json {
+  version = 2
+  fn upgrade(take old: SightingV1) -> Sighting {
+    Sighting { plates: old.plates, notices: if old.notice is some(span) { [span] } else { [] } }
+  }
+}
+
+// This is what was saved while a pole held one notice.
+data SightingV1 { plates: List<Plate>, notice: Span? = none }
+pub SightingV1 is Json
+
+fn is_earlier(a: Span, b: Span) -> Bool {
+  a.from < b.from or (a.from == b.from and a.until < b.until)
+}
+
+// The earliest comes first, and no two have the same times.
+fn is_in_order(notices: [Span]) -> Bool {
+  every i in 1..notices.size { is_earlier(notices[i - 1], notices[i]) }
+}
+
+fn in_order(notices: [Span]) -> List<Span> {
+  claim is_in_order(result)
+  claim every span: Span { result.has(span) == notices.has(span) }
+
+  var sorted = notices.sorted_by(span => (span.from, span.until))
+  sorted.dedup()
+  sorted
+}
 
 pub spec fn is_closed(sighting: Sighting, minute: Int) -> Bool {
-  sighting.notice is some(span) and span.has(minute)
+  any span in sighting.notices { span.has(minute) }
 }
 
 pub data Survey { seen: Map<Lot, Sighting> = Map() }
@@ -24,7 +54,7 @@ pub fn Survey.set_seen(edit self, lot: Lot, plate: Plate, is_seen: Bool) {
       == if other == plate { is_seen } else { (old self).at(lot).plates.has(other) }
   }
 
-  claim @at(lot).notice == (old self).at(lot).notice
+  claim @at(lot).notices == (old self).at(lot).notices
   claim every other in Lot.all { other == lot or @at(other) == (old self).at(other) }
 
   before = @at(lot)
@@ -32,18 +62,36 @@ pub fn Survey.set_seen(edit self, lot: Lot, plate: Plate, is_seen: Bool) {
   @seen[lot] = Sighting { ..before, plates }
 }
 
-pub fn Survey.set_notice(edit self, lot: Lot, notice: Span?) {
-  claim @at(lot).notice == notice and @at(lot).plates == (old self).at(lot).plates
+pub fn Survey.hang(edit self, lot: Lot, notice: Span) {
+  spec before = (old self).at(lot)
+  claim every span: Span {
+    @at(lot).notices.has(span) == (span == notice or before.notices.has(span))
+  }
+
+  claim @at(lot).plates == before.plates
   claim every other in Lot.all { other == lot or @at(other) == (old self).at(other) }
 
   // Hanging a notice closes the lot for its times, and opens it for none.
-  claim if notice is some(span) {
-    every minute: Int {
-      is_closed(@at(lot), minute) == (span.has(minute) or is_closed((old self).at(lot), minute))
-    }
+  claim every minute: Int {
+    is_closed(@at(lot), minute) == (notice.has(minute) or is_closed(before, minute))
   }
 
-  @seen[lot] = Sighting { ..@at(lot), notice }
+  @seen[lot] = Sighting { ..@at(lot), notices: in_order(@at(lot).notices + [notice]) }
+}
+
+pub fn Survey.take_down(edit self, lot: Lot, notice: Span) {
+  spec before = (old self).at(lot)
+  claim every span: Span {
+    @at(lot).notices.has(span) == (span != notice and before.notices.has(span))
+  }
+
+  claim @at(lot).plates == before.plates
+  claim every other in Lot.all { other == lot or @at(other) == (old self).at(other) }
+
+  @seen[lot] = Sighting {
+    ..@at(lot),
+    notices: in_order(@at(lot).notices.filter(it => it != notice)),
+  }
 }
 
 // Takes in the changes by which another tab turned `before` into `after`.
@@ -63,13 +111,11 @@ fn Sighting.merged(self, before: Sighting, after: Sighting) -> Sighting {
     }
   }
 
-  claim if @notice == before.notice { result.notice == after.notice }
-  claim if after.notice == before.notice { result.notice == @notice }
-
-  // No minute of a new notice is lost, whichever side hung it.
-  claim every side in [self, after] {
-    if side.notice != before.notice and side.notice is some(hung) {
-      result.notice is some(kept) and kept.from <= hung.from and hung.until <= kept.until
+  claim every span: Span {
+    if @notices.has(span) == before.notices.has(span) {
+      result.notices.has(span) == after.notices.has(span)
+    } else {
+      result.notices.has(span) == @notices.has(span)
     }
   }
 
@@ -86,26 +132,9 @@ fn Sighting.merged(self, before: Sighting, after: Sighting) -> Sighting {
     }
   })
 
-  if @notice == before.notice { return Sighting { plates, notice: after.notice } }
-  if after.notice == before.notice { return Sighting { plates, notice: @notice } }
-
-  // A pole has room for one notice, so two become one that covers both.
-  notice = match (@notice, after.notice) {
-    (some(a), some(b)) => some(Span { from: min(a.from, b.from), until: max(a.until, b.until) })
-    (only, none) | (none, only) => only
-  }
-
-  Sighting { plates, notice }
-}
-
-// The usual signs, with just those notices that have ended by this minute.
-pub fn Survey.notices_over_by(self, minute: Int) -> Survey {
-  var over = Survey {}
-  for lot, sighting in @seen {
-    if sighting.notice is some(span) and span.until <= minute { over.set_notice(lot, span) }
-  }
-
-  over
+  kept = @notices.filter(it => after.notices.has(it) or not before.notices.has(it))
+  added = after.notices.filter(it => not before.notices.has(it))
+  Sighting { plates, notices: in_order(kept + added) }
 }
 
 // The lot's usual signs that the driver says she doesn't see.
