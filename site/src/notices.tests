@@ -95,3 +95,40 @@ test "a notice that was saved while a pole held just one still closes its lot" {
   tab.reload()
   expect notices(tab) == [early, late]
 }
+
+// Both tabs are left with the early notice, and no car.
+fn after_a_stay() -> (BrowserTab, BrowserTab) {
+  (first, second) = (open_at("2027-03-09 18:00"), open_tab("/"))
+  first.click("I've parked here")
+  hang_notice(first, "19:00", "20:00")
+  first.click("I've left")
+  (first, second)
+}
+
+test "a notice that she took down doesn't come back, though that tab was reloaded" {
+  (first, second) = after_a_stay()
+  take_notice_down(first)
+  first.reload()
+  first.click("I've parked here")
+  for tab in [first, second] {
+    expect notices(tab).is_empty() and ticket(tab)[0] == "2 hr left"
+  }
+}
+
+test "a notice that she corrected doesn't come back from a tab where she had copied it too" {
+  tabs = [open_at("2027-03-09 18:00"), open_tab("/")]
+  for tab in tabs { hang_notice(tab, "19:00", "20:00") }
+  correct_notice(tabs[0], 1, "22:00", "23:00")
+  tabs[each(0, 1)].click("I've parked here")
+  for tab in tabs { expect notices(tab) == [late] }
+}
+
+test "a notice that she has hung again isn't lost to an earlier taking down" {
+  (first, second) = after_a_stay()
+  for tab in [first, second] { take_notice_down(tab) }
+  hang_notice(second, "19:00", "20:00")
+  first.click("I've parked here")
+  for tab in [first, second] {
+    expect notices(tab) == [early] and ticket(tab)[0] == "59 min left"
+  }
+}
