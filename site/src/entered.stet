@@ -4,7 +4,7 @@ import ./rules/clock { Span }
 import ./rules/lot { Lot }
 import ./rules/question { Question }
 import ./rules/sign { Plate }
-import ./rules/survey { Survey }
+import ./rules/survey { Notice, Survey }
 import ./saved
 
 pub live survey = saved.parked?.survey else @in_tab
@@ -22,11 +22,13 @@ pub fn set_seen(lot: Lot, plate: Plate, is_seen: Bool) {
 
 pub fn hang(lot: Lot, notice: Span) {
   @in_tab.hang(lot, notice)
+  saved.note_hung(Notice { lot, span: notice })
   share_with_car()
 }
 
 pub fn take_down(lot: Lot, notice: Span) {
   @in_tab.take_down(lot, notice)
+  saved.note_taken_down(Notice { lot, span: notice })
   share_with_car()
 }
 

@@ -134,6 +134,44 @@ test "a notice that she has hung again isn't lost to an earlier taking down" {
   }
 }
 
+test "a tab that slept through a notice's taking down doesn't bring it back" {
+  first = open_at("2027-03-09 18:00")
+  first.click("I've parked here")
+  hang_notice(first, "19:00", "20:00")
+  asleep = open_tab("/", browser: "other")
+  asleep.store(:local, "parking", first.stored(:local, "parking"))
+
+  take_notice_down(first)
+  first.click("I've left")
+  first.reload()
+  first.click("I've parked here")
+  asleep.store(:local, "parking", first.stored(:local, "parking"))
+  expect notices(asleep).is_empty() and ticket(asleep)[0] == "2 hr left"
+}
+
+test "a notice can be taken down and hung again when the browser can't save" {
+  tab = open_at("2027-03-09 18:00")
+  tab.click("I've parked here")
+  hang_notice(tab, "19:00", "20:00")
+  is_full_early = each(true, false)
+  tab.set_storage_full(is_full_early)
+  take_notice_down(tab)
+  expect ticket(tab)[0] == "2 hr left"
+  tab.set_storage_full(true)
+  hang_notice(tab, "19:00", "20:00")
+  expect ticket(tab)[0] == "59 min left"
+}
+
+test "taking down a notice leaves one with the same times in another lot" {
+  tab = open_at("2027-03-09 18:00")
+  tab.click("I've parked here")
+  hang_notice(tab, "19:00", "20:00")
+  tab.click("Garage")
+  hang_notice(tab, "19:00", "20:00")
+  take_notice_down(tab)
+  expect notices(tab).is_empty() and ticket(tab)[0] == "59 min left"
+}
+
 table Paper | from: Str | until: Str | listed: Str {
   first     | "19:00"   | "20:00"    | early
   second    | "22:00"   | "23:00"    | late

@@ -4,17 +4,20 @@ import json { Json }
 import storage
 import ./rules/question { Question }
 import ./rules/sign { Permit }
-import ./rules/survey { Survey }
+import ./rules/survey { Notice, Survey }
 import ./rules/visit { tracked_after }
 
 // Until she says otherwise, the driver has no permit, which is the guess that can't get her towed.
 // `edition` goes up whenever the signs change. Each edition is a change to the one before it, back
 // as far as `fresh_start`, which came from a tab that didn't have the earlier ones.
+// `taken_down` has each notice that she has taken down and not hung again, which another tab may
+// still hold.
 data Saved {
   permit: Permit = :visitor,
   parked: Question? = none,
   edition: Int = 1,
   fresh_start: Int = 0,
+  taken_down: List<Notice> = [],
 }
 
 Saved is Json { is_saved = true }
@@ -27,6 +30,14 @@ pub live edition = @slot.value.edition
 
 pub fn set_permit(chosen: Permit) { @slot.change(it => it.permit = chosen) }
 
+pub fn note_hung(notice: Notice) {
+  @slot.change(it => it.taken_down.retain(other => other != notice))
+}
+
+pub fn note_taken_down(notice: Notice) {
+  @slot.change(it => it.taken_down.push_unique(copy notice))
+}
+
 // The question's signs grew from the edition `seen`. If a car is parked already, its signs stay,
 // since another tab may just have added to them, and its visit may go on.
 pub fn park(question: Question, seen: Int, now: Int) {
@@ -36,8 +47,10 @@ pub fn park(question: Question, seen: Int, now: Int) {
       it.edition += 1
     }
 
-    tracked = tracked_after(it.parked, question, now)
-    it.parked = Question { ..tracked, survey: it.parked?.survey else question.survey }
+    var tracked = tracked_after(it.parked, question, now)
+    if it.parked is some(car) { tracked.survey = car.survey }
+    tracked.survey.take_down_all(it.taken_down)
+    it.parked = tracked
   })
 }
 
@@ -50,6 +63,7 @@ pub fn merge_signs(seen: Int, before: Survey, after: Survey) {
     known = if seen < it.fresh_start { Survey {} } else { before }
     unmerged = copy car.survey
     car.survey.merge(known, after)
+    car.survey.take_down_all(it.taken_down)
     if car.survey != unmerged { it.edition += 1 }
   })
 }

@@ -94,15 +94,45 @@ pub fn Survey.take_down(edit self, lot: Lot, notice: Span) {
   }
 }
 
-// Takes in the changes by which another tab turned `before` into `after`.
+pub data Notice { lot: Lot, span: Span }
+
+pub fn Survey.take_down_all(edit self, notices: [Notice]) {
+  claim every lot in Lot.all {
+    every span: Span {
+      @at(lot).notices.has(span)
+        == ((old self).at(lot).notices.has(span) and not notices.has(Notice { lot, span }))
+    }
+  }
+
+  for notice in notices {
+    if @at(notice.lot).notices.has(notice.span) { @take_down(notice.lot, notice.span) }
+  }
+}
+
+// Takes in the ticks by which another tab turned `before` into `after`, and all of its notices.
 pub fn Survey.merge(edit self, before: Survey, after: Survey) {
+  claim every lot in Lot.all {
+    every span: Span {
+      @at(lot).notices.has(span)
+        == ((old self).at(lot).notices.has(span) or after.at(lot).notices.has(span))
+    }
+  }
+
   for lot, sighting in after.seen {
+    invariant every other in Lot.all {
+      every span: Span {
+        @at(other).notices.has(span)
+          == ((old self).at(other).notices.has(span)
+            or (not _rest.has(other) and after.at(other).notices.has(span)))
+      }
+    }
+
     @seen[lot] = if @seen.has(lot) { @at(lot).merged(before.at(lot), sighting) } else { sighting }
   }
 }
 
 fn Sighting.merged(self, before: Sighting, after: Sighting) -> Sighting {
-  // What only one side has changed is as that side left it.
+  // A sign that only one side has changed is as that side left it.
   claim every plate in Plate.all {
     if @plates.has(plate) == before.plates.has(plate) {
       result.plates.has(plate) == after.plates.has(plate)
@@ -112,11 +142,7 @@ fn Sighting.merged(self, before: Sighting, after: Sighting) -> Sighting {
   }
 
   claim every span: Span {
-    if @notices.has(span) == before.notices.has(span) {
-      result.notices.has(span) == after.notices.has(span)
-    } else {
-      result.notices.has(span) == @notices.has(span)
-    }
+    result.notices.has(span) == (@notices.has(span) or after.notices.has(span))
   }
 
   // The lot is closed only when a notice that one side has says so.
@@ -132,9 +158,7 @@ fn Sighting.merged(self, before: Sighting, after: Sighting) -> Sighting {
     }
   })
 
-  kept = @notices.filter(it => after.notices.has(it) or not before.notices.has(it))
-  added = after.notices.filter(it => not before.notices.has(it))
-  Sighting { plates, notices: in_order(kept + added) }
+  Sighting { plates, notices: in_order(@notices + after.notices) }
 }
 
 // The lot's usual signs that the driver says she doesn't see.
