@@ -94,16 +94,18 @@ view Hung(notice: Span, is_current: Bool, on.correct, on.take_down) {
 
   <li aria-current={is_current}>
     <span class="times">{@times}</span>
-    <button type="button" class="small" aria-label="Correct {@times}" on.click={on.correct()}>
-      "Correct"
-    </button>
-    <button
-      type="button"
-      class="small danger"
-      aria-label="Take down {@times}"
-      on.click={on.take_down()}
-    >
-      "Take down"
-    </button>
+    <span class="buttons">
+      <button type="button" class="small" aria-label="Correct {@times}" on.click={on.correct()}>
+        "Correct"
+      </button>
+      <button
+        type="button"
+        class="small danger"
+        aria-label="Take down {@times}"
+        on.click={on.take_down()}
+      >
+        "Take down"
+      </button>
+    </span>
   </li>
 }
