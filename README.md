@@ -4,7 +4,7 @@ A parking guide for the made-up Quillbrook University. It reads a stack of signs
 how long you may stay, when you must move and where to.
 
 Pick your lot on the map, your permit, and when you'll be back. The lot's usual signs are hung for
-you, and you can change them or copy in a closure notice. You get a yes, a pay-until time, a move-by
+you, and you can change them or copy in closure notices. You get a yes, a pay-until time, a move-by
 time or a no, with the deciding sign lit, a chart of the stay and the nearest lots that will take
 you. **I've parked here** starts a countdown, and **Try a tricky one** shows six stays that catch
 drivers out.
@@ -17,24 +17,17 @@ only in Chromium.
     stet prove          # proves the claims
     stet release        # writes the site to site/dist
 
-## Questions for the owner
+## What must always hold
 
-SPEC.md doesn't settle these, and each could cost a driver a ticket.
+Beside SPEC.md's rules, and within the [limits](#limits) below:
 
-3. **Should the hour that the clocks repeat count twice?** That night "Back in 4 hr" checks five real
-   hours, and a price is an hour short of a meter that bills real time. For a return or a notice in
-   that hour, "Time's up" can be taken back and come again, and a calendar puts a reminder in the
-   first of the two. Counting it twice means saving which of the two each time is in.
-4. **Does the campus have a time zone of its own?** If you fly to another zone while you're parked,
-   the countdown follows your phone, and is out by the difference.
-6. **Should "The signs next let you in at" look for a stay as long as yours?** It says 5:00 PM even
-   if a closure starts at 5:01.
-7. **Should an alternative allow for moving early?** The reminder rings 15 minutes ahead, but the
-   lot that it names is checked only from the move-by time, and its limit counts from then.
+- Asking again never gives a car that hasn't moved more time under a limit.
+- Nothing from an example becomes your stay or your permit.
+- A notice closes its lot until it ends, or you change it or take it down.
 
 ## How the signs are read
 
-SPEC.md leaves these open, so they're this page's own decisions.
+SPEC.md leaves these open.
 
 - A closure or a no-parking sign applies to everyone, and a game-day sign to everyone without a game
   pass. If several signs forbid the same minute, that's the order in which they decide, and then
@@ -49,15 +42,12 @@ SPEC.md leaves these open, so they're this page's own decisions.
   9:00 means that you move by 11:00.
 - The calendar's closures apply whether or not you've seen them. A lot that you haven't described is
   taken to have its usual signs.
-- An alternative is checked from the move-by time, and may not allow you any sooner.
 - A pole holds several notices, and each closes the lot for just its own times. They may overlap,
   and two with the same times are one. "Closure" lists them, earliest first, to correct or take down.
 - A driver holds one permit, and a stay lasts at most seven days.
-- Campus time is your device's wall clock.
 - The hour that the clocks skip is no part of a stay. "Back in 4 hr" is four real hours, no meter
-  charges for it, and you move by 1:59 for a sign that starts at 3:00. A stay can't begin or end in
-  it. The chart still leaves room for it, and a time limit or a notice would still count it.
-- The hour that the clocks repeat counts once, except on the countdown.
+  charges for it, and you move by 1:59 for a sign that starts at 3:00. The chart still leaves room
+  for it, and a time limit or a notice would still count it.
 
 ## While your car is parked
 
@@ -68,16 +58,36 @@ SPEC.md leaves these open, so they're this page's own decisions.
   later of now and the end of its countdown, both included. Time limits then count from the first
   arrival, in the answer, on the map and in any offer of that lot. All else, including the price, is
   read from the arrival that you ask about. Any other arrival is a new visit.
+- If the two arrivals differ and the pole has a limit that binds your permit, the answer says when it
+  counts from. A no that the limit decides doesn't say when you're next let in.
 - "Track this stay instead" keeps the visit's first arrival. "I've left", or tracking a new visit,
   forgets it.
 - The browser keeps your permit, your parked stay and all that you've entered about every pole, even
-  once you're overdue. With no car parked, changes to the signs last until that tab is reloaded.
+  once you're overdue.
 - An example has a permit and signs of its own. Its answers don't use yours, and changing them
   doesn't touch yours. It ignores your car, and can't be tracked.
 - All tabs share the car's signs, and what another open tab had before you parked is added to them.
-  If two tabs hung a notice on one pole, it runs from the earlier closing to the later opening. What
-  a tab has left from an earlier stay is added too, unless a tab that had it has changed it since.
-  A notice of that stay that has ended may be dropped.
+  So is what a tab has left from an earlier stay, unless a tab that had it has changed it since.
+- Two tabs' notices are all kept. The browser remembers each one that you take down or correct, even
+  with no car parked, so it doesn't come back from another tab unless you hang it again.
+
+## Limits
+
+- With no car parked, each tab has signs and notices of its own, which last until it's reloaded or
+  closed. Parking brings together those of the tabs that are open.
+- The page can't tell that you've driven away and come back, unless you press "I've left" or track
+  another stay. So a later arrival that's a new visit now becomes the same one once its time comes.
+- The hour that the clocks repeat counts once, except on the countdown. That night "Back in 4 hr"
+  checks five real hours, and a price is an hour short of a meter that bills real time. For a return
+  or a notice in that hour, "Time's up" can be taken back and come again, and a calendar puts a
+  reminder in the first of the two.
+- A stay can't begin or end in the hour that the clocks skip.
+- Campus time is your device's wall clock. If you fly to another zone while you're parked, the
+  countdown follows your phone, and is out by the difference.
+- "The signs next let you in at" promises one minute. It says 5:00 PM even if a closure starts at
+  5:01.
+- An alternative is checked from the move-by time, and may not allow you any sooner, though the
+  reminder rings 15 minutes ahead.
 
 ## What's proved
 
@@ -99,6 +109,10 @@ them.
 - **A closure outranks any permit.** No answer lets a car stand in a lot while the calendar or a
   paper notice has it closed, even if the closure began days earlier. No lot is closed at any other
   time.
+- **Asking again gains no time.** In the same visit, limits count from the first arrival, and in a
+  new one from the arrival that you ask about. If you ask about the car's lot with the same permit,
+  from now or any earlier time, every minute that a limit forbade the car is still forbidden. Both
+  also hold for the stay if you track it instead.
 - **Every alternative allows the rest of the stay,** from the move-by time to the return, and isn't
   closed for any of it. Its price is as above, and one without a price is free. Getting there later
   is allowed too. The search misses no such lot, and gives the nearest first. The page shows only the
@@ -107,16 +121,20 @@ them.
   full seven days if there's none. It mentions paying just when the extra time is metered.
 - **"The signs next let you in at"** gives the first minute of the coming week at which you could
   arrive, so the lot isn't closed then. It promises that minute, and not a stay of any length.
-- **"Time's up" comes exactly when** you're overdue, or some minute since you arrived wasn't allowed,
-  so it always comes while the lot is closed. Until then, **the time left** is just the real minutes
-  before that happens, even if the clocks change meanwhile.
+- **The countdown never runs into a forbidden minute or a closure,** or past your return, whatever
+  the device's zone and even if the clocks change meanwhile.
+- **It doesn't end early either,** so long as the stay and the device agree about the hour that's
+  skipped. Then "Time's up" comes exactly when you're overdue, or some minute since the tracked stay
+  began wasn't allowed, and the time left is just the real minutes before that.
 - **The calendar reminder starts at the move-by time** that it's given. The digits on its start line
   read back as that minute.
 - **"Back in" never checks less time than really passes,** and checks just that much unless the
   clocks go back.
 - **Your entries reach the rules as they are.** Any stay from a minute to seven days gets an answer,
-  unless it begins or ends at a time that the clocks skip. Ticking a sign or hanging a notice changes
-  that and nothing else.
+  unless it begins or ends at a time that the clocks skip. Ticking a sign, hanging a notice or
+  taking one down changes that and nothing else.
+- **Each notice closes its lot for just its own times.** Merging two tabs' signs gives just the
+  notices that either had, and taking off those that you took down removes no other.
 
 The proofs stop at the values that the page is given, and take the calendar, the signs, the map's
 distances and the device's time zone as they find them. They're about calls that return, and don't
@@ -137,14 +155,19 @@ say that the page never panics. None of these rules relies on a check at run tim
   catching up when a phone wakes. The night that the clocks go forward is compared with the warden
   in three zones. The sleeping phone is a fake, and no test tells the browser's two signs of waking
   apart.
+- That the page hands the tracked car's visit to the rules, and keeps it through a reload and in
+  every tab. A car that never moves is compared with a warden who chalks it once.
+- That nothing you do in an example changes your own stay or what's saved.
 - That the signs you've entered are kept, and that the countdown, the answer and the offers follow
-  them. Shuffled sessions in two tabs are compared with a driver's own notes. Of merging two tabs'
-  signs, only the rule for a single pole has claims, and choosing what it starts from is only tested.
+  them. Shuffled sessions in two tabs are compared with a driver's own notes. That covers
+  correcting a notice, remembering which ones you took down, and choosing what a merge of two tabs'
+  ticks starts from.
+- That data from earlier releases still opens.
 
 ## The code
 
 - [site/src/rules](site/src/rules) has the rules and their claims. Read `pole`, `verdict`,
-  `question`, `alternatives`, `outlook` and `countdown`, in that order. The warden is in
+  `question`, `visit`, `alternatives`, `outlook` and `countdown`, in that order. The warden is in
   `model.tests` and `campus.tests`.
 - [site/src/words](site/src/words) puts their results into English, and
   [site/src/views](site/src/views) draws them.
@@ -154,4 +177,4 @@ say that the page never panics. None of these rules relies on a check at run tim
 It uses Stet's look, dialogs, menus, tooltips, icons and data table. It leaves extra/zoomable, since
 the whole map fits a phone and dragging it would get in the way of scrolling. It leaves toasts, since
 the ticket and the way back from an example have to stay in sight, and tabs, since the pole and the
-answer are read together.
+answer are read together. A pole's few notices are a plain list, with nothing to sort or filter.
