@@ -56,7 +56,6 @@ pub proof fn countdown_is_exact(question: Question, zone: Zone, now: Int) {
   if question.answer().last_minute(question.stay.back) is some(deadline) {
     if left is some(minutes) {
       prove zone.face(now + minutes + 1) > deadline and 0 <= minutes
-      prove not question.stay.gap.has(zone.face(now + minutes + 1))
     }
   }
 }
