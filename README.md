@@ -43,7 +43,8 @@ SPEC.md leaves these open.
 - The calendar's closures apply whether or not you've seen them. A lot that you haven't described is
   taken to have its usual signs.
 - A pole holds several notices, and each closes the lot for just its own times. They may overlap,
-  and two with the same times are one. "Closure" lists them, earliest first, to correct or take down.
+  and two with the same times are one. "Closure" lists them, earliest first, to correct or take
+  down.
 - A driver holds one permit, and a stay lasts at most seven days.
 - The hour that the clocks skip is no part of a stay. "Back in 4 hr" is four real hours, no meter
   charges for it, and you move by 1:59 for a sign that starts at 3:00. The chart still leaves room
@@ -51,15 +52,15 @@ SPEC.md leaves these open.
 
 ## While your car is parked
 
-- The countdown follows the signs and the notice that you've entered for its lot, as soon as you
+- The countdown follows the signs and the notices that you've entered for its lot, as soon as you
   change them. Its lot, permit and times stay as they were. If they forbid even the minute of your
   arrival, it says "Time's up" at once.
 - An arrival in the car's lot is the *same visit* if it lies from the car's first arrival to the
   later of now and the end of its countdown, both included. Time limits then count from the first
   arrival, in the answer, on the map and in any offer of that lot. All else, including the price, is
   read from the arrival that you ask about. Any other arrival is a new visit.
-- If the two arrivals differ and the pole has a limit that binds your permit, the answer says when it
-  counts from. A no that the limit decides doesn't say when you're next let in.
+- If the two arrivals differ and the pole has a limit that binds your permit, the answer says when
+  it counts from. A no that the limit decides doesn't say when you're next let in.
 - "Track this stay instead" keeps the visit's first arrival. "I've left", or tracking a new visit,
   forgets it.
 - The browser keeps your permit, your parked stay and all that you've entered about every pole, even
@@ -111,8 +112,8 @@ them.
   time.
 - **Asking again gains no time.** In the same visit, limits count from the first arrival, and in a
   new one from the arrival that you ask about. If you ask about the car's lot with the same permit,
-  from now or any earlier time, every minute that a limit forbade the car is still forbidden. Both
-  also hold for the stay if you track it instead.
+  from now or any earlier time, a limit that's still on the pole forbids every minute that it did.
+  Both also hold for the stay if you track it instead.
 - **Every alternative allows the rest of the stay,** from the move-by time to the return, and isn't
   closed for any of it. Its price is as above, and one without a price is free. Getting there later
   is allowed too. The search misses no such lot, and gives the nearest first. The page shows only the
