@@ -24,6 +24,10 @@ Beside SPEC.md's rules, and within the [limits](#limits) below:
 - Asking again never gives a car that hasn't moved more time under a limit.
 - Nothing from an example becomes your stay or your permit.
 - A notice closes its lot until it ends, or you change it or take it down.
+- If you follow a plan, your car is allowed where it stands at every minute from your arrival to your
+  return.
+- A plan never has you move outside your hours, or in the past.
+- It says that no plan fits only when none does.
 
 ## How the signs are read
 
@@ -71,6 +75,29 @@ SPEC.md leaves these open.
   So is what a tab has left from an earlier stay, unless a tab that had it has changed it since.
 - Two tabs' notices are all kept. The browser remembers each one that you take down or correct, even
   with no car parked, so it doesn't come back from another tab unless you hang it again.
+
+## Your plan
+
+- **Your hours** run from one whole hour to another, both included, and may run past midnight. They
+  start as 7 AM to 10 PM, so 10:00 PM is in them and 10:15 PM isn't. The same hour twice means any
+  time, and you can say that you can't get to the car at all. The browser keeps them, and every tab
+  shares them. Each example starts with hours of its own, 7 AM to 10 PM.
+- **A plan** is a list of parts, each a lot with a start and an end, from your arrival to your
+  return. Each part would get a yes or a pay-until if you asked about it alone, and costs what that
+  answer says. A lot may be used again later.
+- **A move** to another lot comes between two parts, and its minute belongs to both. It's on a
+  quarter hour within your hours, after your arrival, before your return, not before the present
+  minute, and never at a time that the clocks skip.
+- The first part may be in another lot, whatever your hours, unless your arrival has passed or this
+  is the tracked stay.
+- **The best plan** has the fewest metered minutes, counting each move as 180 more, and starting in
+  another lot as 60 more. Ties go to the fewest moves, then the shortest distance from lot to lot,
+  beginning at yours, then the latest first move, second move and so on, and then the lots' names.
+- "Your plan" lists it, unless it's to stay where you are. Pressing a part asks about that lot, from
+  the part's start to your return. Its moves can go in your calendar, in one file.
+- The ticket names the next move of the tracked stay's plan, or says that no plan fits. That follows
+  your hours, signs and notices, and the clock. Like the countdown, it keeps the permit that you
+  parked with.
 
 ## Limits
 
