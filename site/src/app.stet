@@ -6,6 +6,7 @@ import ./views/answer { Answer }
 import ./views/answer_bar { AnswerBar }
 import ./views/calendar { CalendarButton }
 import ./views/examples { ExampleBanner, ExamplesMenu }
+import ./views/hours { HoursPicker }
 import ./views/lots { LotPicker }
 import ./views/nearby { Nearby }
 import ./views/permits { PermitPicker }
@@ -36,6 +37,7 @@ view Page() {
       <LotPicker/>
       <PermitPicker/>
       <WhenPicker/>
+      <HoursPicker/>
     </div>
     <div class="results">
       <Pole/>

@@ -3,6 +3,7 @@ import ./entered
 import ./now
 import ./rules/advice { advise }
 import ./rules/alternatives { Alternative }
+import ./rules/availability { Availability }
 import ./rules/clock { Span, day_length, day_of }
 import ./rules/examples { Example }
 import ./rules/form { Arrival, Entry, Form, Return }
@@ -23,6 +24,7 @@ fn first_form() -> Form {
 
 pub live survey = if @put_by is none { entered.survey } else { @example_survey }
 pub live sighting = @survey.at(@form.lot)
+pub live hours = if @put_by is none { saved.hours } else { @example_hours }
 live gap = now.zone_around(@form.arrival_entry(now.minute).minute() else now.minute).gap()
 pub live return_entry = @form.return_entry(now.minute, @gap)
 pub live reading = @form.read(@survey, now.minute, @gap)
@@ -88,6 +90,10 @@ pub fn choose_permit(permit: Permit) {
   if @put_by is none { saved.set_permit(permit) }
 }
 
+pub fn set_hours(chosen: Availability) {
+  if @put_by is none { saved.set_hours(chosen) } else { @example_hours = chosen }
+}
+
 pub fn set_arrival(arrival: Arrival) { @form.arrival = arrival }
 
 pub fn set_return(back: Return) { @form.back = back }
@@ -97,14 +103,16 @@ pub fn move_to_day(day: Int) { @form.move_to_day(day, now.minute, @gap) }
 // The driver's own form, which is put by for as long as she's looking at examples.
 pub var put_by: Form? = none
 
-// An example has signs of its own, which never become the driver's.
+// An example has signs and hours of its own, which never become the driver's.
 var example_survey = Survey {}
+var example_hours = Availability {}
 
 pub fn show_example(example: Example) {
   if @put_by is none { @put_by = @form }
   tricky = example.question(day_of(now.minute))
   @form = Form.asking(tricky)
   @example_survey = tricky.survey
+  @example_hours = Availability {}
 }
 
 pub fn leave_examples() {

@@ -73,3 +73,10 @@ pub fn open_example(tab: BrowserTab) {
 }
 
 pub fn pole(tab: BrowserTab) -> List<Text> { tab.texts(css(".note h3")) }
+
+pub const away = "I can't get to it at all"
+
+pub fn set_hours(tab: BrowserTab, from: Str, until: Str) {
+  tab.type("Each day from", from)
+  tab.type("Until", until)
+}

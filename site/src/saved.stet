@@ -1,7 +1,8 @@
-// What the browser remembers: the driver's permit, where she has left her car, and with it the
-// signs that she has entered.
+// What the browser remembers: the driver's permit and hours, where she has left her car, and with
+// it the signs that she has entered.
 import json { Json }
 import storage
+import ./rules/availability { Availability }
 import ./rules/question { Question }
 import ./rules/sign { Permit }
 import ./rules/survey { Notice, Survey }
@@ -18,6 +19,7 @@ data Saved {
   edition: Int = 1,
   fresh_start: Int = 0,
   taken_down: List<Notice> = [],
+  hours: Availability = Availability {},
 }
 
 Saved is Json { is_saved = true }
@@ -25,10 +27,13 @@ Saved is Json { is_saved = true }
 live slot = storage.slot("parking", Saved {})
 
 pub live permit = @slot.value.permit
+pub live hours = @slot.value.hours
 pub live parked = @slot.value.parked
 pub live edition = @slot.value.edition
 
 pub fn set_permit(chosen: Permit) { @slot.change(it => it.permit = chosen) }
+
+pub fn set_hours(chosen: Availability) { @slot.change(it => it.hours = chosen) }
 
 pub fn note_hung(notice: Notice) {
   @slot.change(it => it.taken_down.retain(other => other != notice))

@@ -17,7 +17,7 @@ pub view ExampleBanner() {
     <div class="banner">
       <p>
         "This is an example. It doesn't use your permit, signs or notices. "
-        "Change anything in it, and see what happens."
+        "Its hours are its own too. Change anything in it, and see what happens."
       </p>
       <button class="primary small" on.click={asked.leave_examples()}>"Back to my own stay"</button>
     </div>

@@ -1,0 +1,55 @@
+import test_tabs { BrowserTab, css, open_tab }
+import ./driver { away, open_at, open_example, set_hours }
+
+with test_tabs
+
+fn hours_on(tab: BrowserTab) -> Text {
+  if tab.is_checked(away) { "away" } else { "{tab.value("Each day from")} to {tab.value("Until")}" }
+}
+
+test "her hours start as 7 AM to 10 PM, and are kept through a reload and in every tab" {
+  (first, second) = (open_at("2027-03-09 10:00"), open_tab("/"))
+  expect hours_on(first) == "7 to 22"
+  set_hours(first, "9 AM", "1 AM")
+  first.reload()
+  for tab in [first, second, open_tab("/")] { expect hours_on(tab) == "9 to 1" }
+}
+
+test "saying that she can't get to the car keeps her hours for when she can" {
+  tab = open_at("2027-03-09 10:00")
+  set_hours(tab, "12 PM", "12 PM")
+  expect tab.texts(css(".meaning")) == ["Your plan may have a move at any time."]
+  tab.click(away)
+  tab.reload()
+  expect hours_on(tab) == "away" and tab.is_disabled("Each day from") and tab.is_disabled("Until")
+  expect tab.texts(css(".meaning")) == ["Your plan will have no moves."]
+  tab.click(away)
+  expect hours_on(tab) == "12 to 12"
+}
+
+test "each example starts with hours of its own, and leaves hers alone" {
+  tab = open_at("2027-03-09 10:00")
+  set_hours(tab, "9 AM", "1 AM")
+  saved = tab.stored(:local, "parking")
+  for _ in 0..2 {
+    open_example(tab)
+    expect hours_on(tab) == "7 to 22"
+    set_hours(tab, "12 AM", "11 PM")
+    expect hours_on(tab) == "0 to 23"
+    tab.click(away)
+  }
+
+  tab.click("Back to my own stay")
+  expect hours_on(tab) == "9 to 1" and tab.stored(:local, "parking") == saved
+}
+
+test "data that was saved without hours opens with the usual ones" {
+  tab = open_at("2027-03-09 10:00")
+  tab.store(
+    :local,
+    "parking",
+    `{"permit":"staff","parked":null,"edition":3,"fresh_start":2,"taken_down":[]}`,
+  )
+  tab.reload()
+  expect tab.is_checked("Staff") and hours_on(tab) == "7 to 22"
+}
