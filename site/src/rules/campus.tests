@@ -37,7 +37,7 @@ table walks_from(lot: Lot) -> List<Lot> {
 }
 
 // `car` is one that's tracked, and has been in its lot since the start of that stay.
-data Driver {
+pub data Driver {
   permit: Permit,
   notices: List<(Lot, Span)> = [],
   car: (Lot, Stay)? = none,
@@ -53,7 +53,7 @@ fn Driver.stood(self, lot: Lot, arrive: Int) -> Int {
 }
 
 // Gives the last minute without a ticket or a tow, and the cents that are owed by then.
-fn Driver.watch(self, lot: Lot, arrive: Int, back: Int) -> (Int?, Int) {
+pub fn Driver.watch(self, lot: Lot, arrive: Int, back: Int) -> (Int?, Int) {
   var closed = booklet.shutdowns.filter(it => it.lot == lot).map(it => (it.from, it.until))
   for (hung_in, span) in @notices {
     if hung_in == lot { closed.push((span.from, span.until)) }
@@ -74,12 +74,16 @@ fn Driver.other_lots(self, here: Lot, arrive: Int, back: Int) -> List<(Lot, Int)
   })
 }
 
-fn Driver.check(self, lot: Lot, arrive: Int, back: Int) {
+pub fn Driver.question(self, lot: Lot, stay: Stay) -> Question {
   var survey = Survey {}
   for (hung_in, span) in @notices { survey.hang(hung_in, span) }
   tracked = @car.map(it => Question { lot: it.0, survey, permit: @permit, stay: it.1 })
   visit = tracked.map(it => visit_of(it, @now))
-  question = Question { lot, survey, permit: @permit, stay: Stay { arrive, back }, visit }
+  Question { lot, survey, permit: @permit, stay, visit }
+}
+
+fn Driver.check(self, lot: Lot, arrive: Int, back: Int) {
+  question = @question(lot, Stay { arrive, back })
   advice = advise(question)
 
   (last, cents) = @watch(lot, arrive, back)
