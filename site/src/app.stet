@@ -10,6 +10,7 @@ import ./views/hours { HoursPicker }
 import ./views/lots { LotPicker }
 import ./views/nearby { Nearby }
 import ./views/permits { PermitPicker }
+import ./views/plan { YourPlan }
 import ./views/pole { Pole }
 import ./views/small_print { SmallPrint }
 import ./views/ticket { Ticket }
@@ -43,7 +44,10 @@ view Page() {
       <Pole/>
       <div class="outcome">
         <Answer/>
-        if asked.advice is some(advice) { <Nearby advice={advice}/> }
+        if asked.advice is some(advice) {
+          <YourPlan question={advice.question} parts={asked.plan}/>
+          <Nearby advice={advice}/>
+        }
       </div>
       if asked.advice is some(advice) { <Timeline advice={advice}/> }
     </div>

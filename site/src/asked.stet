@@ -2,12 +2,13 @@
 import ./entered
 import ./now
 import ./rules/advice { advise }
-import ./rules/alternatives { Alternative }
 import ./rules/availability { Availability }
-import ./rules/clock { Span, day_length, day_of }
+import ./rules/clock { Span, Stay, day_length, day_of }
 import ./rules/examples { Example }
 import ./rules/form { Arrival, Entry, Form, Return }
 import ./rules/lot { Lot }
+import ./rules/plan { Part, Request }
+import ./rules/planner { best_plan }
 import ./rules/question { Question }
 import ./rules/sign { Permit, Plate }
 import ./rules/survey { Survey }
@@ -49,16 +50,28 @@ pub live shows_parked = @put_by is none
   and saved.parked is some(parked)
   and @question == Question { ..parked, visit: @visit }
 
+pub live plan: List<Part>? = if @question is some(question) {
+  best_plan(Request { question, hours: @hours, now: now.minute, is_tracked: @shows_parked })
+} else {
+  none
+}
+
 pub fn choose_lot(lot: Lot) { @form.lot = lot }
 
 // Turns to another lot, for the part of the stay that would be spent there.
-pub fn follow(alternative: Alternative) {
-  if @question?.stay != alternative.stay {
-    @form.arrival = :at(Entry.of(alternative.stay.arrive))
-    @form.back = :at(Entry.of(alternative.stay.back))
+pub fn follow(lot: Lot, stay: Stay) {
+  if @question?.stay != stay {
+    @form.arrival = :at(Entry.of(stay.arrive))
+    @form.back = :at(Entry.of(stay.back))
   }
 
-  choose_lot(alternative.lot)
+  choose_lot(lot)
+}
+
+// A plan's part is asked about up to her return, so that tracking it keeps the rest of the plan.
+pub fn follow_part(part: Part) {
+  whole = @question?.stay else return
+  follow(part.lot, Stay { ..whole, arrive: part.stay.arrive })
 }
 
 pub fn set_seen(plate: Plate, is_seen: Bool) {

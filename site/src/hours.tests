@@ -18,11 +18,11 @@ test "her hours start as 7 AM to 10 PM, and are kept through a reload and in eve
 test "saying that she can't get to the car keeps her hours for when she can" {
   tab = open_at("2027-03-09 10:00")
   set_hours(tab, "12 PM", "12 PM")
-  expect tab.texts(css(".meaning")) == ["Your plan may have a move at any time."]
+  expect tab.texts(css(".meaning")) == ["A move may be planned for any time."]
   tab.click(away)
   tab.reload()
   expect hours_on(tab) == "away" and tab.is_disabled("Each day from") and tab.is_disabled("Until")
-  expect tab.texts(css(".meaning")) == ["Your plan will have no moves."]
+  expect tab.texts(css(".meaning")) == ["No move will be planned."]
   tab.click(away)
   expect hours_on(tab) == "12 to 12"
 }

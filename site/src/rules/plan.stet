@@ -10,6 +10,10 @@ pub data Request { question: Question, hours: Availability, now: Int, is_tracked
 
 pub data Part { lot: Lot, stay: Stay, bill: Bill? }
 
+pub fn total_cents(parts: [Part]) -> Int { parts.sum(part => part.bill?.cents else 0) }
+
+pub fn stays_in(parts: [Part], lot: Lot) -> Bool { parts.all(part => part.lot == lot) }
+
 const quarter_hour = 15
 
 pub fn Request.can_move_at(self, minute: Int) -> Bool {

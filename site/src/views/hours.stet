@@ -42,7 +42,7 @@ view HourField(label: Str, chosen: HourOfDay, on.choose: HourOfDay) {
 }
 
 fn meaning(hours: Availability) -> Str {
-  if hours.is_away { return "Your plan will have no moves." }
-  if hours.from == hours.until { return "Your plan may have a move at any time." }
-  "Your plan's moves keep to these hours. For any time, pick the same hour twice."
+  if hours.is_away { return "No move will be planned." }
+  if hours.from == hours.until { return "A move may be planned for any time." }
+  "Moves are planned within these hours. For any time, pick the same hour twice."
 }

@@ -61,7 +61,7 @@ view Offer(here: Lot, alternative: Alternative) {
   <button
     class="plain offer"
     on.click={
-      asked.follow(alternative)
+      asked.follow(alternative.lot, alternative.stay)
       Window.focus("answer")
     }
   >

@@ -55,3 +55,7 @@ pub fn length_text(minutes: Int) -> Text {
 }
 
 pub fn money_text(cents: Int) -> Text { "${cents / 100}.{(cents % 100).zero_pad(2)}" }
+
+pub fn price_text(cents: Int) -> Text {
+  if cents == 0 { "Free" } else { money_text(cents) }
+}
