@@ -39,19 +39,27 @@ pub live question: Question? = if @reading is :asks(asks) {
 pub live advice = @question.map(advise)
 pub live verdict = @advice?.verdict
 
+live tracked_visit = saved.parked.map(it => visit_of(it, now.minute))
+
 // Examples ignore the tracked car.
-live visit: Visit? = if @put_by is none {
-  saved.parked.map(it => visit_of(it, now.minute))
-} else {
-  none
-}
+live visit: Visit? = if @put_by is none { @tracked_visit } else { none }
 
 pub live shows_parked = @put_by is none
   and saved.parked is some(parked)
   and @question == Question { ..parked, visit: @visit }
 
-pub live plan: List<Part>? = if @question is some(question) {
-  best_plan(Request { question, hours: @hours, now: now.minute, is_tracked: @shows_parked })
+pub live plan: List<Part>? = if @shows_parked {
+  @tracked_plan
+} else if @question is some(question) {
+  best_plan(Request { question, hours: @hours, now: now.minute, is_tracked: false })
+} else {
+  none
+}
+
+// The parked car's plan keeps to her own hours and its visit, even while she looks at an example.
+pub live tracked_plan: List<Part>? = if saved.parked is some(parked) {
+  tracked = Question { ..parked, visit: @tracked_visit }
+  best_plan(Request { question: tracked, hours: saved.hours, now: now.minute, is_tracked: true })
 } else {
   none
 }

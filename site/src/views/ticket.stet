@@ -46,11 +46,22 @@ pub view Ticket(question: Question) {
         " Keep the meter paid until {moment_text(bill.until, now.minute)}."
       }
     </p>
+    <NextMove/>
     if not asked.shows_parked {
       <button class="small" on.click={asked.show_parked()}>"Show this stay"</button>
     }
     <button class="small" on.click={asked.drive_away()}>"I've left"</button>
   </section>
+}
+
+view NextMove() {
+  if asked.tracked_plan is none {
+    <div class="next-move">"No plan fits your hours."</div>
+  } else if asked.tracked_plan?.get(1) is some(next) {
+    <div class="next-move">
+      "Next move: to the {next.lot.title} lot at {moment_text(next.stay.arrive, now.minute)}."
+    </div>
+  }
 }
 
 fn instruction(verdict: Verdict, is_late: Bool, deadline: Str) -> Text {
