@@ -1,12 +1,17 @@
 import test_tabs { BrowserTab, wait }
 import ./driver { enter, open_at, open_in }
+import ./plan { ask_before_the_game, ask_in_garage }
 
 with test_tabs
 
-fn download(tab: BrowserTab) -> List<Text> {
-  tab.click("Add to my calendar")
+fn download(
+  tab: BrowserTab,
+  button: Str = "Add to my calendar",
+  name: Str = "move-your-car.ics",
+) -> List<Text> {
+  tab.click(button)
   [file] = tab.downloads() else panic("there should be one download")
-  expect file.name == "move-your-car.ics"
+  expect file.name == name
   file.body.utf8_lossy().split_text("\r\n").list().map(line => Text(line))
 }
 
@@ -60,4 +65,44 @@ test "no reminder is offered once the move-by time has come" {
   expect tab.is_visible("Add to my calendar")
   wait(1m)
   expect not tab.is_visible("Add to my calendar")
+}
+
+test "a plan's moves go in one file, with an event for each" {
+  tab = ask_in_garage("2027-03-26 09:00", "2027-03-29 17:00")
+  expect download(tab, button: "Add the moves to my calendar", name: "parking-plan.ics") == [
+    "BEGIN:VCALENDAR",
+    "VERSION:2.0",
+    "PRODID:-//Can I Park Here Now//EN",
+    "BEGIN:VEVENT",
+    "UID:can-i-park-here-now-garage-riverside-30101340",
+    "DTSTAMP:20270326T090000Z",
+    "DTSTART:20270326T170000",
+    "SUMMARY:Move your car from the Garage lot to the Riverside lot",
+    "BEGIN:VALARM",
+    "ACTION:DISPLAY",
+    "DESCRIPTION:Move your car",
+    "TRIGGER:-PT15M",
+    "END:VALARM",
+    "END:VEVENT",
+    "BEGIN:VEVENT",
+    "UID:can-i-park-here-now-riverside-garage-30104520",
+    "DTSTAMP:20270326T090000Z",
+    "DTSTART:20270328T220000",
+    "SUMMARY:Move your car from the Riverside lot to the Garage lot",
+    "BEGIN:VALARM",
+    "ACTION:DISPLAY",
+    "DESCRIPTION:Move your car",
+    "TRIGGER:-PT15M",
+    "END:VALARM",
+    "END:VEVENT",
+    "END:VCALENDAR",
+    "",
+  ]
+}
+
+test "a plan with no move has nothing to put in a calendar" {
+  tab = ask_before_the_game()
+  expect tab.is_visible("Your plan") and not tab.is_visible("Add the moves to my calendar")
+  tab.click("I've parked here")
+  expect tab.is_visible("Add the moves to my calendar")
 }

@@ -5,6 +5,7 @@ import ../now
 import ../rules/plan { Part, stays_in, total_cents }
 import ../rules/question { Question }
 import ../words/times { moment_text, price_text }
+import ./reminder { MovesButton }
 
 pub view YourPlan(question: Question, parts: List<Part>?) {
   if parts is some(found) and stays_in(found, question.lot) { return }
@@ -24,6 +25,7 @@ pub view YourPlan(question: Question, parts: List<Part>?) {
         <span>"Total, with {moves_text(found.size - 1)}"</span>
         <b>{price_text(total_cents(found))}</b>
       </p>
+      <MovesButton parts={found}/>
       <p class="caution">"Press a part to read its pole, and track it once you're there."</p>
     } else {
       <p class="lead tone-no">"No plan fits your hours."</p>

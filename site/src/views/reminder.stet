@@ -2,7 +2,8 @@ import browser
 import icons { Icon }
 import ../rules/advice { Advice }
 import ../now
-import ../words/reminder { reminder }
+import ../rules/plan { Part }
+import ../words/reminder { plan_reminders, reminder }
 
 pub view ReminderButton(advice: Advice) {
   fn download(move_by: Int) {
@@ -12,5 +13,13 @@ pub view ReminderButton(advice: Advice) {
 
   if advice.verdict is :move(last, _, _) and last > now.minute {
     <button on.click={download(last)}><Icon name={icons.bell}/>"Add to my calendar"</button>
+  }
+}
+
+pub view MovesButton(parts: [Part]) {
+  fn download() { Files.download(File([plan_reminders(parts, Clock.now())], "parking-plan.ics")) }
+
+  if parts.size > 1 {
+    <button on.click={download()}><Icon name={icons.bell}/>"Add the moves to my calendar"</button>
   }
 }

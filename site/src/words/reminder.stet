@@ -1,8 +1,9 @@
-// An iCalendar file, which puts the move-by time in the driver's own calendar.
+// iCalendar files, which put the move-by time or a plan's moves in the driver's own calendar.
 import time { Date }
 import ../rules/alternatives { Alternative }
 import ../rules/clock { date_at, time_at }
 import ../rules/lot { Lot }
+import ../rules/plan { Part }
 import ./times { clock_text }
 
 const minutes_of_warning = 15
@@ -34,29 +35,61 @@ fn local_stamp(minute: Int) -> Text {
   stamp
 }
 
+// Whether one of the lines starts an event at this minute.
+spec fn has_start(lines: [Text], minute: Int) -> Bool {
+  any line in lines { line.starts_with("DTSTART:") and read_stamp(line.bytes[8..]) == minute }
+}
+
 pub fn reminder(lot: Lot, move_by: Int, next: Alternative?, made_at: Moment) -> Text {
   reminder_lines(lot, move_by, next, made_at).join("\r\n") + "\r\n"
 }
 
 fn reminder_lines(lot: Lot, move_by: Int, next: Alternative?, made_at: Moment) -> List<Text> {
-  claim any line in result {
-    line.starts_with("DTSTART:") and read_stamp(line.bytes[8..]) == move_by
+  claim has_start(result, move_by)
+
+  var words: List<Text> = ["SUMMARY:Move your car from the {lot.title} lot by {clock_text(move_by)}"]
+  if next is some(place) {
+    words.push("DESCRIPTION:The {place.lot.title} lot will take it from then.")
   }
+
+  calendar_lines(event_lines(lot.name, move_by, words, made_at))
+}
+
+pub fn plan_reminders(parts: [Part], made_at: Moment) -> Text {
+  plan_lines(parts, made_at).join("\r\n") + "\r\n"
+}
+
+fn plan_lines(parts: [Part], made_at: Moment) -> List<Text> {
+  claim every i in 1..parts.size { has_start(result, parts[i].stay.arrive) }
+
+  var events = List<Text>()
+  for i in 1..parts.size {
+    (from, to) = (parts[i - 1].lot, parts[i].lot)
+    summary = "SUMMARY:Move your car from the {from.title} lot to the {to.title} lot"
+    events.append(event_lines("{from.name}-{to.name}", parts[i].stay.arrive, [summary], made_at))
+  }
+
+  calendar_lines(events)
+}
+
+fn calendar_lines(events: [Text]) -> List<Text> {
+  var lines: List<Text> = ["BEGIN:VCALENDAR", "VERSION:2.0", "PRODID:-//Can I Park Here Now//EN"]
+  lines.extend(events)
+  lines.push("END:VCALENDAR")
+  lines
+}
+
+// A calendar takes two events with the same `name` and `start` for one.
+fn event_lines(name: Str, start: Int, words: [Text], made_at: Moment) -> List<Text> {
+  claim has_start(result, start)
 
   var lines: List<Text> = [
-    "BEGIN:VCALENDAR",
-    "VERSION:2.0",
-    "PRODID:-//Can I Park Here Now//EN",
     "BEGIN:VEVENT",
-    "UID:can-i-park-here-now-{lot.name}-{move_by}",
+    "UID:can-i-park-here-now-{name}-{start}",
     "DTSTAMP:{local_stamp(made_at.ms().floor_div(60_000))}Z",
-    "DTSTART:{local_stamp(move_by)}",
-    "SUMMARY:Move your car from the {lot.title} lot by {clock_text(move_by)}",
+    "DTSTART:{local_stamp(start)}",
   ]
-  if next is some(place) {
-    lines.push("DESCRIPTION:The {place.lot.title} lot will take it from then.")
-  }
-
+  lines.extend(words)
   lines.append([
     "BEGIN:VALARM",
     "ACTION:DISPLAY",
@@ -64,7 +97,6 @@ fn reminder_lines(lot: Lot, move_by: Int, next: Alternative?, made_at: Moment) -
     "TRIGGER:-PT{minutes_of_warning}M",
     "END:VALARM",
     "END:VEVENT",
-    "END:VCALENDAR",
   ])
 
   lines
