@@ -1,5 +1,6 @@
 import test_tabs { css, wait }
-import ./driver { open_at }
+import ./driver { open_at, set_hours }
+import ./plan { ask_in_garage, press_part }
 
 with test_tabs
 
@@ -20,6 +21,26 @@ test "the page fits a narrow screen, and keeps the answer in sight" {
   tab.click(css(".answer-bar"))
   wait(1s)
   expect 0.0 <= tab.bounding_box(css("#answer")).y < 350.0
+}
+
+test "a week's plan fits a phone, and pressing its last part brings the answer into sight" {
+  set_time_limit(120s)
+  tab = ask_in_garage("2027-04-01 09:00", "2027-04-08 09:00")
+  set_hours(tab, "7 AM", "7 AM")
+  tab.click("I've parked here")
+  tab.resize(320, 700)
+  expect not tab.overflows_horizontally(css("html"))
+    and not tab.overflows_horizontally(css("#plan"))
+  (answer, plan) = (tab.bounding_box(css("#answer")), tab.bounding_box(css("#plan")))
+  expect 0.0 < plan.y - (answer.y + answer.height) < 30.0
+
+  press_part(tab, tab.count(css(".part")))
+  wait(1s)
+  expect 0.0 <= tab.bounding_box(css("#answer h2")).y < 600.0
+}
+
+test "the steps are numbered in order" {
+  expect open_at("2027-03-09 10:00").texts(css(".step")) == ["1", "2", "3", "4", "5"]
 }
 
 test "whatever has a tooltip can be reached with Tab" {

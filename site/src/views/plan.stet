@@ -42,6 +42,7 @@ view PartButton(part: Part, is_first: Bool) {
     class="plain part"
     on.click={
       asked.follow_part(part)
+      Window.scroll_to("answer")
       Window.focus("answer")
     }
   >

@@ -19,7 +19,7 @@ pub view Pole() {
 
   <section class="panel">
     <header>
-      <h2><span class="step">"4"</span>"Which signs do you see?"</h2>
+      <h2><span class="step">"5"</span>"Which signs do you see?"</h2>
       <SignPicker/>
     </header>
     <MissingSigns/>
