@@ -3,7 +3,7 @@
 import ./clock { Stay }
 import ./lot { Lot }
 import ./plan { Burden, Part, Request, burden_of_move, burden_of_start }
-import ./prospect { Prospect, prospect_of }
+import ./prospect { Prospect, divides, prospect_of }
 import ./question { Question }
 
 // The car stands in `lot` up to the stop `until`. The burden is that of all the rest of the stay.
@@ -29,6 +29,8 @@ pub fn best_plan(request: Request) -> List<Part>? {
 
 // The minutes at which a part may begin or end.
 fn stops_of(request: Request) -> List<Int> {
+  claim divides(result, request.question.stay)
+
   stay = request.question.stay
   var stops: List<Int> = [stay.arrive]
   for minute in stay.arrive + 1..stay.back {
@@ -46,6 +48,8 @@ fn part_in(question: Question, lot: Lot, arrive: Int, back: Int) -> Part {
 
 // The exits at each stop but the last.
 fn exits_of(request: Request, stops: [Int]) -> List<Exits> {
+  proved require divides(stops, request.question.stay)
+
   prospects = Lot.all.map(lot => prospect_of(request.question, lot, stops))
   var exits = List.filled(stops.size - 1, Exits())
   for at in reverse 0..stops.size - 1 {

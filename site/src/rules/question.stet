@@ -3,7 +3,7 @@ import time { DayNumber }
 import ./calendar
 import ./clock { Stay, longest_stay }
 import ./lot { Lot }
-import ./pole { Parked, is_allowed }
+import ./pole { Parked, is_allowed, is_metered }
 import ./sign { Permit, closure_sign }
 import ./survey { Survey, is_closed }
 import ./verdict { Verdict, is_owed, judge, may_stay }
@@ -110,4 +110,31 @@ pub proof fn asking_again_agrees(
   }
 
   prove every sign in first.signs { sign.rule == :closed or again.signs.has(sign) }
+}
+
+// The other way round, the new pole allows nothing that the first didn't, and has the same meters.
+pub proof fn asking_again_adds_nothing(
+  question: Question,
+  later: Stay,
+  first: Parked,
+  again: Parked,
+  minute: Int,
+) {
+  require first == question.car() and again == question.in_lot(question.lot, later).car()
+  require question.stay.arrive <= later.arrive <= minute <= question.stay.arrive + longest_stay
+  require later.gap == question.stay.gap
+
+  claim if is_allowed(again, minute) {
+    is_allowed(Parked { ..first, timed_from: question.timed_from(later.arrive) }, minute)
+  }
+
+  claim is_metered(again, minute) == is_metered(first, minute)
+
+  prove every sign in first.signs { sign.rule == :closed or again.signs.has(sign) }
+  prove every sign in again.signs { sign.rule == :closed or first.signs.has(sign) }
+  prove if is_allowed(again, minute) {
+    every sign in first.signs {
+      if sign.rule == :closed { not sign.schedule.covers(minute) }
+    }
+  }
 }

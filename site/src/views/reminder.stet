@@ -17,7 +17,9 @@ pub view ReminderButton(advice: Advice) {
 }
 
 pub view MovesButton(parts: [Part]) {
-  fn download() { Files.download(File([plan_reminders(parts, Clock.now())], "parking-plan.ics")) }
+  fn download() {
+    Files.download(File([plan_reminders(parts, Clock.now())], "parking-plan.ics"))
+  }
 
   if parts.size > 1 {
     <button on.click={download()}><Icon name={icons.bell}/>"Add the moves to my calendar"</button>

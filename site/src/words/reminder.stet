@@ -37,7 +37,9 @@ fn local_stamp(minute: Int) -> Text {
 
 // Whether one of the lines starts an event at this minute.
 spec fn has_start(lines: [Text], minute: Int) -> Bool {
-  any line in lines { line.starts_with("DTSTART:") and read_stamp(line.bytes[8..]) == minute }
+  any line in lines {
+    line.starts_with("DTSTART:") and read_stamp(line.bytes[8..]) == minute
+  }
 }
 
 pub fn reminder(lot: Lot, move_by: Int, next: Alternative?, made_at: Moment) -> Text {
@@ -47,7 +49,9 @@ pub fn reminder(lot: Lot, move_by: Int, next: Alternative?, made_at: Moment) -> 
 fn reminder_lines(lot: Lot, move_by: Int, next: Alternative?, made_at: Moment) -> List<Text> {
   claim has_start(result, move_by)
 
-  var words: List<Text> = ["SUMMARY:Move your car from the {lot.title} lot by {clock_text(move_by)}"]
+  var words: List<Text> = [
+    "SUMMARY:Move your car from the {lot.title} lot by {clock_text(move_by)}",
+  ]
   if next is some(place) {
     words.push("DESCRIPTION:The {place.lot.title} lot will take it from then.")
   }
