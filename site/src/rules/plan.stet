@@ -27,15 +27,12 @@ pub spec fn is_part(question: Question, part: Part) -> Bool {
 pub spec fn reaches_return(request: Request, parts: [Part]) -> Bool {
   parts.size > 0
     and parts[parts.size - 1].stay.back == request.question.stay.back
-    and are_joined(request, parts)
-}
-
-pub spec fn are_joined(request: Request, parts: [Part]) -> Bool {
-  (every part in parts { is_part(request.question, part) }) and every i in 1..parts.size {
-    parts[i - 1].stay.back == parts[i].stay.arrive
-      and parts[i - 1].lot != parts[i].lot
-      and request.can_move_at(parts[i].stay.arrive)
-  }
+    and (every part in parts { is_part(request.question, part) })
+    and every i in 1..parts.size {
+      parts[i - 1].stay.back == parts[i].stay.arrive
+        and parts[i - 1].lot != parts[i].lot
+        and request.can_move_at(parts[i].stay.arrive)
+    }
 }
 
 pub spec fn is_plan(request: Request, parts: [Part]) -> Bool {
@@ -108,6 +105,14 @@ pub fn burden_of_move(from: Lot, to: Lot) -> Burden {
 
 pub fn burden_of_start(own: Lot, first: Lot) -> Burden {
   if first == own { Burden {} } else { Burden { minutes: 60, meters: own.meters_to(first) } }
+}
+
+// A plan may use just the parts that the page would allow if she asked, at the price that it gives.
+pub proof fn parts_are_as_answered(question: Question, lot: Lot, stay: Stay) {
+  require stay.gap == question.stay.gap
+
+  spec verdict = question.in_lot(lot, stay).answer()
+  claim is_part(question, Part { lot, stay, bill: verdict.bill() }) == (verdict is :yes | :pay(_))
 }
 
 // A driver who follows a plan has a lot for every minute, and is never in one that forbids it or is

@@ -4,6 +4,7 @@ import sim
 import ./availability { Availability }
 import ./campus { Driver }
 import ./clock { Gap, Span, at }
+import ./question { Question }
 import ./sign { Permit }
 import ./survey { Survey }
 
