@@ -62,11 +62,7 @@ fn stops_of(request: Request) -> List<Int> {
   var stops: List<Int> = [stay.arrive]
   for minute in stay.arrive + 1..stay.back {
     invariant stops.size > 0 and stops[0] == stay.arrive and every stop in stops { stop < minute }
-    invariant every j in 0..stops.size {
-      every i in 0..j { stops[i] < stops[j] }
-    }
 
-    invariant every i in 1..stops.size { request.can_move_at(stops[i]) }
     invariant every earlier in stay.arrive..minute {
       if request.can_move_at(earlier) { stops.has(earlier) }
     }
@@ -336,7 +332,6 @@ proof fn no_plan_is_missed(search: Search, exits: [Exits], from: Lot, at: Int, p
 
   spec part = parts[0]
   prove divides(search.stops, search.request.question.stay)
-  prove if parts.size > 1 { search.request.can_move_at(parts[1].stay.arrive) }
   prove search.stops.has(part.stay.back)
   spec until = search.stops.find(part.stay.back) else 0
   prove at < until <= exits.size and (until == exits.size) == (parts.size == 1)

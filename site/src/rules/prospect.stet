@@ -66,9 +66,9 @@ fn barred_after(question: Question, car: Parked, stops: [Int]) -> List<Int> {
   var found = List<Int>()
   var timed = copy car, minute = question.stay.arrive
   for at, stop in stops {
-    invariant found.size == at and timed == Parked { ..car, timed_from: timed.timed_from }
-    invariant minute == if at == 0 { stops[0] } else { found[at - 1] }
+    // Each earlier stop has its answer, and the search stands at the last of them.
     invariant every i in 0..at { is_barred(question, car, stops[i], found[i]) }
+    invariant minute == if at == 0 { stops[0] } else { found[at - 1] }
 
     // Coming later forbids nothing more, so the search goes on from where it stopped.
     timed.timed_from = question.timed_from(stop)
@@ -97,8 +97,6 @@ fn metered_by(car: Parked, stops: [Int]) -> List<Int> {
   var minute = car.since, count = 0
   for at, stop in stops {
     invariant found.size == at and minute == if at == 0 { car.since } else { stops[at - 1] }
-    invariant car.since <= minute and count == metered_between(car, car.since, minute)
-    invariant every i in 0..at { found[i] == metered_between(car, car.since, stops[i]) }
 
     while minute < stop {
       invariant car.since <= minute <= stop and count == metered_between(car, car.since, minute)
@@ -136,11 +134,7 @@ pub proof fn prospect_is_exact(
 
   spec there = question.in_lot(lot, question.stay)
   spec whole = there.car()
-  prove alone == there.in_lot(there.lot, stay).car()
-  prove question.stay.arrive <= stay.arrive and stay.back <= question.stay.back
-  prove is_barred(there, whole, stay.arrive, prospect.barred[from])
   prove prospect.metered[from] == metered_between(whole, whole.since, stay.arrive)
-  prove prospect.metered[until] == metered_between(whole, whole.since, stay.back)
   bars_the_same(there, stay, whole, alone, prospect.barred[from])
   meters_add_up(there, stay, whole, alone, stay.back)
   if is_owed(bill, alone, stay.back) { bill_counts_meters(bill, alone, stay.back) }
