@@ -1,7 +1,7 @@
 // The plan of a tracked stay. The car is at the Stadium from 6 PM, on the night before a game.
 import test_tabs { BrowserTab, css, open_tab, wait }
 import ./driver {
-  away, enter, open_example, set_hours, take_notice_down, ticket, toggle_sign, verdict_on,
+  away, enter, open_at, open_example, set_hours, take_notice_down, ticket, toggle_sign, verdict_on,
 }
 import ./plan { ask_before_the_game, ask_in_garage, one_move, plan_on, press_part }
 
@@ -109,4 +109,24 @@ test "the ticket names each of a long plan's moves in turn" {
   press_part(tab, 2)
   tab.click("Track this stay instead")
   expect next_move(tab) == "Next move: to the Garage lot at 10:00 PM on Sun, Mar 28."
+}
+
+test "if she makes each move and tracks it, her time is never up and the plan holds" {
+  set_time_limit(120s)
+  tab = open_at("2027-03-09 08:00")
+  close_lot(tab, "Garage", "2027-03-09 08:00", "2027-03-09 18:00")
+  tab.click("Library")
+  enter(tab, "Return", "2027-03-09 13:00")
+  tab.click("I've parked here")
+  whole = tab.texts(css(".part b, .part .during"))
+  wait(1s)
+  for i, (minutes, lot) in [(120, "Bookstore"), (30, "Library"), (120, "Bookstore")] {
+    wait(1m * minutes)
+    expect ticket(tab)[0] == "0 min left" and next_move(tab).contains(lot)
+    expect tab.texts(css(".part b, .part .during")) == whole[2 * i..]
+    press_part(tab, 2)
+    tab.click("Track this stay instead")
+  }
+
+  expect ticket(tab)[0] == "30 min left" and next_move(tab) == ""
 }

@@ -6,7 +6,7 @@ import ./campus { Driver }
 import ./clock { Gap, Span, at }
 import ./question { Question }
 import ./sign { Permit }
-import ./survey { Survey }
+import ./survey { Sighting, Survey }
 
 // `times` has the arrival, and then the end of each part.
 data Draft { lots: List<Lot>, times: List<Int>, cents: List<Int>, metered: Int }
@@ -183,4 +183,20 @@ test "a move that saves just 180 metered minutes isn't made" {
       is_tracked: true,
     })?.size == lots
   }
+}
+
+// Half the lots close in each quarter hour, so the car has to move at every chance.
+test "a week's plan may have 671 moves" {
+  set_time_limit(120s)
+  var survey = Survey {}
+  for lot in Lot.all {
+    first = noon + 5 + Int(lot) % 2 * 15
+    notices = List.filled_by(336, i => Span { from: first + i * 30, until: first + i * 30 + 1 })
+    survey.seen[lot] = Sighting { plates: [], notices }
+  }
+
+  stay = Stay { arrive: noon, back: noon + 7 * 1440 }
+  question = Question { lot: :garage, survey, permit: :visitor, stay }
+  hours = Availability { from: 7, until: 7 }
+  expect best_plan(Request { question, hours, now: noon, is_tracked: true })?.size == 672
 }
