@@ -6,8 +6,9 @@ how long you may stay, when you must move and where to.
 Pick your lot on the map, your permit, and when you'll be back. The lot's usual signs are hung for
 you, and you can change them or copy in closure notices. You get a yes, a pay-until time, a move-by
 time or a no, with the deciding sign lit, a chart of the stay and the nearest lots that will take
-you. **I've parked here** starts a countdown, and **Try a tricky one** shows six stays that catch
-drivers out.
+you. **Your plan** covers the whole stay, with moves only in the hours when you can get to the car.
+**I've parked here** starts a countdown, and **Try a tricky one** shows six stays that catch drivers
+out.
 
 It's written in Stet, and has no server. Stet's pages are experimental, and this one has been tried
 only in Chromium.
@@ -115,7 +116,10 @@ SPEC.md leaves these open.
 - "The signs next let you in at" promises one minute. It says 5:00 PM even if a closure starts at
   5:01.
 - An alternative is checked from the move-by time, and may not allow you any sooner, though the
-  reminder rings 15 minutes ahead.
+  reminder rings 15 minutes ahead. The same goes for a plan's next lot, and a plan leaves no time
+  for the drive.
+- A plan is worked out afresh as the clock runs and when you track a part, so it may change. A
+  calendar file that you've already saved doesn't follow it.
 
 ## What's proved
 
@@ -145,6 +149,15 @@ them.
   closed for any of it. Its price is as above, and one without a price is free. Getting there later
   is allowed too. The search misses no such lot, and gives the nearest first. The page shows only the
   first few.
+- **If you follow a plan, the car is allowed where it stands at every minute,** and is never in a
+  closed lot. Its parts run from your arrival to your return, and each would get a yes or a
+  pay-until alone, at the price that it has in the plan.
+- **Every move is one that you can make:** on a quarter hour within your hours, during the stay, not
+  before the present minute and not at a skipped time. A plan starts in your own lot if the stay is
+  tracked or its arrival has passed.
+- **There's no plan only when none fits, and none that fits is better** by its metered minutes, with
+  180 for each move and 60 for starting elsewhere, then by its moves, and then by its distance. The
+  last two ways to break a tie are only tested.
 - **"Running late? You could stay until"** gives the last minute before the first restriction, or a
   full seven days if there's none. It mentions paying just when the extra time is metered.
 - **"The signs next let you in at"** gives the first minute of the coming week at which you could
@@ -155,7 +168,7 @@ them.
   skipped. Then "Time's up" comes exactly when you're overdue, or some minute since the tracked stay
   began wasn't allowed, and the time left is just the real minutes before that.
 - **The calendar reminder starts at the move-by time** that it's given. The digits on its start line
-  read back as that minute.
+  read back as that minute. A plan's file has such a line for each move.
 - **"Back in" never checks less time than really passes,** and checks just that much unless the
   clocks go back.
 - **Your entries reach the rules as they are.** Any stay from a minute to seven days gets an answer,
@@ -176,6 +189,10 @@ say that the page never panics. None of these rules relies on a check at run tim
   signs, and which lots are nearest. The advice is compared with a separate model, a warden who knows
   each sign by heart and carries the almanac.
 - Which sign is lit for a yes.
+- That a tie between plans goes to the latest moves, and then to the lots' names. Plans are compared
+  with those of a valet, who writes them out and asks the warden about each part.
+- That the page hands your hours, the clock and the tracked stay to the planner, and keeps your
+  hours. So too a plan's total, when it's shown, pressing a part, and the ticket's next move.
 - Reading dates and times from the fields, and that each proved time and price lands in the right
   place in all that the page says and draws: the sentences, the lettering, the map, the chart, the
   ticket and the rest of the calendar file.
@@ -196,7 +213,8 @@ say that the page never panics. None of these rules relies on a check at run tim
 
 - [site/src/rules](site/src/rules) has the rules and their claims. Read `pole`, `verdict`,
   `question`, `visit`, `alternatives`, `outlook` and `countdown`, in that order. The warden is in
-  `model.tests` and `campus.tests`.
+  `model.tests` and `campus.tests`. For plans, go on to `availability`, `plan`, `prospect` and
+  `planner`, whose tests have the valet.
 - [site/src/words](site/src/words) puts their results into English, and
   [site/src/views](site/src/views) draws them.
 - `asked`, `entered`, `now` and `saved`, in [site/src](site/src), hold the state. The page tests are
@@ -205,4 +223,6 @@ say that the page never panics. None of these rules relies on a check at run tim
 It uses Stet's look, dialogs, menus, tooltips, icons and data table. It leaves extra/zoomable, since
 the whole map fits a phone and dragging it would get in the way of scrolling. It leaves toasts, since
 the ticket and the way back from an example have to stay in sight, and tabs, since the pole and the
-answer are read together. A pole's few notices are a plain list, with nothing to sort or filter.
+answer are read together. A pole's few notices are a plain list, with nothing to sort or filter, and
+a plan's parts are a list of buttons in a fixed order, like the offers. The hours are the browser's
+own selects, which a phone shows as its usual picker.
