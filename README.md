@@ -7,8 +7,8 @@ Pick your lot on the map, your permit, and when you'll be back. The lot's usual 
 you, and you can change them or copy in closure notices. You get a yes, a pay-until time, a move-by
 time or a no, with the deciding sign lit, a chart of the stay and the nearest lots that will take
 you. **Your plan** covers the whole stay, with moves only in the hours when you can get to the car.
-**I've parked here** starts a countdown, and **Try a tricky one** shows six stays that catch drivers
-out.
+**I've parked here** starts a countdown, and **I've moved it** carries it on in the plan's next lot.
+**Try a tricky one** shows six stays that catch drivers out.
 
 It's written in Stet, and has no server. Stet's pages are experimental, and this one has been tried
 only in Chromium.
@@ -29,6 +29,9 @@ Beside SPEC.md's rules, and within the [limits](#limits) below:
   return.
 - A plan never has you move outside your hours, or in the past.
 - It says that no plan fits only when none does.
+- "I've moved it" keeps the tracked stay's permit and return, and all that you've entered about every
+  pole.
+- The ticket never asks you to pay for time after the move that it names.
 
 ## How the signs are read
 
@@ -99,6 +102,23 @@ SPEC.md leaves these open.
 - The ticket names the next move of the tracked stay's plan, or says that no plan fits. That follows
   your hours, signs and notices, and the clock. Like the countdown, it keeps the permit that you
   parked with.
+- While the ticket names a move, "Keep the meter paid until" gives the end of the last metered minute
+  before that move. Otherwise it gives the tracked stay's own pay-until time. It's left out once that
+  time has come, or if there's none.
+
+## When you've moved the car
+
+- The ticket offers "I've moved it to Riverside" from 15 minutes before its next move, and through
+  the 14th minute after a move that was due. A move was due if the ticket would name it at its own
+  minute, with the hours, signs and notices that you have now. The hour that the clocks skip is no
+  part of the 15 minutes.
+- There's one button for each such lot, the earlier move's first, and none from the minute of your
+  return on.
+- A press tracks the car in that lot from the present minute, and not from the move's, as a new
+  visit. It shows that stay, even if you were looking at another or at an example.
+- If you're early, the lot may not allow the car yet. The button is still there, and says so. A press
+  then gives a no and "Time's up", since the car is where it may not be. Once the lot lets you in,
+  "Now" and "Track this stay instead" start the countdown again.
 
 ## Limits
 
