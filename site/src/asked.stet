@@ -7,6 +7,7 @@ import ./rules/clock { Span, Stay, day_length, day_of }
 import ./rules/examples { Example }
 import ./rules/form { Arrival, Entry, Form, Return }
 import ./rules/lot { Lot }
+import ./rules/moving { tracked_request }
 import ./rules/plan { Part, Request }
 import ./rules/planner { best_plan }
 import ./rules/question { Question }
@@ -58,8 +59,7 @@ pub live plan: List<Part>? = if @shows_parked {
 
 // The parked car's plan keeps to her own hours and its visit, even while she looks at an example.
 pub live tracked_plan: List<Part>? = if saved.parked is some(parked) {
-  tracked = Question { ..parked, visit: @tracked_visit }
-  best_plan(Request { question: tracked, hours: saved.hours, now: now.minute, is_tracked: true })
+  best_plan(tracked_request(parked, saved.hours, now.minute))
 } else {
   none
 }

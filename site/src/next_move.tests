@@ -15,7 +15,7 @@ fn park_before_the_game() -> BrowserTab {
   tab
 }
 
-fn next_move(tab: BrowserTab) -> Text { tab.texts(css("#ticket .next-move")).join("|") }
+pub fn next_move(tab: BrowserTab) -> Text { tab.texts(css("#ticket .next-move")).join("|") }
 
 fn close_lot(tab: BrowserTab, lot: Str, from: Str, until: Str) {
   tab.click(lot)

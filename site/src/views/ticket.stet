@@ -4,6 +4,7 @@ import icons { Icon }
 import ../asked
 import ../now
 import ../rules/countdown { minutes_left }
+import ../rules/moving { next_move, pay_until }
 import ../rules/question { Question }
 import ../rules/verdict { Verdict }
 import ../saved
@@ -42,8 +43,8 @@ pub view Ticket(question: Question) {
     <p>
       "Your car is in the {question.lot.title} lot. "
       {instruction(@verdict, @is_late, moment_text(@deadline, now.minute))}
-      if @verdict.bill() is some(bill) and now.minute < bill.until {
-        " Keep the meter paid until {moment_text(bill.until, now.minute)}."
+      if pay_until(@verdict, asked.tracked_plan, now.minute) is some(until) {
+        " Keep the meter paid until {moment_text(until, now.minute)}."
       }
     </p>
     <NextMove/>
@@ -57,9 +58,9 @@ pub view Ticket(question: Question) {
 view NextMove() {
   if asked.tracked_plan is none {
     <div class="next-move">"No plan fits your hours."</div>
-  } else if asked.tracked_plan?.get(1) is some(next) {
+  } else if next_move(asked.tracked_plan) is some(next) {
     <div class="next-move">
-      "Next move: to the {next.lot.title} lot at {moment_text(next.stay.arrive, now.minute)}."
+      "Next move: to the {next.lot.title} lot at {moment_text(next.minute, now.minute)}."
     </div>
   }
 }
