@@ -7,7 +7,7 @@ import ./rules/clock { Span, Stay, day_length, day_of }
 import ./rules/examples { Example }
 import ./rules/form { Arrival, Entry, Form, Return }
 import ./rules/lot { Lot }
-import ./rules/moving { tracked_request }
+import ./rules/moving { lots_to_offer, next_move, stay_after_move, tracked_request }
 import ./rules/plan { Part, Request }
 import ./rules/planner { best_plan }
 import ./rules/question { Question }
@@ -150,6 +150,21 @@ pub live can_park = @put_by is none
 pub fn park() {
   if not @can_park { return }
   entered.park(@question else return, now.minute)
+  show_parked()
+}
+
+// The stay that each "I've moved it" would track. Its gap is the one that the form will find for
+// that arrival, which may not be the old stay's.
+pub live stays_after_move: List<Question> = if saved.parked is some(parked) {
+  lots_to_offer(parked, next_move(@tracked_plan), now.minute)
+    .filter_map(lot => stay_after_move(parked, lot, now.minute, now.zone_around(now.minute).gap()))
+} else {
+  []
+}
+
+pub fn track_move(lot: Lot) {
+  moved = @stays_after_move.first_where(it => it.lot == lot) else return
+  entered.park(moved, now.minute)
   show_parked()
 }
 

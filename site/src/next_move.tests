@@ -7,9 +7,9 @@ import ./plan { ask_before_the_game, ask_in_garage, one_move, plan_on, press_par
 
 with test_tabs
 
-const no_plan = "No plan fits your hours."
+pub const no_plan = "No plan fits your hours."
 
-fn park_before_the_game() -> BrowserTab {
+pub fn park_before_the_game() -> BrowserTab {
   tab = ask_before_the_game()
   tab.click("I've parked here")
   tab
@@ -17,7 +17,7 @@ fn park_before_the_game() -> BrowserTab {
 
 pub fn next_move(tab: BrowserTab) -> Text { tab.texts(css("#ticket .next-move")).join("|") }
 
-fn close_lot(tab: BrowserTab, lot: Str, from: Str, until: Str) {
+pub fn close_lot(tab: BrowserTab, lot: Str, from: Str, until: Str) {
   tab.click(lot)
   tab.click("Closure")
   enter(tab, "Closing", from)

@@ -1,5 +1,7 @@
-// What the ticket makes of the tracked stay's plan: its next move, and the meter until then.
+// What the ticket makes of the tracked stay's plan: its next move, the meter until then, and the
+// lots that she may say she has moved to.
 import ./availability { Availability }
+import ./clock { Gap, Stay, longest_stay }
 import ./lot { Lot }
 import ./plan { Part, Request }
 import ./question { Question }
@@ -24,4 +26,24 @@ pub fn next_move(plan: List<Part>?) -> Move? {
 pub fn pay_until(staying: Verdict, plan: List<Part>?, now: Int) -> Int? {
   bill = try if plan is some([first, _, ..]) { first.bill } else { staying.bill() }
   if now < bill.until { bill.until } else { none }
+}
+
+const minutes_early = 15
+
+// The lots that get a button at the minute `now`.
+pub fn lots_to_offer(parked: Question, next: Move?, now: Int) -> List<Lot> {
+  if next is some(move) and move.minute <= parked.stay.gap.later(now, minutes_early) {
+    return [move.lot]
+  }
+
+  []
+}
+
+// The stay to track once the car is in `lot`. It begins now, and not at the move's minute, so that
+// no minute for which the car really stands there goes unchecked. It's none if the times make no
+// stay, as when her return has come.
+pub fn stay_after_move(parked: Question, lot: Lot, now: Int, gap: Gap) -> Question? {
+  back = parked.stay.back
+  if not now < back <= now + longest_stay or gap.has(now) or gap.has(back) { return none }
+  Question { ..parked, lot, stay: Stay { arrive: now, back, gap }, visit: none }
 }

@@ -52,7 +52,22 @@ pub view Ticket(question: Question) {
       <button class="small" on.click={asked.show_parked()}>"Show this stay"</button>
     }
     <button class="small" on.click={asked.drive_away()}>"I've left"</button>
+    for moved in asked.stays_after_move key moved.lot { <MovedButton moved={moved}/> }
   </section>
+}
+
+view MovedButton(moved: Question) {
+  <div class="moved">
+    <button
+      on.click={
+        Window.focus("ticket")
+        asked.track_move(moved.lot)
+      }
+    >
+      <Icon name={icons.car_front}/>
+      "I've moved it to {moved.lot.title}"
+    </button>
+  </div>
 }
 
 view NextMove() {
