@@ -7,7 +7,9 @@ import ./rules/clock { Span, Stay, day_length, day_of }
 import ./rules/examples { Example }
 import ./rules/form { Arrival, Entry, Form, Return }
 import ./rules/lot { Lot }
-import ./rules/moving { lots_to_offer, next_move, stay_after_move, tracked_request }
+import ./rules/moving {
+  last_quarter_hour, lot_due_at, lots_to_offer, next_move, stay_after_move, tracked_request,
+}
 import ./rules/plan { Part, Request }
 import ./rules/planner { best_plan }
 import ./rules/question { Question }
@@ -153,10 +155,18 @@ pub fn park() {
   show_parked()
 }
 
+// It takes a second plan to find what was due, so that isn't done again at every minute.
+live last_quarter = last_quarter_hour(now.minute)
+live due_lot: Lot? = if saved.parked is some(parked) {
+  lot_due_at(parked, saved.hours, @last_quarter)
+} else {
+  none
+}
+
 // The stay that each "I've moved it" would track. Its gap is the one that the form will find for
 // that arrival, which may not be the old stay's.
 pub live stays_after_move: List<Question> = if saved.parked is some(parked) {
-  lots_to_offer(parked, next_move(@tracked_plan), now.minute)
+  lots_to_offer(parked, @due_lot, next_move(@tracked_plan), now.minute)
     .filter_map(lot => stay_after_move(parked, lot, now.minute, now.zone_around(now.minute).gap()))
 } else {
   []

@@ -1,10 +1,15 @@
 // "I've moved it to …", on the parked car's ticket.
 import test_tabs { BrowserTab, css, open_tab, wait }
 import ./driver {
-  away, enter, notices, open_example, open_in, pole, set_hours, ticket, toggle_sign, verdict_on,
+  away, enter, notices, open_at, open_example, open_in, pole, set_hours, take_notice_down, ticket,
+  toggle_sign, verdict_on,
 }
 import ./meter { park_in_garage }
-import ./next_move { close_lot, next_move, park_before_the_game }
+import ./next_move { close_lot, next_move, no_plan, park_before_the_game }
+import ./rules/clock { at }
+import ./rules/lot { Lot }
+import ./spring { written }
+import ./words/times { clock_text }
 
 with test_tabs
 
@@ -71,6 +76,7 @@ test "the press keeps her signs and notices, and takes nothing from an example" 
 }
 
 test "the countdown and the plan go on from the new lot" {
+  set_time_limit(120s)
   tab = park_in_garage("2027-03-26 09:00", "2027-03-29 17:00")
   wait(8h + 5m)
   expect buttons(tab) == [to_riverside]
@@ -80,6 +86,105 @@ test "the countdown and the plan go on from the new lot" {
     "Your car is in the Riverside lot. Move it by 6:59 AM on Mon, Mar 29.",
   ]
   expect next_move(tab) == "Next move: to the Garage lot at 10:00 PM on Sun, Mar 28."
+  expect buttons(tab).is_empty()
+}
+
+test "she can still press it when she's late and no plan fits" {
+  tab = park_before_the_game()
+  wait(4h + 5m)
+  tab.reload()
+  expect next_move(tab) == no_plan and buttons(tab) == [to_riverside]
+  tab.click(to_riverside)
+  expect ticket(tab) == ["9 hr 55 min left", in_riverside] and buttons(tab).is_empty()
+}
+
+test "it's kept through the 14th minute after the move" {
+  tab = park_before_the_game()
+  wait(4h + 14m)
+  expect buttons(tab) == [to_riverside] and buttons(open_tab("/")) == [to_riverside]
+  wait(1m)
+  expect buttons(tab).is_empty()
+}
+
+test "what was due goes by the hours and notices that she has now" {
+  tab = park_before_the_game()
+  wait(each(4h, 4h + 5m))
+  close_lot(tab, "Riverside", "2027-03-13 02:00", "2027-03-13 03:00")
+  expect buttons(tab) == ["I've moved it to Science"]
+  take_notice_down(tab)
+  expect buttons(tab) == [to_riverside]
+  tab.click(away)
+  expect buttons(tab).is_empty()
+  tab.click(away)
+  set_hours(tab, "7 AM", "11 PM")
+  expect buttons(tab).is_empty()
+}
+
+// The meter makes 5:00 PM the time to go, and the nearest free lot opens only at 5:10.
+pub fn wait_for_two_buttons() -> BrowserTab {
+  tab = park_in_garage("2027-03-09 16:45", "2027-03-09 23:00")
+  close_lot(tab, "Field House", "2027-03-09 16:00", "2027-03-09 17:10")
+  close_lot(tab, "Science", "2027-03-09 16:00", "2027-03-09 23:00")
+  wait(16m)
+  tab
+}
+
+test "a move that was due and the next one each get a button" {
+  tab = wait_for_two_buttons()
+  expect next_move(tab) == "Next move: to the Field House lot at 5:15 PM today."
+  expect buttons(tab) == ["I've moved it to Stadium", "I've moved it to Field House"]
+  wait(9m)
+  lot = each("Stadium", "Field House")
+  tab.click("I've moved it to {lot}")
+  expect ticket(tab)
+    == ["5 hr 50 min left", "Your car is in the {lot} lot. You're due back at 11:00 PM today."]
+  expect buttons(tab).is_empty()
+}
+
+// She changes nothing, so the moves that were due are those that she saw named at their minute.
+test "at each minute, the buttons are for the moves that the ticket has named" {
+  set_time_limit(120s)
+  (here, arrive, minutes) = each(
+    ("Garage", at("2027-03-09 16:31"), 4 * 60 + 20),
+    ("Library", at("2027-03-09 18:40"), 12 * 60),
+    ("Bookstore", at("2027-03-09 12:07"), 70),
+  )
+  tab = open_at(written(arrive))
+  tab.click(here)
+  enter(tab, "Return", written(arrive + minutes))
+  tab.click("I've parked here")
+  wait(1s)
+
+  var due = List<(Int, Lot)>(), offered = 0
+  for now in arrive..arrive + 90 {
+    var wanted = due.filter(it => now - it.0 <= 14).map(it => it.1)
+    named = next_move(tab)
+    for lot in Lot.all {
+      for minute in now..=now + 15 {
+        if named != "Next move: to the {lot.title} lot at {clock_text(minute)} today." { continue }
+
+        if minute == now { due.push((now, lot)) }
+        if not wanted.has(lot) { wanted.push(lot) }
+      }
+    }
+
+    if now >= arrive + minutes { wanted.clear() }
+    expect buttons(tab) == wanted.map(lot => "I've moved it to {lot.title}")
+    offered += wanted.size
+    wait(1m)
+  }
+
+  expect offered >= 30
+}
+
+test "there's no button from the minute of her return on" {
+  tab = open_at("2027-03-09 10:00")
+  tab.click("Bookstore")
+  enter(tab, "Return", "2027-03-09 10:35")
+  tab.click("I've parked here")
+  wait(34m + 1s)
+  expect ticket(tab)[0] == "Time's up" and buttons(tab) == ["I've moved it to Library"]
+  wait(1m)
   expect buttons(tab).is_empty()
 }
 

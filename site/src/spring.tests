@@ -104,7 +104,7 @@ fn Town.rounds(self, early: Int, length: Int) -> List<Int> {
   )
 }
 
-fn written(minute: Int) -> Text {
+pub fn written(minute: Int) -> Text {
   of_day = time_at(minute)
   "{date_at(minute)} {of_day.hour.zero_pad(2)}:{of_day.minute.zero_pad(2)}"
 }

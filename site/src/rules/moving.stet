@@ -3,7 +3,8 @@
 import ./availability { Availability }
 import ./clock { Gap, Stay, longest_stay }
 import ./lot { Lot }
-import ./plan { Part, Request }
+import ./plan { Part, Request, quarter_hour }
+import ./planner { best_plan }
 import ./question { Question }
 import ./verdict { Verdict }
 import ./visit { visit_of }
@@ -28,15 +29,28 @@ pub fn pay_until(staying: Verdict, plan: List<Part>?, now: Int) -> Int? {
   if now < bill.until { bill.until } else { none }
 }
 
+// Of this minute and the 14 before it, this is the only one at which a move can have been due.
+pub fn last_quarter_hour(now: Int) -> Int { now - now.floor_mod(quarter_hour) }
+
+// The lot of the move that the ticket would name at `minute`, if it's for that very minute.
+pub fn lot_due_at(parked: Question, hours: Availability, minute: Int) -> Lot? {
+  request = tracked_request(parked, hours, minute)
+  if not request.can_move_at(minute) { return none }  // This only saves the search.
+  move = try next_move(best_plan(request))
+  if move.minute == minute { move.lot } else { none }
+}
+
 const minutes_early = 15
 
-// The lots that get a button at the minute `now`.
-pub fn lots_to_offer(parked: Question, next: Move?, now: Int) -> List<Lot> {
+// The lots that get a button at the minute `now`. `due` is that of the last quarter hour.
+pub fn lots_to_offer(parked: Question, due: Lot?, next: Move?, now: Int) -> List<Lot> {
+  var lots = List<Lot>()
+  if due is some(lot) { lots.push(lot) }
   if next is some(move) and move.minute <= parked.stay.gap.later(now, minutes_early) {
-    return [move.lot]
+    lots.push_unique(move.lot)
   }
 
-  []
+  lots
 }
 
 // The stay to track once the car is in `lot`. It begins now, and not at the move's minute, so that

@@ -60,7 +60,7 @@ pub fn total_cents(parts: [Part]) -> Int { parts.sum(part => part.bill?.cents el
 
 pub fn stays_in(parts: [Part], lot: Lot) -> Bool { parts.all(part => part.lot == lot) }
 
-const quarter_hour = 15
+pub const quarter_hour = 15
 
 pub fn Request.can_move_at(self, minute: Int) -> Bool {
   claim result
