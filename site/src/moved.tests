@@ -120,6 +120,45 @@ test "what was due goes by the hours and notices that she has now" {
   expect buttons(tab).is_empty()
 }
 
+const too_soon = "Wait: the Riverside lot doesn't allow your car yet."
+
+test "she's warned while the next lot doesn't allow her yet" {
+  tab = park_in_garage("2027-03-26 16:45", "2027-03-27 08:00")
+  wait(14m)
+  expect buttons(tab) == [to_riverside] and tab.is_visible(too_soon)
+  wait(1m)
+  expect buttons(tab) == [to_riverside] and not tab.is_visible(too_soon)
+}
+
+test "a car that's moved too soon isn't told that it may stay" {
+  tab = park_in_garage("2027-03-26 16:50", "2027-03-27 08:00")
+  tab.click(to_riverside)
+  expect verdict_on(tab) == "No, not here"
+  expect ticket(tab) == [
+    "Time's up",
+    "Your car is in the Riverside lot. Move it now. It had to go by 4:50 PM today.",
+  ]
+
+  wait(10m)
+  for label in ["Now", "Track this stay instead"] { tab.click(label) }
+  expect ticket(tab) == ["15 hr left", in_riverside]
+}
+
+test "the new lot's time limit counts from the press" {
+  tab = open_at("2027-03-09 10:00")
+  tab.click("Bookstore")
+  enter(tab, "Return", "2027-03-09 12:25")
+  tab.click("I've parked here")
+  second = open_tab("/")
+  wait(20m + 1s)
+  tab.click("I've moved it to Library")
+  wait(10m)
+  for it in [tab, second] {
+    expect ticket(it)[1].starts_with("Your car is in the Library lot. Move it by 12:20 PM today.")
+    expect buttons(it).is_empty()
+  }
+}
+
 // The meter makes 5:00 PM the time to go, and the nearest free lot opens only at 5:10.
 pub fn wait_for_two_buttons() -> BrowserTab {
   tab = park_in_garage("2027-03-09 16:45", "2027-03-09 23:00")

@@ -1,5 +1,6 @@
 import test_tabs { css, wait }
 import ./driver { open_at, set_hours }
+import ./moved { wait_for_two_buttons }
 import ./plan { ask_in_garage, press_part }
 
 with test_tabs
@@ -37,6 +38,23 @@ test "a week's plan fits a phone, and pressing its last part brings the answer i
   press_part(tab, tab.count(css(".part")))
   wait(1s)
   expect 0.0 <= tab.bounding_box(css("#answer h2")).y < 600.0
+}
+
+test "a move's button is large on a phone, and well clear of the others" {
+  set_time_limit(120s)
+  tab = wait_for_two_buttons()
+  tab.click("Library")
+  for width in [320, 390] {
+    tab.resize(width, 700)
+    expect not tab.overflows_horizontally(css("html"))
+    var above = tab.bounding_box("I've left")
+    for lot in ["Stadium", "Field House"] {
+      button = tab.bounding_box("I've moved it to {lot}")
+      expect button.height >= 48.0 and button.width >= 0.75 * F64(width)
+      expect button.y - (above.y + above.height) >= 16.0
+      above = button
+    }
+  }
 }
 
 test "the steps are numbered in order" {

@@ -67,6 +67,9 @@ view MovedButton(moved: Question) {
       <Icon name={icons.car_front}/>
       "I've moved it to {moved.lot.title}"
     </button>
+    if moved.car().blocker(moved.stay.arrive) is not none {
+      <small>"Wait: the {moved.lot.title} lot doesn't allow your car yet."</small>
+    }
   </div>
 }
 
