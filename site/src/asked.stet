@@ -157,6 +157,7 @@ pub fn park() {
 
 // It takes a second plan to find what was due, so that isn't done again at every minute.
 live last_quarter = last_quarter_hour(now.minute)
+
 live due_lot: Lot? = if saved.parked is some(parked) {
   lot_due_at(parked, saved.hours, @last_quarter)
 } else {

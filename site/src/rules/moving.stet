@@ -3,14 +3,18 @@
 import ./availability { Availability }
 import ./clock { Gap, Stay, longest_stay }
 import ./lot { Lot }
-import ./plan { Part, Request, quarter_hour }
+import ./plan { Part, Request, is_part, is_plan, quarter_hour }
 import ./planner { best_plan }
-import ./question { Question }
-import ./verdict { Verdict }
+import ./pole { is_metered }
+import ./question { Question, asking_again_adds_nothing }
+import ./verdict { Verdict, is_free }
 import ./visit { visit_of }
 
 // What the planner is asked about the tracked stay at the minute `now`.
 pub fn tracked_request(parked: Question, hours: Availability, now: Int) -> Request {
+  claim result.question == Question { ..parked, visit: visit_of(parked, now) }
+  claim result.hours == hours and result.now == now and result.is_tracked
+
   question = Question { ..parked, visit: visit_of(parked, now) }
   Request { question, hours, now, is_tracked: true }
 }
@@ -18,6 +22,11 @@ pub fn tracked_request(parked: Question, hours: Availability, now: Int) -> Reque
 pub data Move { lot: Lot, minute: Int }
 
 pub fn next_move(plan: List<Part>?) -> Move? {
+  claim (result is none) == ((plan?.size else 0) < 2)
+  claim if result is some(move) {
+    plan is some(parts) and move.lot == parts[1].lot and move.minute == parts[1].stay.arrive
+  }
+
   next = try plan?.get(1)
   Move { lot: next.lot, minute: next.stay.arrive }
 }
@@ -25,15 +34,28 @@ pub fn next_move(plan: List<Part>?) -> Move? {
 // How long the meter has to be kept paid, if that time is still to come. `staying` is the answer
 // for leaving the car where it is.
 pub fn pay_until(staying: Verdict, plan: List<Part>?, now: Int) -> Int? {
+  claim if next_move(plan) is none {
+    result == if staying.bill() is some(bill) and now < bill.until { bill.until } else { none }
+  }
+
   bill = try if plan is some([first, _, ..]) { first.bill } else { staying.bill() }
   if now < bill.until { bill.until } else { none }
 }
 
 // Of this minute and the 14 before it, this is the only one at which a move can have been due.
-pub fn last_quarter_hour(now: Int) -> Int { now - now.floor_mod(quarter_hour) }
+pub fn last_quarter_hour(now: Int) -> Int {
+  claim now - 14 <= result <= now
+  claim every minute in now - 14..=now { (minute.floor_mod(15) == 0) == (minute == result) }
+
+  now - now.floor_mod(quarter_hour)
+}
 
 // The lot of the move that the ticket would name at `minute`, if it's for that very minute.
 pub fn lot_due_at(parked: Question, hours: Availability, minute: Int) -> Lot? {
+  spec named = next_move(best_plan(tracked_request(parked, hours, minute)))
+  claim every lot: Lot { (result == lot) == (named == Move { lot, minute }) }
+  claim if result is some(lot) { minute.floor_mod(15) == 0 and lot != parked.lot }
+
   request = tracked_request(parked, hours, minute)
   if not request.can_move_at(minute) { return none }  // This only saves the search.
   move = try next_move(best_plan(request))
@@ -44,6 +66,12 @@ const minutes_early = 15
 
 // The lots that get a button at the minute `now`. `due` is that of the last quarter hour.
 pub fn lots_to_offer(parked: Question, due: Lot?, next: Move?, now: Int) -> List<Lot> {
+  spec is_near = next is some(move) and move.minute <= parked.stay.gap.later(now, 15)
+  claim every lot: Lot {
+    result.count(it => it == lot)
+      == if due == lot or (is_near and next?.lot == lot) { 1 } else { 0 }
+  }
+
   var lots = List<Lot>()
   if due is some(lot) { lots.push(lot) }
   if next is some(move) and move.minute <= parked.stay.gap.later(now, minutes_early) {
@@ -57,7 +85,52 @@ pub fn lots_to_offer(parked: Question, due: Lot?, next: Move?, now: Int) -> List
 // no minute for which the car really stands there goes unchecked. It's none if the times make no
 // stay, as when her return has come.
 pub fn stay_after_move(parked: Question, lot: Lot, now: Int, gap: Gap) -> Question? {
+  spec left = parked.stay.back - now
+  claim (result is none)
+    == (left <= 0 or left > 7 * 24 * 60 or gap.has(now) or gap.has(parked.stay.back))
+  claim if result is some(moved) {
+    moved.lot == lot
+      and moved.permit == parked.permit
+      and moved.stay.back == parked.stay.back
+      and identical(moved.survey, parked.survey)
+      and moved.stay.arrive == now
+      and moved.car().timed_from == now
+  }
+
   back = parked.stay.back
   if not now < back <= now + longest_stay or gap.has(now) or gap.has(back) { return none }
   Question { ..parked, lot, stay: Stay { arrive: now, back, gap }, visit: none }
+}
+
+// The next move is to another lot, so no press restarts a time limit where the car already stands.
+pub proof fn next_move_leaves(parked: Question, hours: Availability, now: Int, parts: List<Part>) {
+  require is_plan(tracked_request(parked, hours, now), parts)
+
+  claim if next_move(parts) is some(move) { move.lot != parked.lot }
+}
+
+// While the ticket names a move, it asks for no time after it, and leaves no metered minute unpaid
+// from now until then.
+pub proof fn meter_stops_at_the_move(
+  parked: Question,
+  hours: Availability,
+  now: Int,
+  parts: List<Part>,
+  staying: Verdict,
+  minute: Int,
+) {
+  require is_plan(tracked_request(parked, hours, now), parts) and parts.size > 1
+
+  spec until = pay_until(staying, parts, now)
+  spec move = parts[1].stay.arrive
+  spec car = parked.car()
+
+  claim if until is some(end) { now < end <= move }
+  claim if until is some(end) { is_metered(car, parked.stay.gap.minute_before(end)) }
+  claim if parked.stay.arrive <= minute and (until else now) <= minute < move {
+    not is_metered(car, minute)
+  }
+
+  spec question = tracked_request(parked, hours, now).question
+  prove is_part(question, parts[0])
 }
