@@ -6,8 +6,8 @@ import ./lot { Lot }
 import ./plan { Part, Request, is_part, is_plan, quarter_hour }
 import ./planner { best_plan }
 import ./pole { is_metered }
-import ./question { Question, asking_again_adds_nothing }
-import ./verdict { Verdict, is_free }
+import ./question { Question }
+import ./verdict { Verdict }
 import ./visit { visit_of }
 
 // What the planner is asked about the tracked stay at the minute `now`.
