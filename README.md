@@ -129,7 +129,8 @@ SPEC.md leaves these open.
 - The hour that the clocks repeat counts once, except on the countdown. That night "Back in 4 hr"
   checks five real hours, and a price is an hour short of a meter that bills real time. For a return
   or a notice in that hour, "Time's up" can be taken back and come again, and a calendar puts a
-  reminder in the first of the two.
+  reminder in the first of the two. A move's button also goes by the clock's face, so it can come
+  twice, and there's none while that puts your return more than seven days off.
 - A stay can't begin or end in the hour that the clocks skip.
 - Campus time is your device's wall clock. If you fly to another zone while you're parked, the
   countdown follows your phone, and is out by the difference.
@@ -140,6 +141,8 @@ SPEC.md leaves these open.
   for the drive.
 - A plan is worked out afresh as the clock runs and when you track a part, so it may change. A
   calendar file that you've already saved doesn't follow it.
+- The page takes "I've moved it" to mean just now. If you press it some minutes after you parked, the
+  new lot's time limit really runs out that much sooner than the countdown says.
 
 ## What's proved
 
@@ -178,6 +181,16 @@ them.
 - **There's no plan only when none fits, and none that fits is better** by its metered minutes, with
   180 for each move and 60 for starting elsewhere, then by its moves, and then by its distance. The
   last two ways to break a tie are only tested.
+- **While the ticket names a move, it never asks you to pay for time after it.** The time that it
+  gives is still to come, and is the end of the last metered minute before the move. It gives none
+  only if no metered minute is left before then. With no move, it's the tracked stay's own pay-until
+  time, until that comes.
+- **"I've moved it" is offered once for each lot** of a next move that's at most 15 minutes off, or
+  of a move that was due in this minute or the 14 before, and for no other. That's never the lot that
+  the car is in. Each of these steps is proved, and the page's joining them up is only tested.
+- **The stay that a press tracks has the same permit, return, signs and notices.** It begins at the
+  present minute, and so do its time limits. There's none from the minute of your return on. Saving
+  and showing it are only tested.
 - **"Running late? You could stay until"** gives the last minute before the first restriction, or a
   full seven days if there's none. It mentions paying just when the extra time is metered.
 - **"The signs next let you in at"** gives the first minute of the coming week at which you could
@@ -213,6 +226,9 @@ say that the page never panics. None of these rules relies on a check at run tim
   with those of a valet, who writes them out and asks the warden about each part.
 - That the page hands your hours, the clock and the tracked stay to the planner, and keeps your
   hours. So too a plan's total, when it's shown, pressing a part, and the ticket's next move.
+- That the ticket hands the same plan to the meter's time and to the buttons, their order and size,
+  and the warning that a lot doesn't allow you yet. On three stays, each minute's buttons are compared
+  with the moves that the ticket has named.
 - Reading dates and times from the fields, and that each proved time and price lands in the right
   place in all that the page says and draws: the sentences, the lettering, the map, the chart, the
   ticket and the rest of the calendar file.
@@ -234,7 +250,7 @@ say that the page never panics. None of these rules relies on a check at run tim
 - [site/src/rules](site/src/rules) has the rules and their claims. Read `pole`, `verdict`,
   `question`, `visit`, `alternatives`, `outlook` and `countdown`, in that order. The warden is in
   `model.tests` and `campus.tests`. For plans, go on to `availability`, `plan`, `prospect` and
-  `planner`, whose tests have the valet.
+  `planner`, whose tests have the valet. `moving` has what the ticket makes of a plan.
 - [site/src/words](site/src/words) puts their results into English, and
   [site/src/views](site/src/views) draws them.
 - `asked`, `entered`, `now` and `saved`, in [site/src](site/src), hold the state. The page tests are
