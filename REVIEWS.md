@@ -1,0 +1,67 @@
+# Reviews
+
+## January 9, 2027, at 11de499
+
+I drove the built page in headless Chromium, with real tabs and storage and a shifted clock. Dates
+are in 2027, and there's no permit unless one is named.
+
+**What I tried.** 250 random stays agreed with a separate model on the answer, the price, and whether
+each offer and each part of 174 plans is allowed. So did the meter's time and the new deadline over
+83 presses of "I've moved it". I didn't compare which plan is best. By hand I tried two and three
+tabs, reloads, correcting a notice, half-typed and impossible dates, a double tap, both changes of
+the clocks, a calendar file, a 203-part plan, a notice for a thousand years, and saved data cut short.
+
+### Bugs
+
+**1. With three tabs open, parking loses a sign that she ticked, and can give a false yes.**
+
+- Input: at 6 PM on Tuesday, March 9, with no car parked, open three tabs on the Stadium. Tick "No
+  overnight" in the second and "Sweeping" in the third. In the first, set the return to 6:30 AM on
+  Wednesday, and press "I've parked here".
+- Right: both signs are on the pole, and it's "Move by 2:59 AM". README.md says that "what another
+  open tab had before you parked is added" to the car's signs.
+- Seen: in 19 of 20 runs, one of the two signs vanished from all three tabs, with no warning, and a
+  reload didn't bring it back. In 8 it was "No overnight", so the answer was "Yes, you can park" and
+  the ticket said "You're due back at 6:30 AM tomorrow".
+- It takes no quick fingers, since there's only the one press. Nothing was lost with two tabs, with
+  notices in place of ticks, or with the ticks in two different lots.
+
+**2. The permit that's kept isn't the one that she last pressed, so a reload turns a no into a yes.**
+
+- Input: at 6 PM on Friday, March 12, park at the Stadium for 14 hr. At 9:50 PM press "Game pass",
+  and then "I've moved it to Riverside". The page rightly goes back to "No permit". At 8 AM on
+  Saturday press "I've left", "Stadium" and "No permit". It's "No, not here", since there's a game.
+  Reload.
+- Right: still "No permit" and "No, not here". README.md says that the browser keeps her permit, and
+  that's the one which she last pressed and which the page showed.
+- Seen: "Game pass" is selected, and it's "Yes, you can park". Only the selected permit and the small
+  line under the answer show the change.
+
+### For the owner to decide
+
+README.md allows each of these. I saw each, and each could mislead a driver.
+
+- **"I've left" and a reload forget a notice that's still in force.** At 6 PM on March 9, park at the
+  Stadium for 2 hr, and hang a notice from 7 PM until Friday. After "I've left" it's still "Move by
+  6:59 PM", and after a reload it's a yes.
+- **A sign that's unticked in a forgotten tab comes off the parked car's pole.** At 6 PM on March 12,
+  untick "Game days" in one tab. In another, 14 hr at the Stadium is "Move by 5:59 AM". Parking makes
+  that 6:59 AM, which is in game hours. "Look again" shows by the pole, and not on the ticket.
+- **A late "I've moved it" adds time to a limit.** At 10:00 on March 9, park at the Bookstore until
+  12:25. Move to the Library at 10:15, when the button comes, but press it at 10:40. The ticket says
+  "You're due back at 12:25 PM", and the two hours really end at 12:15.
+- **The button comes before the next lot allows her.** At 9 AM on March 26, park in the Garage until
+  5 PM on the 29th. A press at 4:50 PM, despite the warning, gives "Time's up". At 5:30 PM, when
+  Riverside does allow her, it still says "Move it now" and "No plan fits your hours".
+- **Once she has parked, "Back in" counts from her arrival, and not from now.** Park at the Bookstore
+  at 10:00 on March 9. At 10:25, "Back in 30 min" is "Yes, you can park". Only the sentences below
+  say that this means 10:30, and not 10:55.
+- **An arrival just after the countdown is a new visit.** With that car, at 10:29, 30 min from 10:31
+  is a yes until 11:01, with no word that the car would have to leave first.
+- **The countdown follows the phone to another time zone.** At 6 PM on March 12 in Chicago, park at
+  the Stadium for 14 hr, and change the phone to Los Angeles time. At 6:30 AM on campus, in game
+  hours, it shows "1 hr 29 min left".
+- **The night that the clocks go back is priced an hour short.** In Chicago at 11 PM on November 6,
+  "4 hr" in the Garage is $6.00 until 3:00 AM, which is five real hours.
+- **"The signs next let you in at" can promise a single minute.** At 4 PM on March 9, with a notice
+  at the Stadium from 5:01 PM, it gives 5:00 PM.
