@@ -146,73 +146,88 @@ SPEC.md leaves these open.
 
 ## What's proved
 
-These hold for any pole, permit and stay. "Allowed" means by `breaks` in
-[pole.stet](site/src/rules/pole.stet), which states the rules above apart from the code that follows
-them.
+These hold for any pole, permit and stay. "Allowed" means by the rules in
+[How the signs are read](#how-the-signs-are-read), which `breaks` in
+[pole.stet](site/src/rules/pole.stet) states apart from the code that follows them. Three things go
+for all of them:
+
+- The proofs are about working out an answer. Reading what you enter, keeping it, passing it from one
+  step to the next and showing the result are [only tested](#whats-only-tested).
+- They trust the calendar, the signs and the map's distances. A lot that you haven't described is
+  taken to have its usual signs.
+- Every time is as your device's clock shows it, so that has to be on campus time. The hour that the
+  clocks repeat counts once, and is charged once.
+
+**The answer**
 
 - **A yes means that every minute of the stay is allowed,** including past midnight, and that there's
   nothing to pay. Every such stay gets a yes.
 - **A pay-until time** is given only if every minute is allowed, and it's the end of the last metered
-  minute.
-- **The price** is a sixtieth of the dearest running meter's rate for each minute until you leave,
-  apart from any that the clocks skip, rounded up to a cent once. It's never zero, and never more
-  than the dearest sign would ask for the whole stay. The meter that's lit is the dearest when
-  paying starts.
-- **The move-by time is the last minute before the first restriction,** of those that the clock
-  shows. A no means that the minute of arrival is forbidden. Either way, the deciding sign forbids
-  the first minute that isn't allowed, and none that comes before it in the order above does.
+  minute. The meter that's lit is the dearest when paying starts.
+- **The price** charges each metered minute until you leave at the dearest meter that's running, and
+  rounds the total up to a cent. Minutes that the clocks skip are free. It's never zero, and never
+  more than the dearest sign would ask for the whole stay.
+- **The move-by time is the last minute before the first restriction,** and never a time that the
+  clocks skip. A no means that the minute of arrival is forbidden. Either way, the deciding sign
+  forbids the first minute that isn't allowed, and no sign that outranks it does.
 - **A closure outranks any permit.** No answer lets a car stand in a lot while the calendar or a
   paper notice has it closed, even if the closure began days earlier. No lot is closed at any other
   time.
-- **Asking again gains no time.** In the same visit, limits count from the first arrival, and in a
-  new one from the arrival that you ask about. If you ask about the car's lot with the same permit,
-  from now or any earlier time, a limit that's still on the pole forbids every minute that it did.
-  Both also hold for the stay if you track it instead.
-- **Every alternative allows the rest of the stay,** from the move-by time to the return, and isn't
-  closed for any of it. Its price is as above, and one without a price is free. Getting there later
-  is allowed too. The search misses no such lot, and gives the nearest first. The page shows only the
-  first few.
-- **If you follow a plan, the car is allowed where it stands at every minute,** and is never in a
-  closed lot. Its parts run from your arrival to your return, and each would get a yes or a
-  pay-until alone, at the price that it has in the plan.
-- **Every move is one that you can make:** on a quarter hour within your hours, during the stay, not
-  before the present minute and not at a skipped time. A plan starts in your own lot if the stay is
-  tracked or its arrival has passed.
-- **There's no plan only when none fits, and none that fits is better** by its metered minutes, with
-  180 for each move and 60 for starting elsewhere, then by its moves, and then by its distance. The
-  last two ways to break a tie are only tested.
-- **While the ticket names a move, it never asks you to pay for time after it.** The time that it
-  gives is still to come, and is the end of the last metered minute before the move. It gives none
-  only if no metered minute is left before then. With no move, it's the tracked stay's own pay-until
-  time, until that comes.
-- **"I've moved it" is offered once for each lot** of a next move that's at most 15 minutes off, or
-  of a move that was due in this minute or the 14 before, and for no other. That's never the lot that
-  the car is in. Each of these steps is proved, and the page's joining them up is only tested.
-- **The stay that a press tracks has the same permit, return, signs and notices.** It begins at the
-  present minute, and so do its time limits. There's none from the minute of your return on. Saving
-  and showing it are only tested.
-- **"Running late? You could stay until"** gives the last minute before the first restriction, or a
-  full seven days if there's none. It mentions paying just when the extra time is metered.
-- **"The signs next let you in at"** gives the first minute of the coming week at which you could
-  arrive, so the lot isn't closed then. It promises that minute, and not a stay of any length.
-- **The countdown never runs into a forbidden minute or a closure,** or past your return, whatever
-  the device's zone and even if the clocks change meanwhile.
-- **It doesn't end early either,** so long as the stay and the device agree about the hour that's
-  skipped. Then "Time's up" comes exactly when you're overdue, or some minute since the tracked stay
-  began wasn't allowed, and the time left is just the real minutes before that.
-- **The calendar reminder starts at the move-by time** that it's given. The digits on its start line
-  read back as that minute. A plan's file has such a line for each move.
-- **"Back in" never checks less time than really passes,** and checks just that much unless the
-  clocks go back.
-- **Your entries reach the rules as they are.** Any stay from a minute to seven days gets an answer,
-  unless it begins or ends at a time that the clocks skip. Ticking a sign, hanging a notice or
-  taking one down changes that and nothing else.
-- **Each notice closes its lot for just its own times.** Merging two tabs' signs gives just the
-  notices that either had, and taking off those that you took down removes no other.
+- **Asking again gains no time.** If you ask about the tracked car's lot with the same permit, from
+  now or any earlier time, a limit that's still on the pole forbids every minute that it did. In the
+  same visit, limits count from the first arrival. An arrival that's later than both now and the end
+  of the countdown is a new visit, and gets a new limit. All this also holds if you track that stay.
+- **Every alternative allows the rest of the stay,** from the move-by time to the return. Getting
+  there later is allowed too, but sooner may not be. Its price is as above, and one without a price
+  is free. The search misses no such lot, and gives the nearest first. The page shows only the first
+  few.
+- **"Running late? You could stay until"** gives the last minute before the first restriction, or
+  seven days from your arrival if there's none. It mentions paying just when the extra time is
+  metered.
+- **"The signs next let you in at"** gives the first minute at which you could come, in the week from
+  your arrival. It promises that minute, and not a stay of any length.
 
-The proofs stop at the values that the page is given, and take the calendar, the signs, the map's
-distances and the device's time zone as they find them. They're about calls that return, and don't
-say that the page never panics. None of these rules relies on a check at run time.
+**The plan**
+
+- **If you follow a plan to the minute, the car is allowed wherever it stands,** and is never in a
+  closed lot. A move that's early or late isn't covered. The parts run from your arrival to your
+  return, and each would get a yes or a pay-until alone, at the price that it has in the plan.
+- **Every move is in your hours,** on a quarter hour during the stay, and never in the past or at a
+  skipped time. A plan starts in your own lot if the stay is tracked or its arrival has passed.
+- **There's no plan only when none fits, and none that fits is better** by its metered minutes (with
+  180 for each move and 60 for starting elsewhere), then its moves, and then its distance.
+
+**The ticket**
+
+- **The countdown never runs into a forbidden minute or a closure,** or past your return, even if the
+  clocks change meanwhile.
+- **It doesn't end early either,** unless your device has changed to a zone that doesn't skip the
+  same hour. "Time's up" comes exactly when you're overdue, or some minute since the tracked stay
+  began wasn't allowed. The time left is the real minutes before that.
+- **While the ticket names a move, it never asks you to pay for time after it.** It gives the end of
+  the last metered minute before the move, and leaves that out only if no such minute is left. With
+  no move, it gives the tracked stay's own pay-until time, until that comes.
+- **"I've moved it" is offered for just these lots, once each:** that of a next move that's at most
+  15 minutes off, and that of a move that was due in this minute or the 14 before. Neither is the lot
+  that the car is in. An offer doesn't mean that the lot allows you yet.
+- **A press keeps the same permit, return, signs and notices.** The new stay and its time limits
+  begin at the press, and not when you really moved. Nothing is offered from the minute of your
+  return on.
+- **The calendar reminder starts at the move-by time,** and a plan's file has one that starts at each
+  move. Only their start times are proved.
+
+**What you enter**
+
+- **Any stay from a minute to seven days gets an answer,** unless it begins or ends at a time that
+  the clocks skip. The fields take only the years 2000 to 2999.
+- **"Back in" counts real time from the arrival that's shown.** Once you've parked, that's when you
+  parked, and not now. It checks just that much time, or more if the clocks go back.
+- **Ticking a sign, hanging a notice or taking one down changes that and nothing else.**
+- **Each notice closes its lot for just its own times.** Merging two tabs gives just the notices that
+  either had, less any that you took down. That ticked signs survive a merge is only tested, and only
+  with two tabs. With three, [one can be lost](REVIEWS.md#bugs).
+
+The proofs don't say that the page never panics. None of these rules relies on a check at run time.
 
 ## What's only tested
 
@@ -226,9 +241,9 @@ say that the page never panics. None of these rules relies on a check at run tim
   with those of a valet, who writes them out and asks the warden about each part.
 - That the page hands your hours, the clock and the tracked stay to the planner, and keeps your
   hours. So too a plan's total, when it's shown, pressing a part, and the ticket's next move.
-- That the ticket hands the same plan to the meter's time and to the buttons, their order and size,
-  and the warning that a lot doesn't allow you yet. On three stays, each minute's buttons are compared
-  with the moves that the ticket has named.
+- That the ticket hands the same plan to the meter's time and to the buttons, and that a press saves
+  and shows the new stay. So too the buttons' order and size, and the warning that a lot doesn't allow
+  you yet. On three stays, each minute's buttons are compared with the moves that the ticket has named.
 - Reading dates and times from the fields, and that each proved time and price lands in the right
   place in all that the page says and draws: the sentences, the lettering, the map, the chart, the
   ticket and the rest of the calendar file.
