@@ -65,3 +65,60 @@ README.md allows each of these. I saw each, and each could mislead a driver.
   "4 hr" in the Garage is $6.00 until 3:00 AM, which is five real hours.
 - **"The signs next let you in at" can promise a single minute.** At 4 PM on March 9, with a notice
   at the Stadium from 5:01 PM, it gives 5:00 PM.
+
+## January 9, 2027, second review, at ad673dc
+
+The program is the same as above, so those two bugs still stand. I drove the released page in
+headless Chromium, and looked where the first review didn't. Dates are in 2027, with no permit.
+
+**What I tried.** 269 random sessions of 70 steps, in one tab, agreed with a separate model after
+every step. They mixed ticks, notices, corrections, hours, tracking again, pressing offers and parts,
+and 181 presses of "I've moved it". A third began just before the clocks go forward, in Chicago,
+Santiago or Lord Howe. The model checked the answer, the map, the offers, "Running late?", the ticket,
+570 calendar files, and that each of some 6,500 plans shown is the best, with its ties. By hand I
+tried tabs that the browser has frozen, the Back button, full storage, a field that has the focus as
+the clock runs, and taps on screens from 320 to 430 pixels wide. With a week's stay, a press took
+under 0.1 s. I didn't try another browser, a real phone or a real calendar app.
+
+### Bugs
+
+**3. A sign that she has corrected comes back from another tab, and gives a false yes.**
+
+- Input: at 7 PM on Friday, March 19, park at the Stadium, and tick "Weekends" by mistake. Open a
+  second tab, and follow a link or a bookmark in it to some other page. In the first tab, untick
+  "Weekends", press "I've left" and reload. Park at the Stadium for 14 hr, which is "Move by 6:59 AM".
+  Now press Back in the second tab, and nothing else.
+- Right: still "Move by 6:59 AM", without "Weekends". README.md says that what a tab has left from an
+  earlier stay is added "unless a tab that had it has changed it since", and the first tab had.
+- Seen: "Weekends" is back on the parked car's pole, in the first tab too and after a reload. It's
+  "Yes, you can park" and "You're due back at 9:00 AM tomorrow", though she needs a permit from 7:00.
+  The next move has gone, and there's no warning. That was so in 3 of 3 runs.
+- It's the same, in 3 of 3, if the second tab stays on the page but is frozen and then woken, as a
+  phone does to a tab in the background. I froze it with DevTools' `Page.setWebLifecycleState`. If it
+  stays awake, the answer is right.
+- It takes no reload if she wakes the second tab after "I've left", and parks there. "Game days" is
+  lost again in the same ways, after she has unticked it and pressed "Put back".
+- It also happens with no tab asleep. With two tabs open, park and tick "Weekends". Press "I've left",
+  untick it in the first, and park for 14 hr in a new third tab. It came back in 8 of 12 runs.
+
+### For the owner to decide
+
+I saw each of these, and each could mislead a driver.
+
+- **A notice in a sleeping tab doesn't count until she opens that tab.** At 6 PM on March 9, hang a
+  notice at the Stadium for 7 to 11 PM, and let the tab be frozen. Parking for 2 hr in another is a
+  yes, with "2 hr left". It becomes "Move by 6:59 PM" only when the first wakes. README.md says that
+  parking brings together the signs of "the tabs that are open".
+- **On a phone, "I've left" slides under the finger that pressed "Show this stay".** At 10:00 on
+  March 9, park at the Library, pick the Garage, and tap "Show this stay" twice, 0.7 s apart. The
+  ticket is gone, with no way to undo it. I saw that at widths from 375 to 430 pixels, and not at 360.
+  At 0.4 s the second tap is dropped.
+- **"I've left" can leave yesterday's arrival in the form.** At 6 PM on March 12, park at Science for
+  14 hr. At 7:55 AM pick the Stadium, and then press "I've left" and "2 hr". It's "Yes, you can park",
+  about last night, while "Now" is a no for the game. The answer's sentences say that the stay is
+  over, but the bar at the foot of a phone says only yes.
+- **After she presses an offer, the whole map is about that later arrival.** At 6 PM on March 12, for
+  14 hr, Maple Hall is a no. Pick the Stadium, press the Garage under "At 5:59 AM tomorrow, move to",
+  and pick Maple Hall again. The phone's bar says "Yes, you can park", and not that it means 5:59 AM.
+- **A reminder's only alarm can be in the past.** At 6:50 AM on March 9, the Stadium is "Move by
+  6:59 AM". "Add to my calendar" gives a file whose alarm is for 6:44.
