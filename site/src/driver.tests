@@ -80,3 +80,16 @@ pub fn set_hours(tab: BrowserTab, from: Str, until: Str) {
   tab.type("Each day from", from)
   tab.type("Until", until)
 }
+
+// Gives `to` what `from` has saved, as if they were tabs of one browser.
+pub fn pass_on(from: BrowserTab, to: BrowserTab, is_heard: Bool = true) {
+  to.store(:local, "parking", from.stored(:local, "parking"), is_heard: is_heard)
+}
+
+// A tab that hears only what a test passes on, as if it were frozen or had gone to another page.
+pub fn open_apart(beside: BrowserTab, name: Str = "apart") -> BrowserTab {
+  tab = open_blank_tab(browser: name)
+  pass_on(beside, tab)
+  tab.visit("/")
+  tab
+}
