@@ -1,7 +1,8 @@
 // The browser keeps one set of signs and notices, for every tab, whether or not a car is parked.
 import test_tabs { css, open_tab, wait }
 import ./driver {
-  enter, hang_notice, notices, open_apart, open_at, pass_on, pole, ticket, verdict_on,
+  enter, hang_notice, notices, open_apart, open_at, open_example, pass_on, pole, ticket,
+  toggle_sign, verdict_on,
 }
 import ./next_move { close_lot }
 
@@ -37,4 +38,25 @@ test "a notice from a tab that's closed or asleep counts at once, and stays whil
   wait(2h + 30m)
   tab.reload()
   expect ticket(tab)[0] == "Time's up" and notices(tab) == ["7:00 PM today to 8:00 PM today"]
+}
+
+test "signs that are ticked in two other tabs count in a third, before parking and after" {
+  set_time_limit(120s)
+  tabs = [open_at("2027-03-09 18:00"), open_tab("/"), open_tab("/")]
+  toggle_sign(tabs[1], "No overnight")
+  toggle_sign(tabs[2], "Sweeping")
+  enter(tabs[0], "Return", "2027-03-10 06:30")
+  expect verdict_on(tabs[0]) == "Move by 2:59 AM tomorrow"
+  tabs[0].click("I've parked here")
+  expect verdict_on(tabs[0]) == "Move by 2:59 AM tomorrow"
+
+  open_example(tabs[0])
+  toggle_sign(tabs[0], "Evenings")
+  tabs[0].click("Back to my own stay")
+  for _ in 0..2 {
+    for tab in tabs {
+      expect pole(tab) == ["Commuter permits", "Evenings", "Game days", "No overnight", "Sweeping"]
+      tab.reload()
+    }
+  }
 }
