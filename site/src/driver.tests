@@ -93,3 +93,11 @@ pub fn open_apart(beside: BrowserTab, name: Str = "apart") -> BrowserTab {
   tab.visit("/")
   tab
 }
+
+// It isn't told what it has missed.
+pub fn wake(sleeper: BrowserTab, beside: BrowserTab) {
+  sleeper.hide()
+  pass_on(beside, sleeper, is_heard: false)
+  sleeper.show()
+  pass_on(sleeper, beside)
+}

@@ -2,7 +2,7 @@
 import test_tabs { css, open_tab, wait }
 import ./driver {
   enter, hang_notice, notices, open_apart, open_at, open_example, pass_on, pole, ticket,
-  toggle_sign, verdict_on,
+  toggle_sign, verdict_on, wake,
 }
 import ./next_move { close_lot }
 
@@ -58,5 +58,26 @@ test "signs that are ticked in two other tabs count in a third, before parking a
       expect pole(tab) == ["Commuter permits", "Evenings", "Game days", "No overnight", "Sweeping"]
       tab.reload()
     }
+  }
+}
+
+test "a sign that she has corrected doesn't come back from a tab that slept" {
+  first = open_at("2027-03-19 19:00")
+  first.click("I've parked here")
+  toggle_sign(first, "Weekends")
+  second = open_apart(first)
+
+  toggle_sign(first, "Weekends")
+  first.click("I've left")
+  first.reload()
+  for label in ["14 hr", "I've parked here"] { first.click(label) }
+  if each(true, false) { pass_on(first, second) } else { wake(second, first) }
+  expect pole(second) == ["Commuter permits", "Evenings", "Game days"]
+
+  toggle_sign(second, "Sweeping")
+  pass_on(second, first)
+  for tab in [first, second] {
+    expect pole(tab) == ["Commuter permits", "Evenings", "Game days", "Sweeping"]
+    expect ticket(tab)[1] == "Your car is in the Stadium lot. Move it by 6:59 AM tomorrow."
   }
 }
