@@ -25,6 +25,7 @@ Beside SPEC.md's rules, and within the [limits](#limits) below:
 - Asking again never gives a car that hasn't moved more time under a limit.
 - Nothing from an example becomes your stay or your permit.
 - A notice closes its lot until it ends, or you change it or take it down.
+- Every tab and every reload has each sign as you last set it, and each such notice.
 - If you follow a plan, your car is allowed where it stands at every minute from your arrival to your
   return.
 - A plan never has you move outside your hours, or in the past.
@@ -58,6 +59,17 @@ SPEC.md leaves these open.
   charges for it, and you move by 1:59 for a sign that starts at 3:00. The chart still leaves room
   for it, and a time limit or a notice would still count it.
 
+## What the browser keeps
+
+- It keeps your permit, your hours and your parked stay, even once you're overdue.
+- It keeps one set of signs and notices, whether or not a car is parked, and every tab shows that
+  whenever it's awake. Each sign is as you last ticked or unticked it, in any tab. Each notice stays
+  until you correct it or take it down.
+- With no car parked, though, loading the page clears the notices that have ended. Otherwise opening,
+  reloading, waking or going back to a tab changes none of it. Nor does parking, moving or leaving.
+- An example has a permit and signs of its own. Its answers don't use yours, and changing them
+  doesn't touch yours. It ignores your car, and can't be tracked.
+
 ## While your car is parked
 
 - The countdown follows the signs and the notices that you've entered for its lot, as soon as you
@@ -71,14 +83,6 @@ SPEC.md leaves these open.
   it counts from. A no that the limit decides doesn't say when you're next let in.
 - "Track this stay instead" keeps the visit's first arrival. "I've left", or tracking a new visit,
   forgets it.
-- The browser keeps your permit, your parked stay and all that you've entered about every pole, even
-  once you're overdue.
-- An example has a permit and signs of its own. Its answers don't use yours, and changing them
-  doesn't touch yours. It ignores your car, and can't be tracked.
-- All tabs share the car's signs, and what another open tab had before you parked is added to them.
-  So is what a tab has left from an earlier stay, unless a tab that had it has changed it since.
-- Two tabs' notices are all kept. The browser remembers each one that you take down or correct, even
-  with no car parked, so it doesn't come back from another tab unless you hang it again.
 
 ## Your plan
 
@@ -122,8 +126,10 @@ SPEC.md leaves these open.
 
 ## Limits
 
-- With no car parked, each tab has signs and notices of its own, which last until it's reloaded or
-  closed. Parking brings together those of the tabs that are open.
+- A sign that you tick by mistake stays until you untick it, even on another day.
+- If the browser's storage is full, the page says so, and a change counts only in that tab.
+- A tab that's still running an earlier release can't read what this one saves, and would save over
+  it if you changed anything there. Reload it first.
 - The page can't tell that you've driven away and come back, unless you press "I've left" or track
   another stay. So a later arrival that's a new visit now becomes the same one once its time comes.
 - The hour that the clocks repeat counts once, except on the countdown. That night "Back in 4 hr"
@@ -223,9 +229,9 @@ for all of them:
 - **"Back in" counts real time from the arrival that's shown.** Once you've parked, that's when you
   parked, and not now. It checks just that much time, or more if the clocks go back.
 - **Ticking a sign, hanging a notice or taking one down changes that and nothing else.**
-- **Each notice closes its lot for just its own times.** Merging two tabs gives just the notices that
-  either had, less any that you took down. That ticked signs survive a merge is only tested, and only
-  with two tabs. With three, [one can be lost](REVIEWS.md#bugs).
+- **Each notice closes its lot for just its own times.**
+- **Clearing the notices that have ended removes just those.** It changes no sign, and opens no lot
+  at any minute from then on. When it's done is only tested.
 
 The proofs don't say that the page never panics. None of these rules relies on a check at run time.
 
@@ -255,9 +261,9 @@ The proofs don't say that the page never panics. None of these rules relies on a
   every tab. A car that never moves is compared with a warden who chalks it once.
 - That nothing you do in an example changes your own stay or what's saved.
 - That the signs you've entered are kept, and that the countdown, the answer and the offers follow
-  them. Shuffled sessions in two tabs are compared with a driver's own notes. That covers
-  correcting a notice, remembering which ones you took down, and choosing what a merge of two tabs'
-  ticks starts from.
+  them. Shuffled sessions in two and three tabs are compared with a driver's own notes, through
+  corrections, reloads, parking, moving and leaving. A tab that sleeps there is one that isn't told
+  what the others save.
 - That data from earlier releases still opens.
 
 ## The code
@@ -268,7 +274,7 @@ The proofs don't say that the page never panics. None of these rules relies on a
   `planner`, whose tests have the valet. `moving` has what the ticket makes of a plan.
 - [site/src/words](site/src/words) puts their results into English, and
   [site/src/views](site/src/views) draws them.
-- `asked`, `entered`, `now` and `saved`, in [site/src](site/src), hold the state. The page tests are
+- `asked`, `now` and `saved`, in [site/src](site/src), hold the state. The page tests are
   beside them.
 
 It uses Stet's look, dialogs, menus, tooltips, icons and data table. It leaves extra/zoomable, since

@@ -1,5 +1,4 @@
 // What the driver is asking, and the answer that follows from it.
-import ./entered
 import ./now
 import ./rules/advice { advise }
 import ./rules/availability { Availability }
@@ -26,7 +25,7 @@ fn first_form() -> Form {
   Form { lot: :stadium, permit: saved.permit }
 }
 
-pub live survey = if @put_by is none { entered.survey } else { @example_survey }
+pub live survey = if @put_by is none { saved.survey } else { @example_survey }
 pub live sighting = @survey.at(@form.lot)
 pub live hours = if @put_by is none { saved.hours } else { @example_hours }
 live gap = now.zone_around(@form.arrival_entry(now.minute).minute() else now.minute).gap()
@@ -86,7 +85,7 @@ pub fn follow_part(part: Part) {
 
 pub fn set_seen(plate: Plate, is_seen: Bool) {
   if @put_by is none {
-    entered.set_seen(@form.lot, plate, is_seen)
+    saved.set_seen(@form.lot, plate, is_seen)
   } else {
     @example_survey.set_seen(@form.lot, plate, is_seen)
   }
@@ -94,7 +93,7 @@ pub fn set_seen(plate: Plate, is_seen: Bool) {
 
 pub fn hang(notice: Span) {
   if @put_by is none {
-    entered.hang(@form.lot, notice)
+    saved.hang(@form.lot, notice)
   } else {
     @example_survey.hang(@form.lot, notice)
   }
@@ -102,7 +101,7 @@ pub fn hang(notice: Span) {
 
 pub fn take_down(notice: Span) {
   if @put_by is none {
-    entered.take_down(@form.lot, notice)
+    saved.take_down(@form.lot, notice)
   } else {
     @example_survey.take_down(@form.lot, notice)
   }
@@ -151,7 +150,7 @@ pub live can_park = @put_by is none
 
 pub fn park() {
   if not @can_park { return }
-  entered.park(@question else return, now.minute)
+  saved.park(@question else return, now.minute)
   show_parked()
 }
 
@@ -175,7 +174,7 @@ pub live stays_after_move: List<Question> = if saved.parked is some(parked) {
 
 pub fn track_move(lot: Lot) {
   moved = @stays_after_move.first_where(it => it.lot == lot) else return
-  entered.park(moved, now.minute)
+  saved.park(moved, now.minute)
   show_parked()
 }
 

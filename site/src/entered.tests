@@ -94,14 +94,15 @@ test "the signs in an example aren't the driver's" {
   expect pole(tab).has("Evenings") and verdict_on(tab) == "Yes, you can park"
 }
 
-test "with no car parked, signs last until a reload" {
+test "with no car parked, signs outlast a reload" {
   tab = park_in_stadium()
   hang_notice(tab, "19:00", "23:00")
   tab.click("I've left")
   toggle_sign(tab, "Sweeping")
-  expect pole(tab) == ["Paper notice", "Commuter permits", "Evenings", "Game days", "Sweeping"]
-  tab.reload()
-  expect pole(tab) == ["Commuter permits", "Evenings", "Game days"]
+  for _ in 0..2 {
+    expect pole(tab) == ["Paper notice", "Commuter permits", "Evenings", "Game days", "Sweeping"]
+    tab.reload()
+  }
 }
 
 test "a notice outlasts a reload when the car has overstayed" {
@@ -134,6 +135,9 @@ test "signs still count when the browser can't save them" {
   tab.set_storage_full(true)
   hang_notice(tab, "19:00", "23:00")
   toggle_sign(tab, "Sweeping")
+  expect verdict_on(tab) == "Move by 6:59 PM today" and ticket(tab) == cut_short
+  tab.hide()
+  tab.show()
   expect verdict_on(tab) == "Move by 6:59 PM today" and ticket(tab) == cut_short
 }
 

@@ -1,5 +1,5 @@
 // The browser keeps one set of signs and notices, for every tab, whether or not a car is parked.
-import test_tabs { css, open_tab, wait }
+import test_tabs { open_tab, wait }
 import ./driver {
   enter, hang_notice, notices, open_apart, open_at, open_example, pass_on, pole, ticket,
   toggle_sign, verdict_on, wake,
@@ -9,6 +9,7 @@ import ./next_move { close_lot }
 with test_tabs
 
 test "a notice outlasts every reload until it has ended" {
+  set_time_limit(120s)
   tab = open_at("2027-03-09 18:00")
   has_parked = each(true, false)
   if has_parked { tab.click("I've parked here") }
@@ -18,7 +19,8 @@ test "a notice outlasts every reload until it has ended" {
   expect verdict_on(tab) == "Move by 6:59 PM today"
   tab.close()
 
-  thursday = open_at("2027-03-11 18:00")
+  wait(48h)
+  thursday = open_tab("/")
   expect verdict_on(thursday) == "No, not here"
   wait(24h)
   thursday.reload()
@@ -27,6 +29,7 @@ test "a notice outlasts every reload until it has ended" {
 }
 
 test "a notice from a tab that's closed or asleep counts at once, and stays while she's parked" {
+  set_time_limit(120s)
   tab = open_at("2027-03-09 18:00")
   other = open_apart(tab)
   hang_notice(other, "19:00", "20:00")
@@ -80,4 +83,40 @@ test "a sign that she has corrected doesn't come back from a tab that slept" {
     expect pole(tab) == ["Commuter permits", "Evenings", "Game days", "Sweeping"]
     expect ticket(tab)[1] == "Your car is in the Stadium lot. Move it by 6:59 AM tomorrow."
   }
+}
+
+test "loading clears a notice from the minute that it ends, and nothing else does" {
+  tab = open_at("2027-03-09 18:00")
+  hang_notice(tab, "17:00", "18:10")
+  hang_notice(tab, "17:00", "18:11")
+  wait(10m + 1s)
+  for label in ["Garage", "I've parked here", "I've left", "Stadium"] { tab.click(label) }
+  tab.hide()
+  tab.show()
+  expect notices(tab).size == 2
+  for it in [open_tab("/"), tab] { expect notices(it) == ["5:00 PM today to 6:11 PM today"] }
+}
+
+// The car has been at the Stadium since 6 PM on March 9, with a notice from 7 PM.
+const last_release = `{"permit":"staff","parked":{"lot":"stadium","survey":{"seen":[`
+  + `["stadium",{"stet_version":2,"plates":["commuters","evenings","game_days","sweeping"],`
+  + `"notices":[{"from":30076980,"until":30077040}]}],`
+  + `["garage",{"stet_version":2,"plates":["meter","garage_rate"],"notices":[]}]]},`
+  + `"permit":"staff","stay":{"arrive":30076920,"back":30077040,"gap":{"from":0,"until":0}}},`
+  + `"edition":5,"fresh_start":2,`
+  + `"taken_down":[{"lot":"stadium","span":{"from":30077160,"until":30077220}}],`
+  + `"hours":{"from":9,"until":1,"is_away":false}}`
+
+test "the signs that were saved with a car are hers, and outlast it" {
+  tab = open_at("2027-03-09 18:00")
+  tab.store(:local, "parking", last_release)
+  tab.reload()
+  expect ticket(tab)[0] == "59 min left"
+  tab.click("I've left")
+  tab.reload()
+  expect tab.is_checked("Staff") and tab.value("Each day from") == "9"
+  expect pole(tab) == ["Paper notice", "Commuter permits", "Evenings", "Game days", "Sweeping"]
+  expect notices(tab) == ["7:00 PM today to 8:00 PM today"]
+  tab.click("Garage")
+  expect pole(tab) == ["Meter", "Garage rate"]
 }

@@ -1,5 +1,4 @@
 // Several notices on one pole. It's 6 PM on Tuesday, March 9, in the Stadium lot.
-import random
 import test_tabs { BrowserTab, css, open_tab }
 import ./driver {
   correct_notice, enter, hang_notice, notices, open_at, take_notice_down, ticket, verdict_on,
@@ -126,7 +125,7 @@ test "a notice that she corrected doesn't come back from a tab where she had cop
 
 test "a notice that she has hung again isn't lost to an earlier taking down" {
   (first, second) = after_a_stay()
-  for tab in [first, second] { take_notice_down(tab) }
+  take_notice_down(first)
   hang_notice(second, "19:00", "20:00")
   first.click("I've parked here")
   for tab in [first, second] {
@@ -170,86 +169,4 @@ test "taking down a notice leaves one with the same times in another lot" {
   hang_notice(tab, "19:00", "20:00")
   take_notice_down(tab)
   expect notices(tab).is_empty() and ticket(tab)[0] == "59 min left"
-}
-
-table Paper | from: Str | until: Str | listed: Str {
-  first     | "19:00"   | "20:00"    | early
-  second    | "22:00"   | "23:00"    | late
-}
-
-type Step = hang(Paper) | take_down | correct | park_or_leave | reload
-
-const changes: List<Step> = [
-  :hang(:first), :hang(:first), :hang(:second), :take_down, :take_down, :correct, :reload,
-]
-
-// `held` is what each tab has, and `down` is what she last took down, in either.
-data Notes {
-  held: List<Set<Paper>> = [Set(), Set()],
-  down: Set<Paper> = Set(),
-  has_car: Bool = false,
-}
-
-fn Notes.listed(self, place: Int) -> List<Paper> { Paper.all.filter(it => @held[place].has(it)) }
-
-fn Notes.hang(edit self, place: Int, paper: Paper) {
-  @held[place].add(paper)
-  @down.swap_remove(paper)
-}
-
-fn Notes.take_down(edit self, place: Int, paper: Paper) {
-  @held[place].swap_remove(paper)
-  @down.add(paper)
-}
-
-fn Notes.take_step(edit self, step: Step, tab: BrowserTab, place: Int) {
-  match step {
-    :hang(paper) => {
-      hang_notice(tab, paper.from, paper.until)
-      @hang(place, paper)
-    }
-    :take_down => if @listed(place).first() is some(paper) {
-      take_notice_down(tab)
-      @take_down(place, paper)
-    }
-    :correct => if @listed(place).first() is some(paper) {
-      right = if paper == :first { Paper.second } else { Paper.first }
-      correct_notice(tab, 1, right.from, right.until)
-      @take_down(place, paper)
-      @hang(place, right)
-    }
-    :park_or_leave => {
-      tab.click(if @has_car { "I've left" } else { "I've parked here" })
-      @has_car = not @has_car
-    }
-    :reload => {
-      tab.reload()
-      if not @has_car { @held[place].clear() }
-    }
-  }
-
-  if @has_car {
-    shared = @held[0].union(@held[1]).difference(@down)
-    @held = [shared, shared]
-  }
-}
-
-// The tabs drift apart only between stays, so that's when most of the changes are made.
-test "a parked car has every notice that either tab has, unless she last took it down" {
-  set_time_limit(120s)
-  var rng = random.new(each(0..8))
-  tabs = [open_at("2027-03-09 18:00"), open_tab("/")]
-  var notes = Notes {}
-  for _ in 0..4 {
-    var shuffled = changes
-    rng.shuffle(edit shuffled)
-    for step in shuffled[1..] + [:park_or_leave, shuffled[0], :park_or_leave] {
-      place = rng.below(2)
-      notes.take_step(step, tabs[place], place)
-      if not notes.has_car { continue }
-      for i, tab in tabs {
-        expect notices(tab) == notes.listed(i).map(it => Text(it.listed))
-      }
-    }
-  }
 }

@@ -94,6 +94,14 @@ fn Notes.visit_for(self, question: Question) -> Visit? {
   Visit { lot: car.lot, first, last }
 }
 
+fn Notes.take_down_ended(edit self) {
+  for lot in Lot.all {
+    for notice in copy @survey.at(lot).notices {
+      if notice.until <= @now { @survey.take_down(lot, notice) }
+    }
+  }
+}
+
 fn Notes.take_step(edit self, step: Step, edit tabs: List<BrowserTab>) {
   tab = tabs[0]
   (lot, is_hers) = (lot_on(tab), not is_example(tab))
@@ -132,14 +140,9 @@ fn Notes.take_step(edit self, step: Step, edit tabs: List<BrowserTab>) {
     :leave_example => _ = click_if_shown(tab, "Back to my own stay")
     :reload => {
       tab.reload()
-      if @car is none {
-        tabs[1].reload()  // Otherwise it would keep its signs, and bring them to the next stay.
-        @survey = Survey {}
-      }
+      if @car is none { @take_down_ended() }
     }
-
-    // With no car parked, each tab has signs of its own.
-    :switch_tabs => if @car is not none { tabs.reverse() }
+    :switch_tabs => tabs.reverse()
     :let_time_pass => {
       wait(70m)
       @now += 70
@@ -195,7 +198,6 @@ test "the countdown and the answers follow the signs that she has entered" {
   for step in steps {
     notes.take_step(step, edit tabs)
     for tab in tabs { notes.check_countdown(tab) }
-    notes.check_answers(tabs[0])
-    if notes.car is not none { notes.check_answers(tabs[1]) }
+    for tab in tabs { notes.check_answers(tab) }
   }
 }

@@ -1,74 +1,97 @@
-// What the browser remembers: the driver's permit and hours, where she has left her car, and with
-// it the signs that she has entered.
+// What the browser remembers: the driver's permit and hours, the signs and notices that she has
+// entered, and where she has left her car. No tab has a copy of its own. Each change is made to the
+// newest saved value, and nothing is saved just because a tab has heard of another's.
 import json { Json }
 import storage
+import ./now
 import ./rules/availability { Availability }
+import ./rules/clock { Span, Stay }
+import ./rules/lot { Lot }
 import ./rules/question { Question }
-import ./rules/sign { Permit }
-import ./rules/survey { Notice, Survey }
-import ./rules/visit { tracked_after }
+import ./rules/sign { Permit, Plate }
+import ./rules/survey { Survey }
+import ./rules/visit { Visit, tracked_after }
+
+// The tracked stay holds no signs, so that parking, moving and leaving can't change them.
+data Car { lot: Lot, permit: Permit, stay: Stay, visit: Visit? }
+
+fn Car.of(question: Question) -> Car {
+  Car { lot: question.lot, permit: question.permit, stay: question.stay, visit: question.visit }
+}
 
 // Until she says otherwise, the driver has no permit, which is the guess that can't get her towed.
-// `edition` goes up whenever the signs change. Each edition is a change to the one before it, back
-// as far as `fresh_start`, which came from a tab that didn't have the earlier ones.
-// `taken_down` has each notice that she has taken down and not hung again, which another tab may
-// still hold.
 data Saved {
   permit: Permit = :visitor,
-  parked: Question? = none,
-  edition: Int = 1,
-  fresh_start: Int = 0,
-  taken_down: List<Notice> = [],
+  survey: Survey = Survey {},
+  car: Car? = none,
   hours: Availability = Availability {},
 }
 
-Saved is Json { is_saved = true }
+Saved is Json {
+  is_saved = true
+  version = 2
+  fn upgrade(take old: SavedV1) -> Saved {
+    Saved {
+      permit: old.permit,
+      survey: old.parked?.survey else Survey {},
+      car: old.parked.map(Car.of),
+      hours: old.hours,
+    }
+  }
+}
+
+// This is what was saved while signs were kept only with a parked car.
+data SavedV1 {
+  permit: Permit = :visitor,
+  parked: Question? = none,
+  hours: Availability = Availability {},
+}
+
+SavedV1 is Json { removed = ["edition", "fresh_start", "taken_down"] }
+
+fn Saved.parked(self) -> Question? {
+  car = try @car
+  Question { lot: car.lot, survey: @survey, permit: car.permit, stay: car.stay, visit: car.visit }
+}
 
 live slot = storage.slot("parking", Saved {})
 
 pub live permit = @slot.value.permit
 pub live hours = @slot.value.hours
-pub live parked = @slot.value.parked
-pub live edition = @slot.value.edition
+pub live survey = @slot.value.survey
+pub live parked = @slot.value.parked()
 
 pub fn set_permit(chosen: Permit) { @slot.change(it => it.permit = chosen) }
 
 pub fn set_hours(chosen: Availability) { @slot.change(it => it.hours = chosen) }
 
-pub fn note_hung(notice: Notice) {
-  @slot.change(it => it.taken_down.retain(other => other != notice))
+pub fn set_seen(lot: Lot, plate: Plate, is_seen: Bool) {
+  @slot.change(it => it.survey.set_seen(lot, plate, is_seen))
 }
 
-pub fn note_taken_down(notice: Notice) {
-  @slot.change(it => it.taken_down.push_unique(copy notice))
+pub fn hang(lot: Lot, notice: Span) { @slot.change(it => it.survey.hang(lot, notice)) }
+
+pub fn take_down(lot: Lot, notice: Span) { @slot.change(it => it.survey.take_down(lot, notice)) }
+
+// If a car is parked already, its visit may go on.
+pub fn park(question: Question, minute: Int) {
+  @slot.change(it => it.car = Car.of(tracked_after(it.parked(), question, minute)))
 }
 
-// The question's signs grew from the edition `seen`. If a car is parked already, its signs stay,
-// since another tab may just have added to them, and its visit may go on.
-pub fn park(question: Question, seen: Int, now: Int) {
-  @slot.change(it => {
-    if it.parked is none {
-      if seen != it.edition { it.fresh_start = it.edition + 1 }
-      it.edition += 1
-    }
+pub fn drive_away() { @slot.change(it => it.car = none) }
 
-    var tracked = tracked_after(it.parked, question, now)
-    if it.parked is some(car) { tracked.survey = car.survey }
-    tracked.survey.take_down_all(it.taken_down)
-    it.parked = tracked
-  })
+// This runs once, as the page loads. A parked car's countdown may still turn on an ended notice.
+task clear_ended_notices {
+  minute = now.minute
+  if @parked is none and @survey.without_ended(minute) != @survey {
+    @slot.change(it => if it.car is none { it.survey = it.survey.without_ended(minute) })
+  }
 }
 
-pub fn drive_away() { @slot.change(it => it.parked = none) }
-
-// Takes in the changes by which a tab turned `before`, which is the edition `seen`, into `after`.
-pub fn merge_signs(seen: Int, before: Survey, after: Survey) {
-  @slot.change(it => if edit it.parked is some(car) {
-    // Signs that were started afresh never had `before`, so all that is in it is new.
-    known = if seen < it.fresh_start { Survey {} } else { before }
-    unmerged = copy car.survey
-    car.survey.merge(known, after)
-    car.survey.take_down_all(it.taken_down)
-    if car.survey != unmerged { it.edition += 1 }
-  })
+// A tab may not be told what was saved while it slept.
+task catch_up {
+  loop {
+    await Window.wait_for(["visibilitychange", "focus"])
+    @slot.read_again()
+  }
 }

@@ -1,5 +1,4 @@
-// With no car parked, each tab has signs of its own, and parking brings them together. Whichever
-// tab knew what, a sign or a notice stays as she last set it in a tab that's still open.
+// A sign or a notice stays as she last set it from one stay to the next, in whichever tab.
 import test_tabs { BrowserTab, open_tab }
 import ./driver { hang_notice, open_at, pole, take_notice_down, ticket, toggle_sign }
 

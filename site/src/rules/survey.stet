@@ -94,71 +94,27 @@ pub fn Survey.take_down(edit self, lot: Lot, notice: Span) {
   }
 }
 
-pub data Notice { lot: Lot, span: Span }
-
-pub fn Survey.take_down_all(edit self, notices: [Notice]) {
+pub fn Survey.without_ended(self, now: Int) -> Survey {
   claim every lot in Lot.all {
-    every span: Span {
-      @at(lot).notices.has(span)
-        == ((old self).at(lot).notices.has(span) and not notices.has(Notice { lot, span }))
+    result.at(lot).plates == @at(lot).plates and every span: Span {
+      result.at(lot).notices.has(span) == (@at(lot).notices.has(span) and now < span.until)
     }
   }
 
-  for notice in notices {
-    if @at(notice.lot).notices.has(notice.span) { @take_down(notice.lot, notice.span) }
-  }
-}
-
-// Takes in the ticks by which another tab turned `before` into `after`, and all of its notices.
-pub fn Survey.merge(edit self, before: Survey, after: Survey) {
+  // From now on, every lot is closed just when it would have been.
   claim every lot in Lot.all {
-    every span: Span {
-      @at(lot).notices.has(span)
-        == ((old self).at(lot).notices.has(span) or after.at(lot).notices.has(span))
-    }
-  }
-
-  for lot, sighting in after.seen {
-    invariant every other in Lot.all {
-      every span: Span {
-        @at(other).notices.has(span)
-          == ((old self).at(other).notices.has(span)
-            or (not _rest.has(other) and after.at(other).notices.has(span)))
+    every minute: Int {
+      if now <= minute {
+        is_closed(result.at(lot), minute) == is_closed(@at(lot), minute)
       }
     }
-
-    @seen[lot] = if @seen.has(lot) { @at(lot).merged(before.at(lot), sighting) } else { sighting }
   }
+
+  Survey { seen: Map.of(@seen.keys(), lot => (lot, @at(lot).without_ended(now))) }
 }
 
-fn Sighting.merged(self, before: Sighting, after: Sighting) -> Sighting {
-  // A sign that only one side has changed is as that side left it.
-  claim every plate in Plate.all {
-    if @plates.has(plate) == before.plates.has(plate) {
-      result.plates.has(plate) == after.plates.has(plate)
-    } else {
-      result.plates.has(plate) == @plates.has(plate)
-    }
-  }
-
-  claim every span: Span {
-    result.notices.has(span) == (@notices.has(span) or after.notices.has(span))
-  }
-
-  // The lot is closed only when a notice that one side has says so.
-  claim every minute: Int {
-    if is_closed(result, minute) { is_closed(self, minute) or is_closed(after, minute) }
-  }
-
-  plates = Plate.all.filter(it => {
-    if after.plates.has(it) == before.plates.has(it) {
-      @plates.has(it)
-    } else {
-      after.plates.has(it)
-    }
-  })
-
-  Sighting { plates, notices: in_order(@notices + after.notices) }
+fn Sighting.without_ended(self, now: Int) -> Sighting {
+  Sighting { ..self, notices: in_order(@notices.filter(span => now < span.until)) }
 }
 
 // The lot's usual signs that the driver says she doesn't see.
