@@ -26,6 +26,7 @@ Beside SPEC.md's rules, and within the [limits](#limits) below:
 - Nothing from an example becomes your stay or your permit.
 - A notice closes its lot until it ends, or you change it or take it down.
 - Every tab and every reload has each sign as you last set it, and each such notice.
+- With one tab and no stay under way, a reload never changes your permit.
 - If you follow a plan, your car is allowed where it stands at every minute from your arrival to your
   return.
 - A plan never has you move outside your hours, or in the past.
@@ -61,7 +62,11 @@ SPEC.md leaves these open.
 
 ## What the browser keeps
 
-- It keeps your permit, your hours and your parked stay, even once you're overdue.
+- It keeps your hours and your parked stay, even once you're overdue.
+- It keeps the permit that was last selected outside an example, in any tab. Pressing one selects
+  it, even again. So does showing your parked stay: by parking, "I've moved it", "Show this stay",
+  or loading the page while the stay is under way. "Back to my own stay" selects nothing, and a tab
+  that's already open goes on showing the permit that it had.
 - It keeps one set of signs and notices, whether or not a car is parked, and every tab shows that
   whenever it's awake. Each sign is as you last ticked or unticked it, in any tab. Each notice stays
   until you correct it or take it down.
@@ -264,6 +269,7 @@ The proofs don't say that the page never panics. None of these rules relies on a
   them. Shuffled sessions in two and three tabs are compared with a driver's own notes, through
   corrections, reloads, parking, moving and leaving. A tab that sleeps there is one that isn't told
   what the others save.
+- Which permit is kept. Shuffled sessions in one and two tabs are compared with the last selection.
 - That data from earlier releases still opens.
 
 ## The code

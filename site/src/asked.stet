@@ -25,6 +25,11 @@ fn first_form() -> Form {
   Form { lot: :stadium, permit: saved.permit }
 }
 
+// Showing her parked stay selects its permit, even when it's loading the page that shows it.
+task keep_first_permit {
+  if @form.permit != saved.permit { saved.set_permit(@form.permit) }
+}
+
 pub live survey = if @put_by is none { saved.survey } else { @example_survey }
 pub live sighting = @survey.at(@form.lot)
 pub live hours = if @put_by is none { saved.hours } else { @example_hours }
@@ -182,6 +187,7 @@ pub fn show_parked() {
   parked = saved.parked else return
   @form = Form.asking(parked)
   @put_by = none
+  saved.set_permit(parked.permit)
 }
 
 pub fn drive_away() {
