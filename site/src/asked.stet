@@ -6,9 +6,7 @@ import ./rules/clock { Span, Stay, day_length, day_of }
 import ./rules/examples { Example }
 import ./rules/form { Arrival, Entry, Form, Return }
 import ./rules/lot { Lot }
-import ./rules/moving {
-  last_quarter_hour, lot_due_at, lots_to_offer, next_move, stay_after_move, tracked_request,
-}
+import ./rules/moving { last_quarter_hour, lot_due_at, next_move, stays_to_offer, tracked_request }
 import ./rules/plan { Part, Request }
 import ./rules/planner { best_plan }
 import ./rules/question { Question }
@@ -168,11 +166,12 @@ live due_lot: Lot? = if saved.parked is some(parked) {
   none
 }
 
-// The stay that each "I've moved it" would track. Its gap is the one that the form will find for
-// that arrival, which may not be the old stay's.
+// A new stay's gap is the one that the form will find for its arrival, and may not be the old
+// one's.
+live gap_now = now.zone_around(now.minute).gap()
+
 pub live stays_after_move: List<Question> = if saved.parked is some(parked) {
-  lots_to_offer(parked, @due_lot, next_move(@tracked_plan), now.minute)
-    .filter_map(lot => stay_after_move(parked, lot, now.minute, now.zone_around(now.minute).gap()))
+  stays_to_offer(parked, @due_lot, next_move(@tracked_plan), now.minute, @gap_now)
 } else {
   []
 }

@@ -5,9 +5,9 @@ import ./clock { Gap, Stay, longest_stay }
 import ./lot { Lot }
 import ./plan { Part, Request, is_part, is_plan, quarter_hour }
 import ./planner { best_plan }
-import ./pole { is_metered }
+import ./pole { is_allowed, is_metered }
 import ./question { Question }
-import ./verdict { Verdict }
+import ./verdict { Verdict, may_stay }
 import ./visit { visit_of }
 
 // What the planner is asked about the tracked stay at the minute `now`.
@@ -100,6 +100,23 @@ pub fn stay_after_move(parked: Question, lot: Lot, now: Int, gap: Gap) -> Questi
   back = parked.stay.back
   if not now < back <= now + longest_stay or gap.has(now) or gap.has(back) { return none }
   Question { ..parked, lot, stay: Stay { arrive: now, back, gap }, visit: none }
+}
+
+// The stay that each "I've moved it" would track.
+pub fn stays_to_offer(
+  parked: Question,
+  due: Lot?,
+  next: Move?,
+  now: Int,
+  gap: Gap,
+) -> List<Question> {
+  // She's never offered a lot that forbids her car now, or between now and a move that's near.
+  claim every moved in result { moved.stay.arrive == now and is_allowed(moved.car(), now) }
+  claim if next is some(move) and move.minute <= parked.stay.gap.later(now, 15) {
+    every moved in result { moved.lot != move.lot or may_stay(moved.car(), move.minute) }
+  }
+
+  lots_to_offer(parked, due, next, now).filter_map(lot => stay_after_move(parked, lot, now, gap))
 }
 
 // The next move is to another lot, so no press restarts a time limit where the car already stands.
