@@ -33,6 +33,8 @@ Beside SPEC.md's rules, and within the [limits](#limits) below:
 - It says that no plan fits only when none does.
 - "I've moved it" keeps the tracked stay's permit and return, and all that you've entered about every
   pole.
+- "I've moved it" is never offered for a lot that forbids your car at that minute, or between then
+  and the move.
 - The ticket never asks you to pay for time after the move that it names.
 
 ## How the signs are read
@@ -125,9 +127,9 @@ SPEC.md leaves these open.
   return on.
 - A press tracks the car in that lot from the present minute, and not from the move's, as a new
   visit. It shows that stay, even if you were looking at another or at an example.
-- If you're early, the lot may not allow the car yet. The button is still there, and says so. A press
-  then gives a no and "Time's up", since the car is where it may not be. Once the lot lets you in,
-  "Now" and "Track this stay instead" start the countdown again.
+- Before a move, its button is there only while that lot allows your car at every minute from now to
+  the move. For the rest of those 15 minutes, the ticket says in its place "Wait: the Riverside lot
+  doesn't take your car until 5:00 PM today.", with the minute at which the button will come.
 
 ## Limits
 
@@ -219,8 +221,13 @@ for all of them:
   the last metered minute before the move, and leaves that out only if no such minute is left. With
   no move, it gives the tracked stay's own pay-until time, until that comes.
 - **"I've moved it" is offered for just these lots, once each:** that of a next move that's at most
-  15 minutes off, and that of a move that was due in this minute or the 14 before. Neither is the lot
-  that the car is in. An offer doesn't mean that the lot allows you yet.
+  15 minutes off, if it allows the car from now until then, and that of a move that was due in this
+  minute or the 14 before. Neither is the lot that the car is in.
+- **It's never offered for a lot that forbids the car now,** or between now and a move there that's
+  at most 15 minutes off. A move's lot always allows the car at its minute and the 14 after, until
+  your return.
+- **"Wait" stands in for a button that's held back,** and gives the first minute from which that lot
+  would allow the car until the move. That the plan still names the move by then is only tested.
 - **A press keeps the same permit, return, signs and notices.** The new stay and its time limits
   begin at the press, and not when you really moved. Nothing is offered from the minute of your
   return on.
@@ -253,8 +260,8 @@ The proofs don't say that the page never panics. None of these rules relies on a
 - That the page hands your hours, the clock and the tracked stay to the planner, and keeps your
   hours. So too a plan's total, when it's shown, pressing a part, and the ticket's next move.
 - That the ticket hands the same plan to the meter's time and to the buttons, and that a press saves
-  and shows the new stay. So too the buttons' order and size, and the warning that a lot doesn't allow
-  you yet. On three stays, each minute's buttons are compared with the moves that the ticket has named.
+  and shows the new stay. So too the buttons' order and size. On three stays, each minute's buttons
+  and "Wait" are compared with the moves that the ticket has named, and with the warden.
 - Reading dates and times from the fields, and that each proved time and price lands in the right
   place in all that the page says and draws: the sentences, the lettering, the map, the chart, the
   ticket and the rest of the calendar file.

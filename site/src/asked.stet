@@ -6,7 +6,9 @@ import ./rules/clock { Span, Stay, day_length, day_of }
 import ./rules/examples { Example }
 import ./rules/form { Arrival, Entry, Form, Return }
 import ./rules/lot { Lot }
-import ./rules/moving { last_quarter_hour, lot_due_at, next_move, stays_to_offer, tracked_request }
+import ./rules/moving {
+  Move, held_back, last_quarter_hour, lot_due_at, next_move, stays_to_offer, tracked_request,
+}
 import ./rules/plan { Part, Request }
 import ./rules/planner { best_plan }
 import ./rules/question { Question }
@@ -174,6 +176,12 @@ pub live stays_after_move: List<Question> = if saved.parked is some(parked) {
   stays_to_offer(parked, @due_lot, next_move(@tracked_plan), now.minute, @gap_now)
 } else {
   []
+}
+
+pub live held_move: Move? = if saved.parked is some(parked) {
+  held_back(parked, next_move(@tracked_plan), now.minute, @gap_now)
+} else {
+  none
 }
 
 pub fn track_move(lot: Lot) {

@@ -1,13 +1,11 @@
 // Before a move, "I've moved it" is held back until the next lot allows the car from then on.
-import test_tabs { BrowserTab, css, wait }
-import ./driver { ticket, verdict_on }
+import test_tabs { BrowserTab, wait }
+import ./driver { open_in, set_hours, ticket, verdict_on }
 import ./meter { park_in_garage }
-import ./moved { buttons, to_riverside }
+import ./moved { buttons, to_riverside, waits }
 import ./next_move { close_lot, park_before_the_game }
 
 with test_tabs
-
-fn waits(tab: BrowserTab) -> List<Text> { tab.texts(css("#ticket .wait")) }
 
 fn expect_wait(tab: BrowserTab, minutes: Int, until: Str) {
   for _ in 0..minutes {
@@ -35,4 +33,24 @@ test "there's none while a notice will close that lot before the move" {
   expect_wait(tab, 10, "9:55 PM")
   tab.click(to_riverside)
   expect ticket(tab)[0] == "10 hr 5 min left"
+}
+
+test "the wait runs to the end of the last notice, and not to a break between two" {
+  tab = park_before_the_game()
+  close_lot(tab, "Riverside", "2027-03-12 21:00", "2027-03-12 21:48")
+  close_lot(tab, "Riverside", "2027-03-12 21:56", "2027-03-12 21:57")
+  wait(3h + 45m + 1s)
+  expect_wait(tab, 12, "9:57 PM")
+}
+
+// It's 10:30 PM on Saturday, March 13, in Chicago, and that night 3:00 follows 1:59.
+test "the wait never ends at a time that the clocks skip" {
+  tab = open_in("America/Chicago", "2027-03-14 04:30")
+  for label in ["Science", "4 hr", "I've parked here"] { tab.click(label) }
+  set_hours(tab, "7 AM", "7 AM")
+  close_lot(tab, "Science", "2027-03-14 03:10", "2027-03-14 04:00")
+  close_lot(tab, "Garage", "2027-03-14 03:10", "2027-03-14 04:00")
+  close_lot(tab, "Riverside", "2027-03-14 01:00", "2027-03-14 02:00")
+  wait(3h + 15m + 1s)
+  expect_wait(tab, 15, "3:00 AM")
 }

@@ -8,6 +8,8 @@ import ./meter { park_in_garage }
 import ./next_move { close_lot, next_move, no_plan, park_before_the_game }
 import ./rules/clock { at }
 import ./rules/lot { Lot }
+import ./rules/model { patrol }
+import ./rules/sign { usual_plates }
 import ./spring { written }
 import ./words/times { clock_text }
 
@@ -17,6 +19,8 @@ pub const to_riverside = "I've moved it to Riverside"
 const in_riverside = "Your car is in the Riverside lot. You're due back at 8:00 AM tomorrow."
 
 pub fn buttons(tab: BrowserTab) -> List<Text> { tab.texts(css("#ticket .moved button")) }
+
+pub fn waits(tab: BrowserTab) -> List<Text> { tab.texts(css("#ticket .wait")) }
 
 test "the button comes 15 minutes before the move, and one press tracks the car in every tab" {
   (tab, second) = (park_before_the_game(), open_tab("/"))
@@ -120,30 +124,6 @@ test "what was due goes by the hours and notices that she has now" {
   expect buttons(tab).is_empty()
 }
 
-const too_soon = "Wait: the Riverside lot doesn't allow your car yet."
-
-test "she's warned while the next lot doesn't allow her yet" {
-  tab = park_in_garage("2027-03-26 16:45", "2027-03-27 08:00")
-  wait(14m)
-  expect buttons(tab) == [to_riverside] and tab.is_visible(too_soon)
-  wait(1m)
-  expect buttons(tab) == [to_riverside] and not tab.is_visible(too_soon)
-}
-
-test "a car that's moved too soon isn't told that it may stay" {
-  tab = park_in_garage("2027-03-26 16:50", "2027-03-27 08:00")
-  tab.click(to_riverside)
-  expect verdict_on(tab) == "No, not here"
-  expect ticket(tab) == [
-    "Time's up",
-    "Your car is in the Riverside lot. Move it now. It had to go by 4:50 PM today.",
-  ]
-
-  wait(10m)
-  for label in ["Now", "Track this stay instead"] { tab.click(label) }
-  expect ticket(tab) == ["15 hr left", in_riverside]
-}
-
 test "the new lot's time limit counts from the press" {
   tab = open_at("2027-03-09 10:00")
   tab.click("Bookstore")
@@ -160,7 +140,7 @@ test "the new lot's time limit counts from the press" {
 }
 
 // The meter makes 5:00 PM the time to go, and the nearest free lot opens only at 5:10.
-pub fn wait_for_two_buttons() -> BrowserTab {
+pub fn miss_a_move() -> BrowserTab {
   tab = park_in_garage("2027-03-09 16:45", "2027-03-09 23:00")
   close_lot(tab, "Field House", "2027-03-09 16:00", "2027-03-09 17:10")
   close_lot(tab, "Science", "2027-03-09 16:00", "2027-03-09 23:00")
@@ -169,15 +149,24 @@ pub fn wait_for_two_buttons() -> BrowserTab {
 }
 
 test "a move that was due and the next one each get a button" {
-  tab = wait_for_two_buttons()
+  tab = miss_a_move()
   expect next_move(tab) == "Next move: to the Field House lot at 5:15 PM today."
-  expect buttons(tab) == ["I've moved it to Stadium", "I've moved it to Field House"]
+  expect buttons(tab) == ["I've moved it to Stadium"]
+  expect waits(tab) == ["Wait: the Field House lot doesn't take your car until 5:10 PM today."]
   wait(9m)
+  expect buttons(tab) == ["I've moved it to Stadium", "I've moved it to Field House"]
   lot = each("Stadium", "Field House")
   tab.click("I've moved it to {lot}")
   expect ticket(tab)
     == ["5 hr 50 min left", "Your car is in the {lot} lot. You're due back at 11:00 PM today."]
   expect buttons(tab).is_empty()
+}
+
+// The first minute from which the warden would leave her car in the lot until the move.
+fn first_safe_minute(lot: Lot, now: Int, move: Int) -> Int {
+  var from = now
+  while from < move and patrol(usual_plates(lot), :visitor, from, move).0 != move { from += 1 }
+  from
 }
 
 // She changes nothing, so the moves that were due are those that she saw named at their minute.
@@ -197,18 +186,27 @@ test "at each minute, the buttons are for the moves that the ticket has named" {
   var due = List<(Int, Lot)>(), offered = 0
   for now in arrive..arrive + 90 {
     var wanted = due.filter(it => now - it.0 <= 14).map(it => it.1)
+    var told = List<Text>()
     named = next_move(tab)
     for lot in Lot.all {
       for minute in now..=now + 15 {
         if named != "Next move: to the {lot.title} lot at {clock_text(minute)} today." { continue }
 
         if minute == now { due.push((now, lot)) }
-        if not wanted.has(lot) { wanted.push(lot) }
+        safe = first_safe_minute(lot, now, minute)
+        if safe == now {
+          wanted.push_unique(lot)
+        } else {
+          told.push(
+            "Wait: the {lot.title} lot doesn't take your car until {clock_text(safe)} today."
+          )
+        }
       }
     }
 
     if now >= arrive + minutes { wanted.clear() }
     expect buttons(tab) == wanted.map(lot => "I've moved it to {lot.title}")
+    expect waits(tab) == told
     offered += wanted.size
     wait(1m)
   }

@@ -1,6 +1,6 @@
 import test_tabs { css, wait }
 import ./driver { open_at, set_hours }
-import ./moved { wait_for_two_buttons }
+import ./moved { miss_a_move }
 import ./plan { ask_in_garage, press_part }
 
 with test_tabs
@@ -42,7 +42,8 @@ test "a week's plan fits a phone, and pressing its last part brings the answer i
 
 test "a move's button is large on a phone, and well clear of the others" {
   set_time_limit(120s)
-  tab = wait_for_two_buttons()
+  tab = miss_a_move()
+  wait(9m)
   tab.click("Library")
   for width in [320, 390] {
     tab.resize(width, 700)

@@ -6,8 +6,8 @@ import ./lot { Lot }
 import ./plan { Part, Request, is_part, is_plan, quarter_hour }
 import ./planner { best_plan }
 import ./pole { is_allowed, is_metered }
-import ./question { Question }
-import ./verdict { Verdict, may_stay }
+import ./question { Question, asking_again_agrees }
+import ./verdict { Verdict, first_restriction, may_stay }
 import ./visit { visit_of }
 
 // What the planner is asked about the tracked stay at the minute `now`.
@@ -64,7 +64,8 @@ pub fn lot_due_at(parked: Question, hours: Availability, minute: Int) -> Lot? {
 
 const minutes_early = 15
 
-// The lots that get a button at the minute `now`. `due` is that of the last quarter hour.
+// The lots that get a button at the minute `now`, if they allow the car. `due` is that of the last
+// quarter hour.
 pub fn lots_to_offer(parked: Question, due: Lot?, next: Move?, now: Int) -> List<Lot> {
   spec is_near = next is some(move) and move.minute <= parked.stay.gap.later(now, 15)
   claim every lot: Lot {
@@ -102,6 +103,23 @@ pub fn stay_after_move(parked: Question, lot: Lot, now: Int, gap: Gap) -> Questi
   Question { ..parked, lot, stay: Stay { arrive: now, back, gap }, visit: none }
 }
 
+// Whether a car that's moved to `lot` at the minute `from` could stand there through `until`.
+spec fn takes_car(parked: Question, lot: Lot, from: Int, until: Int, gap: Gap) -> Bool {
+  stay_after_move(parked, lot, from, gap) is some(moved) and may_stay(moved.car(), until)
+}
+
+fn allowed_stay(parked: Question, lot: Lot, from: Int, until: Int, gap: Gap) -> Question? {
+  claim result
+    == if takes_car(parked, lot, from, until, gap) {
+      stay_after_move(parked, lot, from, gap)
+    } else {
+      none
+    }
+
+  moved = try stay_after_move(parked, lot, from, gap)
+  if first_restriction(moved.car(), until) is none { moved } else { none }
+}
+
 // The stay that each "I've moved it" would track.
 pub fn stays_to_offer(
   parked: Question,
@@ -116,7 +134,83 @@ pub fn stays_to_offer(
     every moved in result { moved.lot != move.lot or may_stay(moved.car(), move.minute) }
   }
 
-  lots_to_offer(parked, due, next, now).filter_map(lot => stay_after_move(parked, lot, now, gap))
+  // Nothing else holds a button back, and no other lot gets one.
+  spec coming = coming_move(parked, next, now)
+  claim every moved in result { stay_after_move(parked, moved.lot, now, gap) == moved }
+  claim every lot: Lot {
+    until = if coming is some(move) and move.lot == lot { move.minute } else { now }
+    has_button =
+      lots_to_offer(parked, due, next, now).has(lot) and takes_car(parked, lot, now, until, gap)
+    result.count(it => it.lot == lot) == if has_button { 1 } else { 0 }
+  }
+
+  ahead = coming_move(parked, next, now)
+  lots_to_offer(parked, due, next, now).filter_map(lot => {
+    until = if ahead is some(move) and move.lot == lot { move.minute } else { now }
+    allowed_stay(parked, lot, now, until, gap)
+  })
+}
+
+// The next move, in the 15 minutes before it.
+fn coming_move(parked: Question, next: Move?, now: Int) -> Move? {
+  move = try next
+  if now < move.minute <= parked.stay.gap.later(now, minutes_early) { move } else { none }
+}
+
+// If the next move's button is held back, this is its lot and the minute at which it will come.
+pub fn held_back(parked: Question, next: Move?, now: Int, gap: Gap) -> Move? {
+  claim if result is some(wait) {
+    next is some(move)
+      and wait.lot == move.lot
+      and now < wait.minute <= move.minute <= parked.stay.gap.later(now, 15)
+      and takes_car(parked, move.lot, wait.minute, move.minute, gap)
+      and every minute in now..wait.minute {
+        not takes_car(parked, move.lot, minute, move.minute, gap)
+      }
+  }
+
+  // In those 15 minutes, she's told to wait whenever there's no button.
+  claim if next is some(move)
+      and now < move.minute <= parked.stay.gap.later(now, 15)
+      and takes_car(parked, move.lot, move.minute, move.minute, gap) {
+    (result is none) == takes_car(parked, move.lot, now, move.minute, gap)
+  }
+
+  move = try coming_move(parked, next, now)
+  for minute in now..=move.minute {
+    if allowed_stay(parked, move.lot, minute, move.minute, gap) is none { continue }
+    return if minute == now { none } else { Move { ..move, minute } }
+  }
+
+  none
+}
+
+// The lot of a plan's move takes the car at that minute and the 14 after it. So a wait ends by the
+// time of the move, and a driver who is late finds the lot open.
+pub proof fn due_lot_takes_the_car(
+  parked: Question,
+  hours: Availability,
+  asked_at: Int,
+  parts: List<Part>,
+  now: Int,
+  gap: Gap,
+) {
+  require is_plan(tracked_request(parked, hours, asked_at), parts) and parts.size > 1
+  require parts[1].stay.arrive <= now <= parts[1].stay.arrive + 14
+
+  claim if stay_after_move(parked, parts[1].lot, now, gap) is not none {
+    takes_car(parked, parts[1].lot, now, now, gap)
+  }
+
+  if stay_after_move(parked, parts[1].lot, now, gap) is some(moved) {
+    spec question = tracked_request(parked, hours, asked_at).question
+    spec part = question.in_lot(parts[1].lot, parts[1].stay)
+    spec again = part.in_lot(part.lot, moved.stay).car()
+    prove is_part(question, parts[1]) and now <= part.stay.back
+    prove is_allowed(part.car(), now)
+    asking_again_agrees(part, moved.stay, part.car(), again, now)
+    prove again == moved.car()
+  }
 }
 
 // The next move is to another lot, so no press restarts a time limit where the car already stands.

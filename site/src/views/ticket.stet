@@ -53,6 +53,12 @@ pub view Ticket(question: Question) {
     }
     <button class="small" on.click={asked.drive_away()}>"I've left"</button>
     for moved in asked.stays_after_move key moved.lot { <MovedButton moved={moved}/> }
+    if asked.held_move is some(held) {
+      <div class="moved wait">
+        "Wait: the {held.lot.title} lot doesn't take your car until "
+        "{moment_text(held.minute, now.minute)}."
+      </div>
+    }
   </section>
 }
 
@@ -67,9 +73,6 @@ view MovedButton(moved: Question) {
       <Icon name={icons.car_front}/>
       "I've moved it to {moved.lot.title}"
     </button>
-    if moved.car().blocker(moved.stay.arrive) is not none {
-      <small>"Wait: the {moved.lot.title} lot doesn't allow your car yet."</small>
-    }
   </div>
 }
 
