@@ -135,18 +135,23 @@ pub fn stays_to_offer(
   }
 
   // Nothing else holds a button back, and no other lot gets one.
-  spec coming = coming_move(parked, next, now)
+  spec horizon = parked.stay.gap.later(now, 15)
   claim every moved in result { stay_after_move(parked, moved.lot, now, gap) == moved }
   claim every lot: Lot {
-    until = if coming is some(move) and move.lot == lot { move.minute } else { now }
+    until = if next is some(move) and move.lot == lot and now < move.minute <= horizon {
+      move.minute
+    } else {
+      now
+    }
+
     has_button =
       lots_to_offer(parked, due, next, now).has(lot) and takes_car(parked, lot, now, until, gap)
     result.count(it => it.lot == lot) == if has_button { 1 } else { 0 }
   }
 
-  ahead = coming_move(parked, next, now)
+  coming = coming_move(parked, next, now)
   lots_to_offer(parked, due, next, now).filter_map(lot => {
-    until = if ahead is some(move) and move.lot == lot { move.minute } else { now }
+    until = if coming is some(move) and move.lot == lot { move.minute } else { now }
     allowed_stay(parked, lot, now, until, gap)
   })
 }
