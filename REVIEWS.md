@@ -1,5 +1,9 @@
 # Reviews
 
+Each is about the commit that it names. Bugs 1 to 3 have since been fixed, and so have the gaps about
+a notice that's forgotten, a notice in a sleeping tab, and the early button. README.md says what
+holds today.
+
 ## January 9, 2027, at 11de499
 
 I drove the built page in headless Chromium, with real tabs and storage and a shifted clock. Dates
