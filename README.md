@@ -156,6 +156,12 @@ SPEC.md leaves these open.
   calendar file that you've already saved doesn't follow it.
 - The page takes "I've moved it" to mean just now. If you press it some minutes after you parked, the
   new lot's time limit really runs out that much sooner than the countdown says.
+- Once you've parked, "Back in" counts from your arrival, and not from now.
+- "I've left", pressed while you look at another lot, leaves the old arrival in the form. After you
+  press an offer, the whole map is about that later arrival. In both, the phone's bar can say yes
+  without saying for when.
+- On a phone, a second tap on "Show this stay" can land on "I've left", which can't be undone.
+- A reminder's alarm is in the past if the move is under 15 minutes off.
 
 ## What's proved
 
