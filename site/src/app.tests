@@ -86,6 +86,18 @@ test "a return after midnight that's typed on today's date is one press from rig
   expect tab.has_text(css("#answer"), "until you're back at 1:00 AM tomorrow.")
 }
 
+test "the next day is offered only if it would put her return after her arrival" {
+  tab = open_at("2027-03-12 18:00")
+  enter(tab, "Return", "2027-03-11 18:01")
+  tab.click("I meant the next day")
+  expect verdict_on(tab) == "Yes, you can park"
+  expect tab.is_visible("Stadium lot · No permit · 1 min from 6:00 PM today")
+
+  enter(tab, "Return", "2027-03-11 18:00")
+  expect tab.is_visible("Your return has to be after you arrive.")
+  expect not tab.is_visible("I meant the next day")
+}
+
 test "a stay of more than a week is refused" {
   tab = open_at("2027-03-12 18:00")
   enter(tab, "Return", "2027-03-19 18:01")

@@ -28,3 +28,15 @@ test "trying a day moves the whole stay to it" {
   expect verdict_on(tab) == "Move by 5:59 AM on Sat, Mar 13"
   expect (tab.value("Return date"), tab.value("Return time")) == ("2027-03-13", "06:30")
 }
+
+test "the calendar begins at her arrival, or else now" {
+  tab = open_at("2027-03-09 10:20")
+  enter(tab, "Arrival", "2027-04-12 14:40")
+  tab.click("Campus calendar")
+  expect tab.texts(css("dialog .date, dialog td b"))[..2] == ["Wed, Apr 21", "Crane lift"]
+  tab.click("Close")
+
+  tab.type("Arrival date", "")
+  tab.click("Campus calendar")
+  expect tab.texts(css("dialog .date, dialog td b"))[..2] == ["Thu, Mar 11", "River wall work"]
+}

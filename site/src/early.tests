@@ -1,9 +1,9 @@
 // Before a move, "I've moved it" is held back until the next lot allows the car from then on.
-import test_tabs { BrowserTab, wait }
-import ./driver { open_in, set_hours, ticket, verdict_on }
+import test_tabs { BrowserTab, open_tab, wait }
+import ./driver { away, open_example, open_in, set_hours, ticket, toggle_sign, verdict_on }
 import ./meter { park_in_garage }
 import ./moved { buttons, to_riverside, waits }
-import ./next_move { close_lot, park_before_the_game }
+import ./next_move { close_lot, next_move, no_plan, park_before_the_game }
 
 with test_tabs
 
@@ -53,4 +53,35 @@ test "the wait never ends at a time that the clocks skip" {
   close_lot(tab, "Riverside", "2027-03-14 01:00", "2027-03-14 02:00")
   wait(3h + 15m + 1s)
   expect_wait(tab, 15, "3:00 AM")
+}
+
+const wait_for_five = "Wait: the Riverside lot doesn't take your car until 5:00 PM today."
+
+test "the wait keeps to her own stay, whatever else she looks at" {
+  tab = park_in_garage("2027-03-26 16:45", "2027-03-27 08:00")
+  wait(5m)
+  tab.click("Commuter")
+  expect waits(tab) == [wait_for_five]
+  open_example(tab)
+  expect waits(tab) == [wait_for_five]
+  tab.click(away)
+  expect waits(tab) == [wait_for_five] and waits(open_tab("/")) == [wait_for_five]
+
+  wait(10m)
+  expect tab.is_visible("Back to my own stay")
+  tab.click(to_riverside)
+  expect not tab.is_visible("Back to my own stay") and ticket(tab)[0] == "15 hr left"
+  expect tab.is_visible("Riverside lot · No permit · 15 hr from 5:00 PM today")
+}
+
+test "the wait follows her signs and her hours at once" {
+  tab = park_in_garage("2027-03-26 16:45", "2027-03-27 08:00")
+  wait(5m)
+  tab.click("Riverside")
+  toggle_sign(tab, "Commuter permits")
+  expect buttons(tab) == [to_riverside] and waits(tab).is_empty()
+  tab.click("Put back")
+  expect buttons(tab).is_empty() and waits(tab) == [wait_for_five]
+  tab.click(away)
+  expect buttons(tab).is_empty() and waits(tab).is_empty() and next_move(tab) == no_plan
 }

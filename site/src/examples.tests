@@ -1,15 +1,21 @@
-import test_tabs { BrowserTab, css }
-import ./driver { hang_notice, open_at, open_example, toggle_sign, verdict_on }
+import test_tabs { BrowserTab, css, open_tab }
+import ./driver {
+  hang_notice, notices, open_at, open_example, pole, set_hours, take_notice_down, toggle_sign,
+  verdict_on,
+}
+import ./next_move { close_lot }
 import ./rules/examples { Example }
 
 with test_tabs
+
+const before_the_game = "Move by 5:59 AM on Sat, Mar 13"
 
 test "examples can be tried without losing the driver's own stay" {
   tab = open_at("2027-03-09 10:00")
   tab.click("Garage")
   tab.click("Try a tricky one")
   tab.click("The night before a game")
-  expect verdict_on(tab) == "Move by 5:59 AM on Sat, Mar 13"
+  expect verdict_on(tab) == before_the_game
   expect tab.is_checked("Stadium") and tab.is_checked("Commuter")
 
   tab.click("Try a tricky one")
@@ -80,4 +86,69 @@ test "whatever she does in an example, her own page and what's saved stay as the
   toggle_sign(tab, "Meter")
   tab.click("Back to my own stay")
   expect tab.screen() == own_page and tab.stored(:local, "parking") == saved
+}
+
+test "a notice is hung, corrected and taken down in an example, and her own like it stays" {
+  tab = open_at("2027-03-09 18:00")
+  close_lot(tab, "Stadium", "2027-03-12 20:00", "2027-03-12 21:00")
+  open_example(tab)
+  expect verdict_on(tab) == before_the_game
+  close_lot(tab, "Stadium", "2027-03-12 20:00", "2027-03-12 21:00")
+  expect verdict_on(tab) == "Move by 7:59 PM on Fri, Mar 12"
+
+  times = "8:00 PM on Fri, Mar 12 to 9:00 PM on Fri, Mar 12"
+  tab.click("Closure")
+  tab.click("Correct {times}")
+  tab.type("Closing time", "20:30")
+  tab.click("Save the correction")
+  expect verdict_on(tab) == "Move by 8:29 PM on Fri, Mar 12"
+  take_notice_down(tab)
+  expect verdict_on(tab) == before_the_game
+
+  tab.click("Back to my own stay")
+  expect notices(tab) == [times]
+  tab.reload()
+  expect notices(tab) == [times]
+}
+
+test "a sign is unticked and put back in an example, and her own pole still lacks it" {
+  tab = open_at("2027-03-09 18:00")
+  toggle_sign(tab, "Game days")
+  open_example(tab)
+  expect pole(tab).has("Game days") and not tab.has_text(css("main"), "Look again")
+  toggle_sign(tab, "Game days")
+  expect verdict_on(tab) == "Yes, you can park"
+  tab.click("Put back")
+  expect verdict_on(tab) == before_the_game
+
+  tab.click("Back to my own stay")
+  expect pole(tab) == ["Commuter permits", "Evenings"]
+  expect tab.is_visible("Look again. This lot usually also has: Game days.")
+}
+
+test "an example that's chosen again starts afresh" {
+  tab = open_at("2027-03-09 18:00")
+  open_example(tab)
+  toggle_sign(tab, "Game days")
+  close_lot(tab, "Stadium", "2027-03-12 20:00", "2027-03-12 21:00")
+  expect pole(tab) == ["Paper notice", "Commuter permits", "Evenings"]
+  open_example(tab)
+  expect pole(tab) == ["Commuter permits", "Evenings", "Game days"]
+  expect verdict_on(tab) == before_the_game
+}
+
+test "what another tab changes stays out of an example, and is there when she leaves it" {
+  (first, second) = (open_at("2027-03-09 10:00"), open_tab("/"))
+  first.click("Staff")
+  open_example(first)
+  second.click("Resident")
+  set_hours(second, "9 AM", "1 AM")
+  toggle_sign(second, "Sweeping")
+  expect not pole(first).has("Sweeping") and first.value("Each day from") == "7"
+
+  first.click("Back to my own stay")
+  expect first.is_checked("Staff")
+  expect pole(first).has("Sweeping") and first.value("Each day from") == "9"
+  first.reload()
+  expect first.is_checked("Resident")
 }

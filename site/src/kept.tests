@@ -1,7 +1,7 @@
 // The browser keeps one set of signs and notices, for every tab, whether or not a car is parked.
 import test_tabs { open_tab, wait }
 import ./driver {
-  enter, hang_notice, notices, open_apart, open_at, open_example, pass_on, pole, ticket,
+  enter, hang_notice, notices, open_apart, open_at, open_example, pass_on, pole, set_hours, ticket,
   toggle_sign, verdict_on, wake,
 }
 import ./next_move { close_lot }
@@ -119,4 +119,26 @@ test "the signs that were saved with a car are hers, and outlast it" {
   expect notices(tab) == ["7:00 PM today to 8:00 PM today"]
   tab.click("Garage")
   expect pole(tab) == ["Meter", "Garage rate"]
+}
+
+// The car is as above, but she has tracked it again, until 10 PM.
+const this_release = `{"stet_version":2,"permit":"staff","survey":{"seen":[`
+  + `["stadium",{"stet_version":2,"plates":["commuters","evenings","game_days","sweeping"],`
+  + `"notices":[{"from":30076980,"until":30077040}]}]]},`
+  + `"car":{"lot":"stadium","permit":"staff",`
+  + `"stay":{"arrive":30076920,"back":30077160,"gap":{"from":0,"until":0}},`
+  + `"visit":{"lot":"stadium","first":30076920,"last":30076979}},`
+  + `"hours":{"from":9,"until":1,"is_away":false}}`
+
+test "this release saves just this text, and opens it" {
+  tab = open_at("2027-03-09 18:00")
+  set_hours(tab, "9 AM", "1 AM")
+  toggle_sign(tab, "Sweeping")
+  hang_notice(tab, "19:00", "20:00")
+  for label in ["Staff", "I've parked here", "4 hr", "Track this stay instead"] { tab.click(label) }
+  expect tab.stored(:local, "parking") == this_release
+
+  before = tab.screen()
+  tab.reload()
+  expect ticket(tab)[0] == "59 min left" and tab.screen() == before
 }

@@ -170,3 +170,18 @@ test "taking down a notice leaves one with the same times in another lot" {
   take_notice_down(tab)
   expect notices(tab).is_empty() and ticket(tab)[0] == "59 min left"
 }
+
+fn first_draft(tab: BrowserTab) -> List<Text> {
+  tab.click("Closure")
+  fields = ["Closing date", "Closing time", "Opening date", "Opening time"].map(it => tab.value(it))
+  tab.click("Cancel")
+  fields
+}
+
+test "a new notice starts at the hour after her arrival, or else after now" {
+  tab = open_at("2027-03-09 10:20")
+  enter(tab, "Arrival", "2027-04-12 14:40")
+  expect first_draft(tab) == ["2027-04-12", "15:00", "2027-04-12", "19:00"]
+  tab.type("Arrival date", "")
+  expect first_draft(tab) == ["2027-03-09", "11:00", "2027-03-09", "15:00"]
+}
