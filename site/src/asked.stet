@@ -33,7 +33,13 @@ task keep_first_permit {
 pub live survey = if @put_by is none { saved.survey } else { @example_survey }
 pub live sighting = @survey.at(@form.lot)
 pub live hours = if @put_by is none { saved.hours } else { @example_hours }
-live gap = now.zone_around(@form.arrival_entry(now.minute).minute() else now.minute).gap()
+
+pub live arrival_entry = @form.arrival_entry(now.minute)
+
+// The present stands in while her arrival is unfinished.
+pub live arrival_or_now = @arrival_entry.minute() else now.minute
+
+live gap = now.zone_around(@arrival_or_now).gap()
 pub live return_entry = @form.return_entry(now.minute, @gap)
 pub live reading = @form.read(@survey, now.minute, @gap)
 

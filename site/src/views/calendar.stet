@@ -2,7 +2,6 @@ import icons { Icon }
 import extra/data_table
 import widgets/dialog
 import ../asked
-import ../now
 import ../rules/clock { day_of }
 import ../words/agenda { Event, Kind, agenda }
 
@@ -30,7 +29,7 @@ pub view CalendarButton() {
 }
 
 view Calendar(on.close) {
-  live first = day_of(asked.form.arrival_entry(now.minute).minute() else now.minute)
+  live first = day_of(asked.arrival_or_now)
   live table = data_table.table(
     agenda(@first, weeks_shown * 7),
     it => "{it.day} {it.title}",

@@ -9,8 +9,7 @@ import ./entry { EntryFields }
 
 // A notice to start from.
 fn first_draft() -> Span {
-  arrive = asked.form.arrival_entry(now.minute).minute() else now.minute
-  next_hour = (arrive / hour + 1) * hour
+  next_hour = (asked.arrival_or_now / hour + 1) * hour
   Span { from: next_hour, until: next_hour + 4 * hour }
 }
 

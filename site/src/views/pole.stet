@@ -15,7 +15,7 @@ table sky_at(hour: Int) -> Literal {
 }
 
 pub view Pole() {
-  live hour = asked.form.arrival_entry(now.minute).time?.hour else 12
+  live hour = asked.arrival_entry.time?.hour else 12
 
   <section class="panel">
     <header>

@@ -18,7 +18,7 @@ pub view WhenPicker() {
     </div>
     <EntryFields
       name="Arrival"
-      entry={asked.form.arrival_entry(now.minute)}
+      entry={asked.arrival_entry}
       on.enter={asked.set_arrival(:at(value))}
     />
     <div class="line">
