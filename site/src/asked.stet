@@ -1,9 +1,9 @@
 // What the driver is asking, and the answer that follows from it.
+import ./example
 import ./now
 import ./rules/advice { advise }
 import ./rules/availability { Availability }
-import ./rules/clock { Span, Stay, day_length, day_of }
-import ./rules/examples { Example }
+import ./rules/clock { Span, Stay, day_length }
 import ./rules/form { Arrival, Entry, Form, Return }
 import ./rules/lot { Lot }
 import ./rules/moving {
@@ -17,7 +17,7 @@ import ./rules/survey { Survey }
 import ./rules/visit { Visit, visit_of }
 import ./saved
 
-pub var form = first_form()
+var own_form = first_form()
 
 // A stay that's under way comes back after a reload, and one that's over gives way to the present.
 fn first_form() -> Form {
@@ -27,13 +27,32 @@ fn first_form() -> Form {
 
 // Showing her parked stay selects its permit, even when it's loading the page that shows it.
 task keep_first_permit {
-  if @form.permit != saved.permit { saved.set_permit(@form.permit) }
+  if @own_form.permit != saved.permit { saved.set_permit(@own_form.permit) }
 }
 
-pub live survey = if @put_by is none { saved.survey } else { @example_survey }
-pub live sighting = @survey.at(@form.lot)
-pub live hours = if @put_by is none { saved.hours } else { @example_hours }
+// While an example is open, the page shows and changes its form, signs and hours in place of hers.
+pub live form = example.trial?.form else @own_form
+pub live survey = example.trial?.survey else saved.survey
+pub live hours = example.trial?.hours else saved.hours
 
+fn change_form(change: fn(edit Form)) {
+  if example.is_open { example.change(it => change(edit it.form)) } else { change(edit @own_form) }
+}
+
+fn change_pole(change: pure fn(edit Survey, Lot)) {
+  lot = @form.lot
+  if example.is_open {
+    example.change(it => change(edit it.survey, lot))
+  } else {
+    saved.change_survey(it => change(edit it, lot))
+  }
+}
+
+pub fn set_hours(chosen: Availability) {
+  if example.is_open { example.change(it => it.hours = chosen) } else { saved.set_hours(chosen) }
+}
+
+pub live sighting = @survey.at(@form.lot)
 pub live arrival_entry = @form.arrival_entry(now.minute)
 
 // The present stands in while her arrival is unfinished.
@@ -55,9 +74,9 @@ pub live verdict = @advice?.verdict
 live tracked_visit = saved.parked.map(it => visit_of(it, now.minute))
 
 // Examples ignore the tracked car.
-live visit: Visit? = if @put_by is none { @tracked_visit } else { none }
+live visit: Visit? = if example.is_open { none } else { @tracked_visit }
 
-pub live shows_parked = @put_by is none
+pub live shows_parked = not example.is_open
   and saved.parked is some(parked)
   and @question == Question { ..parked, visit: @visit }
 
@@ -76,13 +95,13 @@ pub live tracked_plan: List<Part>? = if saved.parked is some(parked) {
   none
 }
 
-pub fn choose_lot(lot: Lot) { @form.lot = lot }
+pub fn choose_lot(lot: Lot) { change_form(it => it.lot = lot) }
 
 // Turns to another lot, for the part of the stay that would be spent there.
 pub fn follow(lot: Lot, stay: Stay) {
   if @question?.stay != stay {
-    @form.arrival = :at(Entry.of(stay.arrive))
-    @form.back = :at(Entry.of(stay.back))
+    set_arrival(:at(Entry.of(stay.arrive)))
+    set_return(:at(Entry.of(stay.back)))
   }
 
   choose_lot(lot)
@@ -95,65 +114,34 @@ pub fn follow_part(part: Part) {
 }
 
 pub fn set_seen(plate: Plate, is_seen: Bool) {
-  if @put_by is none {
-    saved.set_seen(@form.lot, plate, is_seen)
-  } else {
-    @example_survey.set_seen(@form.lot, plate, is_seen)
-  }
+  change_pole((it, lot) => it.set_seen(lot, plate, is_seen))
 }
 
-pub fn hang(notice: Span) {
-  if @put_by is none {
-    saved.hang(@form.lot, notice)
-  } else {
-    @example_survey.hang(@form.lot, notice)
-  }
-}
+pub fn hang(notice: Span) { change_pole((it, lot) => it.hang(lot, notice)) }
 
-pub fn take_down(notice: Span) {
-  if @put_by is none {
-    saved.take_down(@form.lot, notice)
-  } else {
-    @example_survey.take_down(@form.lot, notice)
-  }
-}
+pub fn take_down(notice: Span) { change_pole((it, lot) => it.take_down(lot, notice)) }
 
 pub fn choose_permit(permit: Permit) {
-  @form.permit = permit
-  if @put_by is none { saved.set_permit(permit) }
+  change_form(it => it.permit = permit)
+  if not example.is_open { saved.set_permit(permit) }
 }
 
-pub fn set_hours(chosen: Availability) {
-  if @put_by is none { saved.set_hours(chosen) } else { @example_hours = chosen }
+pub fn set_arrival(arrival: Arrival) { change_form(it => it.arrival = arrival) }
+
+pub fn set_return(back: Return) { change_form(it => it.back = back) }
+
+pub fn return_a_day_later() {
+  back = @return_entry.minute() else return
+  set_return(:at(Entry.of(back + day_length)))
 }
 
-pub fn set_arrival(arrival: Arrival) { @form.arrival = arrival }
-
-pub fn set_return(back: Return) { @form.back = back }
-
-pub fn move_to_day(day: Int) { @form.move_to_day(day, now.minute, @gap) }
-
-// The driver's own form, which is put by for as long as she's looking at examples.
-pub var put_by: Form? = none
-
-// An example has signs and hours of its own, which never become the driver's.
-var example_survey = Survey {}
-var example_hours = Availability {}
-
-pub fn show_example(example: Example) {
-  if @put_by is none { @put_by = @form }
-  tricky = example.question(day_of(now.minute))
-  @form = Form.asking(tricky)
-  @example_survey = tricky.survey
-  @example_hours = Availability {}
-}
-
-pub fn leave_examples() {
-  if @put_by.take() is some(own) { @form = own }
+pub fn move_to_day(day: Int) {
+  (minute, skipped) = (now.minute, @gap)
+  change_form(it => it.move_to_day(day, minute, skipped))
 }
 
 // A stay can be tracked if it's her own, it's under way and it isn't refused.
-pub live can_park = @put_by is none
+pub live can_park = not example.is_open
   and @question is some(shown)
   and shown.stay.arrive <= now.minute <= shown.stay.back
   and @verdict is not some(:no(_))
@@ -198,17 +186,12 @@ pub fn track_move(lot: Lot) {
 
 pub fn show_parked() {
   parked = saved.parked else return
-  @form = Form.asking(parked)
-  @put_by = none
+  @own_form = Form.asking(parked)
+  example.close()
   saved.set_permit(parked.permit)
 }
 
 pub fn drive_away() {
-  if @shows_parked { @form = Form { lot: @form.lot, permit: @form.permit } }
+  if @shows_parked { @own_form = Form { lot: @form.lot, permit: @form.permit } }
   saved.drive_away()
-}
-
-pub fn return_a_day_later() {
-  back = @return_entry.minute() else return
-  @form.back = :at(Entry.of(back + day_length))
 }

@@ -5,10 +5,10 @@ import json { Json }
 import storage
 import ./now
 import ./rules/availability { Availability }
-import ./rules/clock { Span, Stay }
+import ./rules/clock { Stay }
 import ./rules/lot { Lot }
 import ./rules/question { Question }
-import ./rules/sign { Permit, Plate }
+import ./rules/sign { Permit }
 import ./rules/survey { Survey }
 import ./rules/visit { Visit, tracked_after }
 
@@ -65,13 +65,7 @@ pub fn set_permit(chosen: Permit) { @slot.change(it => it.permit = chosen) }
 
 pub fn set_hours(chosen: Availability) { @slot.change(it => it.hours = chosen) }
 
-pub fn set_seen(lot: Lot, plate: Plate, is_seen: Bool) {
-  @slot.change(it => it.survey.set_seen(lot, plate, is_seen))
-}
-
-pub fn hang(lot: Lot, notice: Span) { @slot.change(it => it.survey.hang(lot, notice)) }
-
-pub fn take_down(lot: Lot, notice: Span) { @slot.change(it => it.survey.take_down(lot, notice)) }
+pub fn change_survey(change: pure fn(edit Survey)) { @slot.change(it => change(edit it.survey)) }
 
 // If a car is parked already, its visit may go on.
 pub fn park(question: Question, minute: Int) {
