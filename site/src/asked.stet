@@ -1,4 +1,4 @@
-// What the driver is asking, and the answer that follows from it.
+// The question on the screen, and the answer that follows from it.
 import ./example
 import ./now
 import ./rules/advice { advise }
@@ -6,16 +6,14 @@ import ./rules/availability { Availability }
 import ./rules/clock { Span, Stay, day_length }
 import ./rules/form { Arrival, Entry, Form, Return }
 import ./rules/lot { Lot }
-import ./rules/moving {
-  Move, held_back, last_quarter_hour, lot_due_at, next_move, stays_to_offer, tracked_request,
-}
 import ./rules/plan { Part, Request }
 import ./rules/planner { best_plan }
 import ./rules/question { Question }
 import ./rules/sign { Permit, Plate }
 import ./rules/survey { Survey }
-import ./rules/visit { Visit, visit_of }
+import ./rules/visit { Visit }
 import ./saved
+import ./tracked
 
 var own_form = first_form()
 
@@ -71,26 +69,17 @@ pub live question: Question? = if @reading is :asks(asks) {
 pub live advice = @question.map(advise)
 pub live verdict = @advice?.verdict
 
-live tracked_visit = saved.parked.map(it => visit_of(it, now.minute))
-
 // Examples ignore the tracked car.
-live visit: Visit? = if example.is_open { none } else { @tracked_visit }
+live visit: Visit? = if example.is_open { none } else { tracked.visit }
 
 pub live shows_parked = not example.is_open
   and saved.parked is some(parked)
   and @question == Question { ..parked, visit: @visit }
 
 pub live plan: List<Part>? = if @shows_parked {
-  @tracked_plan
+  tracked.plan
 } else if @question is some(question) {
   best_plan(Request { question, hours: @hours, now: now.minute, is_tracked: false })
-} else {
-  none
-}
-
-// The parked car's plan keeps to her own hours and its visit, even while she looks at an example.
-pub live tracked_plan: List<Part>? = if saved.parked is some(parked) {
-  best_plan(tracked_request(parked, saved.hours, now.minute))
 } else {
   none
 }
@@ -140,58 +129,8 @@ pub fn move_to_day(day: Int) {
   change_form(it => it.move_to_day(day, minute, skipped))
 }
 
-// A stay can be tracked if it's her own, it's under way and it isn't refused.
-pub live can_park = not example.is_open
-  and @question is some(shown)
-  and shown.stay.arrive <= now.minute <= shown.stay.back
-  and @verdict is not some(:no(_))
-  and not @shows_parked
-
-pub fn park() {
-  if not @can_park { return }
-  saved.park(@question else return, now.minute)
-  show_parked()
-}
-
-// It takes a second plan to find what was due, so that isn't done again at every minute.
-live last_quarter = last_quarter_hour(now.minute)
-
-live due_lot: Lot? = if saved.parked is some(parked) {
-  lot_due_at(parked, saved.hours, @last_quarter)
-} else {
-  none
-}
-
-// A new stay's gap is the one that the form will find for its arrival, and may not be the old
-// one's.
-live gap_now = now.zone_around(now.minute).gap()
-
-pub live stays_after_move: List<Question> = if saved.parked is some(parked) {
-  stays_to_offer(parked, @due_lot, next_move(@tracked_plan), now.minute, @gap_now)
-} else {
-  []
-}
-
-pub live held_move: Move? = if saved.parked is some(parked) {
-  held_back(parked, next_move(@tracked_plan), now.minute, @gap_now)
-} else {
-  none
-}
-
-pub fn track_move(lot: Lot) {
-  moved = @stays_after_move.first_where(it => it.lot == lot) else return
-  saved.park(moved, now.minute)
-  show_parked()
-}
-
-pub fn show_parked() {
-  parked = saved.parked else return
-  @own_form = Form.asking(parked)
+// Replaces her own form, and leaves any example to show it.
+pub fn show_own(take own: Form) {
+  @own_form = own
   example.close()
-  saved.set_permit(parked.permit)
-}
-
-pub fn drive_away() {
-  if @shows_parked { @own_form = Form { lot: @form.lot, permit: @form.permit } }
-  saved.drive_away()
 }

@@ -3,19 +3,21 @@
 import icons { Icon }
 import ../asked
 import ../now
+import ../parking
 import ../rules/countdown { minutes_left }
 import ../rules/moving { next_move, pay_until }
 import ../rules/question { Question }
 import ../rules/verdict { Verdict }
 import ../saved
+import ../tracked
 import ../words/times { length_text, moment_text }
 import ./answer { tone }
 
 pub view ParkButton() {
-  if asked.can_park {
+  if parking.can_park {
     <button
       on.click={
-        asked.park()
+        parking.park()
         Window.focus("ticket")
       }
     >
@@ -43,17 +45,17 @@ pub view Ticket(question: Question) {
     <p>
       "Your car is in the {question.lot.title} lot. "
       {instruction(@verdict, @is_late, moment_text(@deadline, now.minute))}
-      if pay_until(@verdict, asked.tracked_plan, now.minute) is some(until) {
+      if pay_until(@verdict, tracked.plan, now.minute) is some(until) {
         " Keep the meter paid until {moment_text(until, now.minute)}."
       }
     </p>
     <NextMove/>
     if not asked.shows_parked {
-      <button class="small" on.click={asked.show_parked()}>"Show this stay"</button>
+      <button class="small" on.click={parking.show_stay()}>"Show this stay"</button>
     }
-    <button class="small" on.click={asked.drive_away()}>"I've left"</button>
-    for moved in asked.stays_after_move key moved.lot { <MovedButton moved={moved}/> }
-    if asked.held_move is some(held) {
+    <button class="small" on.click={parking.drive_away()}>"I've left"</button>
+    for moved in tracked.stays_after_move key moved.lot { <MovedButton moved={moved}/> }
+    if tracked.held_move is some(held) {
       <div class="moved wait">
         "Wait: the {held.lot.title} lot doesn't take your car until "
         "{moment_text(held.minute, now.minute)}."
@@ -67,7 +69,7 @@ view MovedButton(moved: Question) {
     <button
       on.click={
         Window.focus("ticket")
-        asked.track_move(moved.lot)
+        parking.move_to(moved.lot)
       }
     >
       <Icon name={icons.car_front}/>
@@ -77,9 +79,9 @@ view MovedButton(moved: Question) {
 }
 
 view NextMove() {
-  if asked.tracked_plan is none {
+  if tracked.plan is none {
     <div class="next-move">"No plan fits your hours."</div>
-  } else if next_move(asked.tracked_plan) is some(next) {
+  } else if next_move(tracked.plan) is some(next) {
     <div class="next-move">
       "Next move: to the {next.lot.title} lot at {moment_text(next.minute, now.minute)}."
     </div>

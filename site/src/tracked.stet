@@ -1,0 +1,45 @@
+// What follows from the tracked stay as the clock runs. It keeps to her own signs and hours,
+// whatever is on the screen.
+import ./now
+import ./rules/lot { Lot }
+import ./rules/moving {
+  Move, held_back, last_quarter_hour, lot_due_at, next_move, stays_to_offer, tracked_request,
+}
+import ./rules/plan { Part }
+import ./rules/planner { best_plan }
+import ./rules/question { Question }
+import ./rules/visit { visit_of }
+import ./saved
+
+pub live visit = saved.parked.map(it => visit_of(it, now.minute))
+
+pub live plan: List<Part>? = if saved.parked is some(parked) {
+  best_plan(tracked_request(parked, saved.hours, now.minute))
+} else {
+  none
+}
+
+// It takes a second plan to find what was due, so that isn't done again at every minute.
+live last_quarter = last_quarter_hour(now.minute)
+
+live due_lot: Lot? = if saved.parked is some(parked) {
+  lot_due_at(parked, saved.hours, @last_quarter)
+} else {
+  none
+}
+
+// A new stay's gap is the one that the form will find for its arrival, and may not be the old
+// one's.
+live gap_now = now.zone_around(now.minute).gap()
+
+pub live stays_after_move: List<Question> = if saved.parked is some(parked) {
+  stays_to_offer(parked, @due_lot, next_move(@plan), now.minute, @gap_now)
+} else {
+  []
+}
+
+pub live held_move: Move? = if saved.parked is some(parked) {
+  held_back(parked, next_move(@plan), now.minute, @gap_now)
+} else {
+  none
+}
