@@ -32,7 +32,7 @@ view Page() {
     <div class="tools"><ExamplesMenu/><CalendarButton/></div>
   </header>
   <main>
-    if saved.parked is some(parked) { <Ticket question={parked}/> }
+    if saved.tracked_question is some(question) { <Ticket question={question}/> }
     <ExampleBanner/>
     <div class="questions">
       <LotPicker/>

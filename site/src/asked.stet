@@ -19,11 +19,14 @@ var own_form = first_form()
 
 // A stay that's under way comes back after a reload, and one that's over gives way to the present.
 fn first_form() -> Form {
-  if saved.parked is some(parked) and now.minute <= parked.stay.back { return Form.asking(parked) }
+  if saved.tracked_question is some(question) and now.minute <= question.stay.back {
+    return Form.asking(question)
+  }
+
   Form { lot: :stadium, permit: saved.permit }
 }
 
-// Showing her parked stay selects its permit, even when it's loading the page that shows it.
+// Showing the tracked stay selects its permit, even when it's loading the page that shows it.
 task keep_first_permit {
   if @own_form.permit != saved.permit { saved.set_permit(@own_form.permit) }
 }
@@ -72,11 +75,11 @@ pub live verdict = @advice?.verdict
 // Examples ignore the tracked car.
 live visit: Visit? = if example.is_open { none } else { tracked.visit }
 
-pub live shows_parked = not example.is_open
-  and saved.parked is some(parked)
-  and @question == Question { ..parked, visit: @visit }
+pub live shows_tracked = not example.is_open
+  and saved.tracked_question is some(question)
+  and @question == Question { ..question, visit: @visit }
 
-pub live plan: List<Part>? = if @shows_parked {
+pub live plan: List<Part>? = if @shows_tracked {
   tracked.plan
 } else if @question is some(question) {
   best_plan(Request { question, hours: @hours, now: now.minute, is_tracked: false })

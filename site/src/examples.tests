@@ -39,8 +39,8 @@ test "a permit that's tried in an example isn't remembered as the driver's" {
 
 test "an example can't be parked, whether or not a car is tracked" {
   tab = open_at("2027-03-09 10:00")
-  has_car = each(false, true)
-  if has_car {
+  is_tracking = each(false, true)
+  if is_tracking {
     tab.click("Garage")
     tab.click("I've parked here")
   }
@@ -51,7 +51,7 @@ test "an example can't be parked, whether or not a car is tracked" {
   expect verdict_on(tab) == "Yes, you can park"
   expect not tab.is_visible("I've parked here") and not tab.is_visible("Track this stay instead")
 
-  if has_car { return }
+  if is_tracking { return }
   tab.click("Back to my own stay")
   expect tab.is_visible("Stadium lot · No permit · 2 hr from 10:00 AM today")
   expect verdict_on(tab) == "No, not here"

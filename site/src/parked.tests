@@ -58,7 +58,7 @@ const every_step: List<Step> = Place.all.map(it => Step.choose(it))
     :leave_example, :reload, :switch_tabs, :let_time_pass,
   ]
 
-data Notes { survey: Survey = Survey {}, car: Question? = none, now: Int }
+data Notes { survey: Survey = Survey {}, tracked: Question? = none, now: Int }
 
 fn is_example(tab: BrowserTab) -> Bool { tab.is_visible("Back to my own stay") }
 
@@ -86,12 +86,12 @@ fn click_if_shown(tab: BrowserTab, label: Str) -> Bool {
 
 // The car's visit, if the question is about that.
 fn Notes.visit_for(self, question: Question) -> Visit? {
-  car = try @car
-  first = car.visit?.first else car.stay.arrive
-  deadline = Question { ..car, survey: @survey }.answer().last_minute(car.stay.back)
+  tracked = try @tracked
+  first = tracked.visit?.first else tracked.stay.arrive
+  deadline = Question { ..tracked, survey: @survey }.answer().last_minute(tracked.stay.back)
   last = max(@now, deadline else @now)
-  if question.lot != car.lot or not first <= question.stay.arrive <= last { return none }
-  Visit { lot: car.lot, first, last }
+  if question.lot != tracked.lot or not first <= question.stay.arrive <= last { return none }
+  Visit { lot: tracked.lot, first, last }
 }
 
 fn Notes.take_down_ended(edit self) {
@@ -128,19 +128,19 @@ fn Notes.take_step(edit self, step: Step, edit tabs: List<BrowserTab>) {
       tab.click("Now")
       tab.click("2 hr")
       question = question_on(tab, @survey)
-      label = if @car is none { "I've parked here" } else { "Track this stay instead" }
+      label = if @tracked is none { "I've parked here" } else { "Track this stay instead" }
       if click_if_shown(tab, label) {
         expect is_hers
-        @car = question.map(it => Question { ..it, visit: @visit_for(it) })
+        @tracked = question.map(it => Question { ..it, visit: @visit_for(it) })
       }
     }
     :show_stay => _ = click_if_shown(tab, "Show this stay")
-    :leave => if click_if_shown(tab, "I've left") { @car = none }
+    :leave => if click_if_shown(tab, "I've left") { @tracked = none }
     :try_example => open_example(tab)
     :leave_example => _ = click_if_shown(tab, "Back to my own stay")
     :reload => {
       tab.reload()
-      if @car is none { @take_down_ended() }
+      if @tracked is none { @take_down_ended() }
     }
     :switch_tabs => tabs.reverse()
     :let_time_pass => {
@@ -151,18 +151,18 @@ fn Notes.take_step(edit self, step: Step, edit tabs: List<BrowserTab>) {
 }
 
 fn Notes.check_countdown(self, tab: BrowserTab) {
-  car = @car else {
+  tracked = @tracked else {
     expect ticket(tab).is_empty()
     return
   }
 
   expect ticket(tab)[0]
-    == match Question { ..car, survey: @survey }.answer().last_minute(car.stay.back) {
+    == match Question { ..tracked, survey: @survey }.answer().last_minute(tracked.stay.back) {
       some(last) if @now <= last => "{length_text(last - @now)} left"
       else => "Time's up"
     }
 
-  expect ticket(tab)[1].starts_with("Your car is in the {car.lot.title} lot.")
+  expect ticket(tab)[1].starts_with("Your car is in the {tracked.lot.title} lot.")
 }
 
 fn Notes.check_answers(self, tab: BrowserTab) {

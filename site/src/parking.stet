@@ -13,7 +13,7 @@ pub live can_park = not example.is_open
   and asked.question is some(shown)
   and shown.stay.arrive <= now.minute <= shown.stay.back
   and asked.verdict is not some(:no(_))
-  and not asked.shows_parked
+  and not asked.shows_tracked
 
 pub fn park() {
   if @can_park { track(asked.question else return) }
@@ -24,17 +24,20 @@ pub fn move_to(lot: Lot) {
 }
 
 fn track(question: Question) {
-  saved.park(question, now.minute)
+  saved.track(question, now.minute)
   show_stay()
 }
 
 pub fn show_stay() {
-  question = saved.parked else return
+  question = saved.tracked_question else return
   asked.show_own(Form.asking(question))
   saved.set_permit(question.permit)
 }
 
 pub fn drive_away() {
-  if asked.shows_parked { asked.show_own(Form { lot: asked.form.lot, permit: asked.form.permit }) }
+  if asked.shows_tracked {
+    asked.show_own(Form { lot: asked.form.lot, permit: asked.form.permit })
+  }
+
   saved.drive_away()
 }

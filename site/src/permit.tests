@@ -69,8 +69,7 @@ fn permit_on(tab: BrowserTab) -> Permit {
 
 fn is_example(tab: BrowserTab) -> Bool { tab.is_visible("Back to my own stay") }
 
-// `car` is the permit that she parked with.
-data Notes { selected: Permit = :visitor, car: Permit? = none, is_overdue: Bool = false }
+data Notes { selected: Permit = :visitor, tracked_permit: Permit? = none, is_overdue: Bool = false }
 
 fn Notes.press(edit self, tab: BrowserTab, permit: Permit) {
   tab.click(permit.title)
@@ -80,7 +79,7 @@ fn Notes.press(edit self, tab: BrowserTab, permit: Permit) {
 fn Notes.show_stay_by(edit self, tab: BrowserTab, button: Str) {
   if not tab.is_visible(button) { return }
   tab.click(button)
-  @selected = @car else panic("no car is parked")
+  @selected = @tracked_permit else panic("no car is parked")
   expect permit_on(tab) == @selected
 }
 
@@ -92,18 +91,18 @@ fn Notes.take_step(edit self, step: Step, tab: BrowserTab) {
     // The Garage's meter makes the next quarter hour the time to move.
     :park => {
       for label in ["Garage", "Now", "4 hr"] { tab.click(label) }
-      button = if @car is none { "I've parked here" } else { "Track this stay instead" }
-      if tab.is_visible(button) { (@car, @is_overdue) = (permit_on(tab), false) }
+      button = if @tracked_permit is none { "I've parked here" } else { "Track this stay instead" }
+      if tab.is_visible(button) { (@tracked_permit, @is_overdue) = (permit_on(tab), false) }
       @show_stay_by(tab, button)
     }
     :move => if tab.texts(css(".moved button")).first() is some(button) {
       @show_stay_by(tab, button)
     }
     :show_stay => @show_stay_by(tab, "Show this stay")
-    :leave => if @car.take() is not none { tab.click("I've left") }
+    :leave => if @tracked_permit.take() is not none { tab.click("I've left") }
     :reload => {
       tab.reload()
-      if @car is some(permit) and not @is_overdue { @selected = permit }
+      if @tracked_permit is some(permit) and not @is_overdue { @selected = permit }
       expect permit_on(tab) == @selected
     }
     :try_example => open_example(tab)

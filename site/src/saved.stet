@@ -12,29 +12,36 @@ import ./rules/sign { Permit }
 import ./rules/survey { Survey }
 import ./rules/visit { Visit, tracked_after }
 
-// The tracked stay holds no signs, so that parking, moving and leaving can't change them.
-data Car { lot: Lot, permit: Permit, stay: Stay, visit: Visit? }
+// The stay of the car that she has really parked. It holds no signs, so that parking, moving and
+// leaving can't change them.
+data TrackedStay { lot: Lot, permit: Permit, stay: Stay, visit: Visit? }
 
-fn Car.of(question: Question) -> Car {
-  Car { lot: question.lot, permit: question.permit, stay: question.stay, visit: question.visit }
+fn TrackedStay.of(question: Question) -> TrackedStay {
+  TrackedStay {
+    lot: question.lot,
+    permit: question.permit,
+    stay: question.stay,
+    visit: question.visit,
+  }
 }
 
 // Until she says otherwise, the driver has no permit, which is the guess that can't get her towed.
 data Saved {
   permit: Permit = :visitor,
   survey: Survey = Survey {},
-  car: Car? = none,
+  tracked: TrackedStay? = none,
   hours: Availability = Availability {},
 }
 
 Saved is Json {
   is_saved = true
   version = 2
+  tracked as "car"
   fn upgrade(take old: SavedV1) -> Saved {
     Saved {
       permit: old.permit,
       survey: old.parked?.survey else Survey {},
-      car: old.parked.map(Car.of),
+      tracked: old.parked.map(TrackedStay.of),
       hours: old.hours,
     }
   }
@@ -49,9 +56,16 @@ data SavedV1 {
 
 SavedV1 is Json { removed = ["edition", "fresh_start", "taken_down"] }
 
-fn Saved.parked(self) -> Question? {
-  car = try @car
-  Question { lot: car.lot, survey: @survey, permit: car.permit, stay: car.stay, visit: car.visit }
+// The tracked stay, asked about under the signs as she has them now.
+fn Saved.tracked_question(self) -> Question? {
+  tracked = try @tracked
+  Question {
+    lot: tracked.lot,
+    survey: @survey,
+    permit: tracked.permit,
+    stay: tracked.stay,
+    visit: tracked.visit,
+  }
 }
 
 live slot = storage.slot("parking", Saved {})
@@ -59,7 +73,7 @@ live slot = storage.slot("parking", Saved {})
 pub live permit = @slot.value.permit
 pub live hours = @slot.value.hours
 pub live survey = @slot.value.survey
-pub live parked = @slot.value.parked()
+pub live tracked_question = @slot.value.tracked_question()
 
 pub fn set_permit(chosen: Permit) { @slot.change(it => it.permit = chosen) }
 
@@ -68,17 +82,19 @@ pub fn set_hours(chosen: Availability) { @slot.change(it => it.hours = chosen) }
 pub fn change_survey(change: pure fn(edit Survey)) { @slot.change(it => change(edit it.survey)) }
 
 // If a car is parked already, its visit may go on.
-pub fn park(question: Question, minute: Int) {
-  @slot.change(it => it.car = Car.of(tracked_after(it.parked(), question, minute)))
+pub fn track(question: Question, minute: Int) {
+  @slot.change(
+    it => it.tracked = TrackedStay.of(tracked_after(it.tracked_question(), question, minute))
+  )
 }
 
-pub fn drive_away() { @slot.change(it => it.car = none) }
+pub fn drive_away() { @slot.change(it => it.tracked = none) }
 
 // This runs once, as the page loads. A parked car's countdown may still turn on an ended notice.
 task clear_ended_notices {
   minute = now.minute
-  if @parked is none and @survey.without_ended(minute) != @survey {
-    @slot.change(it => if it.car is none { it.survey = it.survey.without_ended(minute) })
+  if @tracked_question is none and @survey.without_ended(minute) != @survey {
+    @slot.change(it => if it.tracked is none { it.survey = it.survey.without_ended(minute) })
   }
 }
 

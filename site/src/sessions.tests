@@ -39,7 +39,7 @@ const every_step: List<Step> = ticks.map(it => Step.toggle(it))
 data Notes {
   ticked: Set<(Lot, Text)> = Set(),
   hung: Set<(Lot, Paper)> = Set(),
-  has_car: Bool = false,
+  is_tracking: Bool = false,
   minutes: Int = 0,
 }
 
@@ -69,21 +69,21 @@ fn Notes.take_step(edit self, step: Step, tab: BrowserTab, lot: Lot) {
     // The Garage's meter makes the next quarter hour the time to move.
     :park => {
       for label in ["Garage", "Now", "14 hr"] { tab.click(label) }
-      label = if @has_car { "Track this stay instead" } else { "I've parked here" }
+      label = if @is_tracking { "Track this stay instead" } else { "I've parked here" }
       if tab.is_visible(label) {
         tab.click(label)
-        @has_car = true
+        @is_tracking = true
       }
     }
     :move => if tab.count(css(".moved button")) == 1 { tab.click(css(".moved button")) }
-    :leave => if @has_car {
+    :leave => if @is_tracking {
       tab.click("I've left")
-      @has_car = false
+      @is_tracking = false
     }
     :load => {
       tab.reload()
       minutes = @minutes
-      if not @has_car { @hung.retain(it => minutes < it.1.ends) }
+      if not @is_tracking { @hung.retain(it => minutes < it.1.ends) }
     }
     :sleep => {}
     :let_time_pass => {
@@ -97,7 +97,7 @@ fn Notes.check(self, tab: BrowserTab, lot: Lot) {
   tab.click(lot.title)
   expect pole(tab).filter(it => ticks.has(it)) == ticks.filter(it => @ticked.has((lot, copy it)))
   expect notices(tab) == @papers(lot).map(it => Text(it.listed))
-  expect tab.is_visible("I've left") == @has_car
+  expect tab.is_visible("I've left") == @is_tracking
 }
 
 test "every tab has each sign and notice as she last set it" {

@@ -11,10 +11,10 @@ import ./rules/question { Question }
 import ./rules/visit { visit_of }
 import ./saved
 
-pub live visit = saved.parked.map(it => visit_of(it, now.minute))
+pub live visit = saved.tracked_question.map(it => visit_of(it, now.minute))
 
-pub live plan: List<Part>? = if saved.parked is some(parked) {
-  best_plan(tracked_request(parked, saved.hours, now.minute))
+pub live plan: List<Part>? = if saved.tracked_question is some(question) {
+  best_plan(tracked_request(question, saved.hours, now.minute))
 } else {
   none
 }
@@ -22,8 +22,8 @@ pub live plan: List<Part>? = if saved.parked is some(parked) {
 // It takes a second plan to find what was due, so that isn't done again at every minute.
 live last_quarter = last_quarter_hour(now.minute)
 
-live due_lot: Lot? = if saved.parked is some(parked) {
-  lot_due_at(parked, saved.hours, @last_quarter)
+live due_lot: Lot? = if saved.tracked_question is some(question) {
+  lot_due_at(question, saved.hours, @last_quarter)
 } else {
   none
 }
@@ -32,14 +32,14 @@ live due_lot: Lot? = if saved.parked is some(parked) {
 // one's.
 live gap_now = now.zone_around(now.minute).gap()
 
-pub live stays_after_move: List<Question> = if saved.parked is some(parked) {
-  stays_to_offer(parked, @due_lot, next_move(@plan), now.minute, @gap_now)
+pub live stays_after_move: List<Question> = if saved.tracked_question is some(question) {
+  stays_to_offer(question, @due_lot, next_move(@plan), now.minute, @gap_now)
 } else {
   []
 }
 
-pub live held_move: Move? = if saved.parked is some(parked) {
-  held_back(parked, next_move(@plan), now.minute, @gap_now)
+pub live held_move: Move? = if saved.tracked_question is some(question) {
+  held_back(question, next_move(@plan), now.minute, @gap_now)
 } else {
   none
 }

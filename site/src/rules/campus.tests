@@ -36,17 +36,17 @@ table walks_from(lot: Lot) -> List<Lot> {
   :riverside   => [:stadium, :science, :garage, :library, :bookstore, :field_house, :maple]
 }
 
-// `car` is one that's tracked, and has been in its lot since the start of that stay.
+// The tracked car has been in its lot since the start of that stay.
 pub data Driver {
   permit: Permit,
   notices: List<(Lot, Span)> = [],
-  car: (Lot, Stay)? = none,
+  tracked: (Lot, Stay)? = none,
   now: Int = 0,
 }
 
 // How long the car has stood in the lot, if this arrival is the same visit.
 fn Driver.stood(self, lot: Lot, arrive: Int) -> Int {
-  (parked_in, stay) = @car else return 0
+  (parked_in, stay) = @tracked else return 0
   if lot != parked_in or arrive <= stay.arrive { return 0 }
   countdown_end = @watch(lot, stay.arrive, stay.back).0 else stay.arrive
   if arrive <= @now or arrive <= countdown_end { arrive - stay.arrive } else { 0 }
@@ -77,8 +77,8 @@ fn Driver.other_lots(self, here: Lot, arrive: Int, back: Int) -> List<(Lot, Int)
 pub fn Driver.question(self, lot: Lot, stay: Stay) -> Question {
   var survey = Survey {}
   for (hung_in, span) in @notices { survey.hang(hung_in, span) }
-  tracked = @car.map(it => Question { lot: it.0, survey, permit: @permit, stay: it.1 })
-  visit = tracked.map(it => visit_of(it, @now))
+  earlier = @tracked.map(it => Question { lot: it.0, survey, permit: @permit, stay: it.1 })
+  visit = earlier.map(it => visit_of(it, @now))
   Question { lot, survey, permit: @permit, stay, visit }
 }
 
@@ -129,9 +129,9 @@ test "a question about a tracked car's lot gets the warden's advice" (permit: Pe
   set_time_limit(120s)
   lots = [Lot.library, Lot.bookstore]
   came = at("2027-01-01 06:00") + Sim.below(365) * 1440 + Sim.below(16 * 60)
-  car = (sim.one_of(lots), Stay { arrive: came, back: came + 1 + Sim.below(3 * 60) })
+  tracked = (sim.one_of(lots), Stay { arrive: came, back: came + 1 + Sim.below(3 * 60) })
   arrive = came - 10 + Sim.below(3 * 60)
-  Driver { permit, car, now: came + Sim.below(3 * 60) }.check(
+  Driver { permit, tracked, now: came + Sim.below(3 * 60) }.check(
     sim.one_of(lots),
     arrive,
     arrive + 1 + Sim.below(2 * 60),

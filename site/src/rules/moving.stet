@@ -11,11 +11,11 @@ import ./verdict { Verdict, first_restriction, may_stay }
 import ./visit { visit_of }
 
 // What the planner is asked about the tracked stay at the minute `now`.
-pub fn tracked_request(parked: Question, hours: Availability, now: Int) -> Request {
-  claim result.question == Question { ..parked, visit: visit_of(parked, now) }
+pub fn tracked_request(tracked: Question, hours: Availability, now: Int) -> Request {
+  claim result.question == Question { ..tracked, visit: visit_of(tracked, now) }
   claim result.hours == hours and result.now == now and result.is_tracked
 
-  question = Question { ..parked, visit: visit_of(parked, now) }
+  question = Question { ..tracked, visit: visit_of(tracked, now) }
   Request { question, hours, now, is_tracked: true }
 }
 
@@ -51,12 +51,12 @@ pub fn last_quarter_hour(now: Int) -> Int {
 }
 
 // The lot of the move that the ticket would name at `minute`, if it's for that very minute.
-pub fn lot_due_at(parked: Question, hours: Availability, minute: Int) -> Lot? {
-  spec named = next_move(best_plan(tracked_request(parked, hours, minute)))
+pub fn lot_due_at(tracked: Question, hours: Availability, minute: Int) -> Lot? {
+  spec named = next_move(best_plan(tracked_request(tracked, hours, minute)))
   claim every lot: Lot { (result == lot) == (named == Move { lot, minute }) }
-  claim if result is some(lot) { minute.floor_mod(15) == 0 and lot != parked.lot }
+  claim if result is some(lot) { minute.floor_mod(15) == 0 and lot != tracked.lot }
 
-  request = tracked_request(parked, hours, minute)
+  request = tracked_request(tracked, hours, minute)
   if not request.can_move_at(minute) { return none }  // This only saves the search.
   move = try next_move(best_plan(request))
   if move.minute == minute { move.lot } else { none }
@@ -66,8 +66,8 @@ const minutes_early = 15
 
 // The lots that get a button at the minute `now`, if they allow the car. `due` is that of the last
 // quarter hour.
-pub fn lots_to_offer(parked: Question, due: Lot?, next: Move?, now: Int) -> List<Lot> {
-  spec is_near = next is some(move) and move.minute <= parked.stay.gap.later(now, 15)
+pub fn lots_to_offer(tracked: Question, due: Lot?, next: Move?, now: Int) -> List<Lot> {
+  spec is_near = next is some(move) and move.minute <= tracked.stay.gap.later(now, 15)
   claim every lot: Lot {
     result.count(it => it == lot)
       == if due == lot or (is_near and next?.lot == lot) { 1 } else { 0 }
@@ -75,7 +75,7 @@ pub fn lots_to_offer(parked: Question, due: Lot?, next: Move?, now: Int) -> List
 
   var lots = List<Lot>()
   if due is some(lot) { lots.push(lot) }
-  if next is some(move) and move.minute <= parked.stay.gap.later(now, minutes_early) {
+  if next is some(move) and move.minute <= tracked.stay.gap.later(now, minutes_early) {
     lots.push_unique(move.lot)
   }
 
@@ -85,44 +85,44 @@ pub fn lots_to_offer(parked: Question, due: Lot?, next: Move?, now: Int) -> List
 // The stay to track once the car is in `lot`. It begins now, and not at the move's minute, so that
 // no minute for which the car really stands there goes unchecked. It's none if the times make no
 // stay, as when her return has come.
-pub fn stay_after_move(parked: Question, lot: Lot, now: Int, gap: Gap) -> Question? {
-  spec left = parked.stay.back - now
+pub fn stay_after_move(tracked: Question, lot: Lot, now: Int, gap: Gap) -> Question? {
+  spec left = tracked.stay.back - now
   claim (result is none)
-    == (left <= 0 or left > 7 * 24 * 60 or gap.has(now) or gap.has(parked.stay.back))
+    == (left <= 0 or left > 7 * 24 * 60 or gap.has(now) or gap.has(tracked.stay.back))
   claim if result is some(moved) {
     moved.lot == lot
-      and moved.permit == parked.permit
-      and moved.stay.back == parked.stay.back
-      and identical(moved.survey, parked.survey)
+      and moved.permit == tracked.permit
+      and moved.stay.back == tracked.stay.back
+      and identical(moved.survey, tracked.survey)
       and moved.stay.arrive == now
       and moved.car().timed_from == now
   }
 
-  back = parked.stay.back
+  back = tracked.stay.back
   if not now < back <= now + longest_stay or gap.has(now) or gap.has(back) { return none }
-  Question { ..parked, lot, stay: Stay { arrive: now, back, gap }, visit: none }
+  Question { ..tracked, lot, stay: Stay { arrive: now, back, gap }, visit: none }
 }
 
 // Whether a car that's moved to `lot` at the minute `from` could stand there through `until`.
-spec fn takes_car(parked: Question, lot: Lot, from: Int, until: Int, gap: Gap) -> Bool {
-  stay_after_move(parked, lot, from, gap) is some(moved) and may_stay(moved.car(), until)
+spec fn takes_car(tracked: Question, lot: Lot, from: Int, until: Int, gap: Gap) -> Bool {
+  stay_after_move(tracked, lot, from, gap) is some(moved) and may_stay(moved.car(), until)
 }
 
-fn allowed_stay(parked: Question, lot: Lot, from: Int, until: Int, gap: Gap) -> Question? {
+fn allowed_stay(tracked: Question, lot: Lot, from: Int, until: Int, gap: Gap) -> Question? {
   claim result
-    == if takes_car(parked, lot, from, until, gap) {
-      stay_after_move(parked, lot, from, gap)
+    == if takes_car(tracked, lot, from, until, gap) {
+      stay_after_move(tracked, lot, from, gap)
     } else {
       none
     }
 
-  moved = try stay_after_move(parked, lot, from, gap)
+  moved = try stay_after_move(tracked, lot, from, gap)
   if first_restriction(moved.car(), until) is none { moved } else { none }
 }
 
 // The stay that each "I've moved it" would track.
 pub fn stays_to_offer(
-  parked: Question,
+  tracked: Question,
   due: Lot?,
   next: Move?,
   now: Int,
@@ -130,13 +130,13 @@ pub fn stays_to_offer(
 ) -> List<Question> {
   // She's never offered a lot that forbids her car now, or between now and a move that's near.
   claim every moved in result { moved.stay.arrive == now and is_allowed(moved.car(), now) }
-  claim if next is some(move) and move.minute <= parked.stay.gap.later(now, 15) {
+  claim if next is some(move) and move.minute <= tracked.stay.gap.later(now, 15) {
     every moved in result { moved.lot != move.lot or may_stay(moved.car(), move.minute) }
   }
 
   // Nothing else holds a button back, and no other lot gets one.
-  spec horizon = parked.stay.gap.later(now, 15)
-  claim every moved in result { stay_after_move(parked, moved.lot, now, gap) == moved }
+  spec horizon = tracked.stay.gap.later(now, 15)
+  claim every moved in result { stay_after_move(tracked, moved.lot, now, gap) == moved }
   claim every lot: Lot {
     until = if next is some(move) and move.lot == lot and now < move.minute <= horizon {
       move.minute
@@ -145,45 +145,45 @@ pub fn stays_to_offer(
     }
 
     has_button =
-      lots_to_offer(parked, due, next, now).has(lot) and takes_car(parked, lot, now, until, gap)
+      lots_to_offer(tracked, due, next, now).has(lot) and takes_car(tracked, lot, now, until, gap)
     result.count(it => it.lot == lot) == if has_button { 1 } else { 0 }
   }
 
-  coming = coming_move(parked, next, now)
-  lots_to_offer(parked, due, next, now).filter_map(lot => {
+  coming = coming_move(tracked, next, now)
+  lots_to_offer(tracked, due, next, now).filter_map(lot => {
     until = if coming is some(move) and move.lot == lot { move.minute } else { now }
-    allowed_stay(parked, lot, now, until, gap)
+    allowed_stay(tracked, lot, now, until, gap)
   })
 }
 
 // The next move, in the 15 minutes before it.
-fn coming_move(parked: Question, next: Move?, now: Int) -> Move? {
+fn coming_move(tracked: Question, next: Move?, now: Int) -> Move? {
   move = try next
-  if now < move.minute <= parked.stay.gap.later(now, minutes_early) { move } else { none }
+  if now < move.minute <= tracked.stay.gap.later(now, minutes_early) { move } else { none }
 }
 
 // If the next move's button is held back, this is its lot and the minute at which it will come.
-pub fn held_back(parked: Question, next: Move?, now: Int, gap: Gap) -> Move? {
+pub fn held_back(tracked: Question, next: Move?, now: Int, gap: Gap) -> Move? {
   claim if result is some(wait) {
     next is some(move)
       and wait.lot == move.lot
-      and now < wait.minute <= move.minute <= parked.stay.gap.later(now, 15)
-      and takes_car(parked, move.lot, wait.minute, move.minute, gap)
+      and now < wait.minute <= move.minute <= tracked.stay.gap.later(now, 15)
+      and takes_car(tracked, move.lot, wait.minute, move.minute, gap)
       and every minute in now..wait.minute {
-        not takes_car(parked, move.lot, minute, move.minute, gap)
+        not takes_car(tracked, move.lot, minute, move.minute, gap)
       }
   }
 
   // In those 15 minutes, she's told to wait whenever there's no button.
   claim if next is some(move)
-      and now < move.minute <= parked.stay.gap.later(now, 15)
-      and takes_car(parked, move.lot, move.minute, move.minute, gap) {
-    (result is none) == takes_car(parked, move.lot, now, move.minute, gap)
+      and now < move.minute <= tracked.stay.gap.later(now, 15)
+      and takes_car(tracked, move.lot, move.minute, move.minute, gap) {
+    (result is none) == takes_car(tracked, move.lot, now, move.minute, gap)
   }
 
-  move = try coming_move(parked, next, now)
+  move = try coming_move(tracked, next, now)
   for minute in now..=move.minute {
-    if allowed_stay(parked, move.lot, minute, move.minute, gap) is none { continue }
+    if allowed_stay(tracked, move.lot, minute, move.minute, gap) is none { continue }
     return if minute == now { none } else { Move { ..move, minute } }
   }
 
@@ -193,22 +193,22 @@ pub fn held_back(parked: Question, next: Move?, now: Int, gap: Gap) -> Move? {
 // The lot of a plan's move takes the car at that minute and the 14 after it. So a wait ends by the
 // time of the move, and a driver who is late finds the lot open.
 pub proof fn due_lot_takes_the_car(
-  parked: Question,
+  tracked: Question,
   hours: Availability,
   asked_at: Int,
   parts: List<Part>,
   now: Int,
   gap: Gap,
 ) {
-  require is_plan(tracked_request(parked, hours, asked_at), parts) and parts.size > 1
+  require is_plan(tracked_request(tracked, hours, asked_at), parts) and parts.size > 1
   require parts[1].stay.arrive <= now <= parts[1].stay.arrive + 14
 
-  claim if stay_after_move(parked, parts[1].lot, now, gap) is not none {
-    takes_car(parked, parts[1].lot, now, now, gap)
+  claim if stay_after_move(tracked, parts[1].lot, now, gap) is not none {
+    takes_car(tracked, parts[1].lot, now, now, gap)
   }
 
-  if stay_after_move(parked, parts[1].lot, now, gap) is some(moved) {
-    spec question = tracked_request(parked, hours, asked_at).question
+  if stay_after_move(tracked, parts[1].lot, now, gap) is some(moved) {
+    spec question = tracked_request(tracked, hours, asked_at).question
     spec part = question.in_lot(parts[1].lot, parts[1].stay)
     spec again = part.in_lot(part.lot, moved.stay).car()
     prove is_part(question, parts[1]) and now <= part.stay.back
@@ -219,34 +219,34 @@ pub proof fn due_lot_takes_the_car(
 }
 
 // The next move is to another lot, so no press restarts a time limit where the car already stands.
-pub proof fn next_move_leaves(parked: Question, hours: Availability, now: Int, parts: List<Part>) {
-  require is_plan(tracked_request(parked, hours, now), parts)
+pub proof fn next_move_leaves(tracked: Question, hours: Availability, now: Int, parts: List<Part>) {
+  require is_plan(tracked_request(tracked, hours, now), parts)
 
-  claim if next_move(parts) is some(move) { move.lot != parked.lot }
+  claim if next_move(parts) is some(move) { move.lot != tracked.lot }
 }
 
 // While the ticket names a move, it asks for no time after it, and leaves no metered minute unpaid
 // from now until then.
 pub proof fn meter_stops_at_the_move(
-  parked: Question,
+  tracked: Question,
   hours: Availability,
   now: Int,
   parts: List<Part>,
   staying: Verdict,
   minute: Int,
 ) {
-  require is_plan(tracked_request(parked, hours, now), parts) and parts.size > 1
+  require is_plan(tracked_request(tracked, hours, now), parts) and parts.size > 1
 
   spec until = pay_until(staying, parts, now)
   spec move = parts[1].stay.arrive
-  spec car = parked.car()
+  spec car = tracked.car()
 
   claim if until is some(end) { now < end <= move }
-  claim if until is some(end) { is_metered(car, parked.stay.gap.minute_before(end)) }
-  claim if parked.stay.arrive <= minute and (until else now) <= minute < move {
+  claim if until is some(end) { is_metered(car, tracked.stay.gap.minute_before(end)) }
+  claim if tracked.stay.arrive <= minute and (until else now) <= minute < move {
     not is_metered(car, minute)
   }
 
-  spec question = tracked_request(parked, hours, now).question
+  spec question = tracked_request(tracked, hours, now).question
   prove is_part(question, parts[0])
 }

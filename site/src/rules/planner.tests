@@ -109,10 +109,10 @@ test "a plan keeps to the tracked car's visit" (permit: Permit, hours: Availabil
   set_time_limit(120s)
   lots = [Lot.library, Lot.bookstore]
   came = at("2027-01-01 06:00") + Sim.below(365) * 1440 + Sim.below(16 * 60)
-  car = (sim.one_of(lots), Stay { arrive: came, back: came + 1 + Sim.below(3 * 60) })
+  tracked = (sim.one_of(lots), Stay { arrive: came, back: came + 1 + Sim.below(3 * 60) })
   arrive = came - 20 + Sim.below(60)
   stay = Stay { arrive, back: arrive + 1 + Sim.below(4 * 60) }
-  driver = Driver { permit, notices: notices_during(stay), car, now: came + Sim.below(30) }
+  driver = Driver { permit, notices: notices_during(stay), tracked, now: came + Sim.below(30) }
   any_time = Availability { from: hours.from, until: hours.from }
   Valet { driver, lot: sim.one_of(lots), stay, hours: sim.one_of([hours, any_time]) }.check()
 }

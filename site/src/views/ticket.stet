@@ -22,7 +22,7 @@ pub view ParkButton() {
       }
     >
       <Icon name={icons.car_front}/>
-      if saved.parked is none { "I've parked here" } else { "Track this stay instead" }
+      if saved.tracked_question is none { "I've parked here" } else { "Track this stay instead" }
     </button>
   }
 }
@@ -50,7 +50,7 @@ pub view Ticket(question: Question) {
       }
     </p>
     <NextMove/>
-    if not asked.shows_parked {
+    if not asked.shows_tracked {
       <button class="small" on.click={parking.show_stay()}>"Show this stay"</button>
     }
     <button class="small" on.click={parking.drive_away()}>"I've left"</button>
