@@ -1,14 +1,14 @@
 // All that the page has to say about one question.
 import ./alternatives { Alternative, alternatives, places_to_move }
-import ./pole { Parked }
+import ./pole { Car }
 import ./question { Question }
-import ./roles { Role, deciding_sign, roles }
+import ./roles { Role, deciding_sign, roles_of }
 import ./sign { Sign }
 import ./verdict { Verdict }
 
 pub data Advice {
   question: Question,
-  car: Parked,
+  car: Car,
   verdict: Verdict,
   roles: List<Role>,
   decider: Sign?,
@@ -26,13 +26,13 @@ pub fn advise(question: Question) -> Advice {
   claim result.decider == deciding_sign(result.car, result.roles, result.verdict)
 
   (car, verdict) = (question.car(), question.answer())
-  parts = roles(car, question.stay.back)
+  roles = roles_of(car, question.stay.back)
   Advice {
     question,
     car,
     verdict,
-    roles: parts,
-    decider: deciding_sign(car, parts, verdict),
+    roles,
+    decider: deciding_sign(car, roles, verdict),
     for_the_rest: places_to_move(question, verdict),
     for_the_whole: alternatives(question, question.stay),
   }

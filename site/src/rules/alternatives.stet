@@ -1,7 +1,7 @@
 // Finds the other lots that will take the car for the rest of its stay.
 import ./clock { Stay }
 import ./lot { Lot }
-import ./pole { Parked, breaks, is_allowed }
+import ./pole { Car, breaks, is_allowed }
 import ./question { Question, is_shut }
 import ./verdict { Bill, Verdict, is_owed, may_stay }
 
@@ -80,8 +80,8 @@ pub fn places_to_move(question: Question, verdict: Verdict) -> List<Alternative>
 
 // The drive takes a few minutes, and that can't spoil an alternative: signs that allow a stay also
 // allow one that begins later.
-pub proof fn arriving_late_is_safe(question: Question, car: Parked, later: Int, back: Int) {
+pub proof fn arriving_late_is_safe(question: Question, car: Car, later: Int, back: Int) {
   require car.timed_from == question.timed_from(car.since)
   require car.since <= later and may_stay(car, back)
-  claim may_stay(Parked { ..car, since: later, timed_from: question.timed_from(later) }, back)
+  claim may_stay(Car { ..car, since: later, timed_from: question.timed_from(later) }, back)
 }

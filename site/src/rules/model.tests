@@ -4,7 +4,7 @@ import sim
 import time { Date }
 import ./almanac { almanac_for }
 import ./clock { at }
-import ./pole { Parked }
+import ./pole { Car }
 import ./sign { Permit, Plate }
 import ./verdict { judge }
 
@@ -76,12 +76,7 @@ pub fn patrol_at(plates: [Plate], permit: Permit, rounds: [Int], stood: Int = 0)
 }
 
 fn check(plates: [Plate], permit: Permit, arrive: Int, back: Int) {
-  car = Parked {
-    signs: plates.map(plate => plate.sign()),
-    permit,
-    since: arrive,
-    timed_from: arrive,
-  }
+  car = Car { signs: plates.map(plate => plate.sign()), permit, since: arrive, timed_from: arrive }
 
   verdict = judge(car, back)
   expect (verdict.last_minute(back), verdict.bill()?.cents else 0)

@@ -1,7 +1,7 @@
 // What lies past the answer: how long an allowed stay could go on, and when a refused one could
 // start. A driver relies on these as she does on a yes.
 import ./clock { Stay, longest_stay }
-import ./pole { Parked, is_allowed, is_metered }
+import ./pole { Car, is_allowed, is_metered }
 import ./question { Question, is_shut }
 import ./verdict { is_free, judge, may_stay }
 
@@ -11,7 +11,7 @@ pub type Extra = nothing | starts(minute: Int) | more
 // `last` is none if nothing would stop the longest stay.
 pub data Leeway { last: Int?, extra: Extra }
 
-spec fn is_cost_of_staying(extra: Extra, car: Parked, back: Int, last: Int) -> Bool {
+spec fn is_cost_of_staying(extra: Extra, car: Car, back: Int, last: Int) -> Bool {
   match extra {
     :nothing => is_free(car, back, last)
     :starts(from) => back <= from < last and is_free(car, car.since, from) and is_metered(car, from)
@@ -61,9 +61,9 @@ pub fn leeway(question: Question) -> Leeway? {
 }
 
 // Whether the car could stand there, if it were said to come at this minute.
-spec fn lets_in(question: Question, car: Parked, minute: Int) -> Bool {
+spec fn lets_in(question: Question, car: Car, minute: Int) -> Bool {
   not car.gap.has(minute)
-    and is_allowed(Parked { ..car, since: minute, timed_from: question.timed_from(minute) }, minute)
+    and is_allowed(Car { ..car, since: minute, timed_from: question.timed_from(minute) }, minute)
 }
 
 // The first minute, in the week from her arrival, at which the driver could arrive instead.

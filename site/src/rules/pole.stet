@@ -2,19 +2,13 @@
 import ./clock { Gap }
 import ./sign { Permit, Sign, rank }
 
-// A car whose stay under these signs began at the minute `since`. Time limits count from
-// `timed_from`, which is earlier if the car was there already.
-pub data Parked {
-  signs: List<Sign>,
-  permit: Permit,
-  since: Int,
-  timed_from: Int,
-  gap: Gap = Gap {},
-}
+// Any car that's asked about, whose stay under these signs begins at the minute `since`. Time
+// limits count from `timed_from`, which is earlier if the car was there already.
+pub data Car { signs: List<Sign>, permit: Permit, since: Int, timed_from: Int, gap: Gap = Gap {} }
 
 // The rules of parking, as README.md gives them. They're written apart from the code that follows
 // them, and every claim about an answer is in their terms.
-pub spec fn breaks(car: Parked, sign: Sign, minute: Int) -> Bool {
+pub spec fn breaks(car: Car, sign: Sign, minute: Int) -> Bool {
   match sign.rule {
     :closed | :no_parking => sign.schedule.covers(minute)
     :game_pass_only => sign.schedule.covers(minute) and car.permit != :game_pass
@@ -32,7 +26,7 @@ spec fn waives(sign: Sign, permit: Permit) -> Bool {
   sign.rule == :no_permit_needed or (sign.rule == :game_pass_only and permit == :game_pass)
 }
 
-pub spec fn is_allowed(car: Parked, minute: Int) -> Bool {
+pub spec fn is_allowed(car: Car, minute: Int) -> Bool {
   every sign in car.signs { not breaks(car, sign, minute) }
 }
 
@@ -49,21 +43,21 @@ spec fn outranks(sign: Sign, other: Sign) -> Bool {
 }
 
 // Whether `sign` forbids this minute, and no sign that outranks it does.
-pub spec fn decides(car: Parked, sign: Sign, minute: Int) -> Bool {
+pub spec fn decides(car: Car, sign: Sign, minute: Int) -> Bool {
   car.signs.has(sign)
     and breaks(car, sign, minute)
     and every other in car.signs { not (breaks(car, other, minute) and outranks(other, sign)) }
 }
 
 // No meter runs for a minute that the clocks skip.
-pub spec fn is_metered(car: Parked, minute: Int) -> Bool {
+pub spec fn is_metered(car: Car, minute: Int) -> Bool {
   not car.gap.has(minute) and any sign in car.signs {
     sign.rule is :meter(_, exempt) and not exempt.has(car.permit) and sign.schedule.covers(minute)
   }
 }
 
 // The hourly rate that one sign asks of this car at this minute.
-pub spec fn asks(car: Parked, sign: Sign, minute: Int) -> Int {
+pub spec fn asks(car: Car, sign: Sign, minute: Int) -> Int {
   if car.gap.has(minute) { return 0 }
   match sign.rule {
     :meter(rate, exempt) if not exempt.has(car.permit) and sign.schedule.covers(minute) => rate
@@ -71,14 +65,14 @@ pub spec fn asks(car: Parked, sign: Sign, minute: Int) -> Int {
   }
 }
 
-pub spec fn dearest_rate(car: Parked, minute: Int) -> Int {
+pub spec fn dearest_rate(car: Car, minute: Int) -> Int {
   car.signs.map(sign => asks(car, sign, minute)).max() else 0
 }
 
 // What one sign means for a car at one minute. A sign is `lifted` while another waives its permits.
 pub type Effect = idle | allows | lifted | counts | charges | forbids
 
-pub fn Parked.effect(self, sign: Sign, minute: Int) -> Effect {
+pub fn Car.effect(self, sign: Sign, minute: Int) -> Effect {
   claim (result == :forbids) == breaks(self, sign, minute)
 
   if @has_overstayed(sign, minute) { return :forbids }
@@ -94,7 +88,7 @@ pub fn Parked.effect(self, sign: Sign, minute: Int) -> Effect {
   }
 }
 
-pub fn Parked.is_waiver(self, sign: Sign, minute: Int) -> Bool {
+pub fn Car.is_waiver(self, sign: Sign, minute: Int) -> Bool {
   match sign.rule {
     :no_permit_needed => sign.schedule.covers(minute)
     :game_pass_only => @permit == :game_pass and sign.schedule.covers(minute)
@@ -103,7 +97,7 @@ pub fn Parked.is_waiver(self, sign: Sign, minute: Int) -> Bool {
 }
 
 // A limit counts only the minutes for which its sign is in force, and starts afresh after a gap.
-fn Parked.has_overstayed(self, sign: Sign, minute: Int) -> Bool {
+fn Car.has_overstayed(self, sign: Sign, minute: Int) -> Bool {
   :time_limit(limit, exempt) = sign.rule else return false
   if exempt.has(@permit) or minute - @timed_from <= limit { return false }
   for earlier in minute - limit - 1..minute {
@@ -114,7 +108,7 @@ fn Parked.has_overstayed(self, sign: Sign, minute: Int) -> Bool {
 }
 
 // The highest-ranking sign that forbids this minute, if any does.
-pub fn Parked.blocker(self, minute: Int) -> Sign? {
+pub fn Car.blocker(self, minute: Int) -> Sign? {
   claim (result is none) == is_allowed(self, minute)
   claim if result is some(sign) { decides(self, sign, minute) }
 
@@ -129,7 +123,7 @@ pub fn Parked.blocker(self, minute: Int) -> Sign? {
 }
 
 // What one sign charges for this minute, in cents an hour.
-pub fn Parked.charge(self, sign: Sign, minute: Int) -> Int {
+pub fn Car.charge(self, sign: Sign, minute: Int) -> Int {
   claim result == asks(self, sign, minute)
 
   :meter(rate, _) = sign.rule else return 0
@@ -137,7 +131,7 @@ pub fn Parked.charge(self, sign: Sign, minute: Int) -> Int {
 }
 
 // Nobody pays two meters for one space, so the dearest applies.
-pub fn Parked.rate(self, minute: Int) -> Int {
+pub fn Car.rate(self, minute: Int) -> Int {
   claim result >= 0 and (result > 0) == is_metered(self, minute)
   claim result == dearest_rate(self, minute)
 

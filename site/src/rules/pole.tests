@@ -1,49 +1,45 @@
 import ./clock { Span, at }
 import ./sign { Plate, closure_sign }
 
-pub fn parked(plates: [Plate], permit: Permit, since: Str) -> Parked {
-  Parked {
-    signs: plates.map(plate => plate.sign()),
-    permit,
-    since: at(since),
-    timed_from: at(since),
-  }
+pub fn car_under(plates: [Plate], permit: Permit, since: Str) -> Car {
+  Car { signs: plates.map(plate => plate.sign()), permit, since: at(since), timed_from: at(since) }
 }
 
-fn effects(car: Parked, when: Str) -> List<Effect> {
+fn effects(car: Car, when: Str) -> List<Effect> {
   car.signs.map(sign => car.effect(sign, at(when)))
 }
 
 const stadium: List<Plate> = [:commuters, :evenings, :game_days]
 
 test "the evening sign lifts the permit sign, but not the game-day sign" {
-  car = parked(stadium, :visitor, "2027-01-08 12:00")
+  car = car_under(stadium, :visitor, "2027-01-08 12:00")
   expect effects(car, "2027-01-08 16:59") == [:forbids, :idle, :idle]
   expect effects(car, "2027-01-08 17:00") == [:lifted, :allows, :idle]
   expect effects(car, "2027-01-09 18:00") == [:lifted, :allows, :forbids]
 }
 
 test "a game pass stands in for a permit only while the game-day sign is in force" {
-  car = parked(stadium, :game_pass, "2027-01-08 12:00")
+  car = car_under(stadium, :game_pass, "2027-01-08 12:00")
   expect effects(car, "2027-01-08 12:00") == [:forbids, :idle, :idle]
   expect effects(car, "2027-01-09 12:00") == [:lifted, :idle, :allows]
 }
 
 test "a limit counts from when its hours begin, for a car that came earlier" {
-  car = parked([:two_hours], :staff, "2027-01-08 06:30")
+  car = car_under([:two_hours], :staff, "2027-01-08 06:30")
   expect effects(car, "2027-01-08 10:00") == [:counts]
   expect effects(car, "2027-01-08 10:01") == [:forbids]
 }
 
 test "a limit that runs out with its hours is kept, and one a minute sooner isn't" {
-  expect effects(parked([:two_hours], :staff, "2027-01-08 16:00"), "2027-01-08 18:00") == [:idle]
-  expect effects(parked([:two_hours], :staff, "2027-01-08 15:59"), "2027-01-08 18:00") == [:forbids]
+  expect effects(car_under([:two_hours], :staff, "2027-01-08 16:00"), "2027-01-08 18:00") == [:idle]
+  expect effects(car_under([:two_hours], :staff, "2027-01-08 15:59"), "2027-01-08 18:00")
+    == [:forbids]
 }
 
 test "a closure decides, wherever it hangs on the pole" (permit: Permit, place: u8) {
   noon = at("2027-01-09 12:00")
   closure = closure_sign("Burst pipe", Span { from: noon, until: noon + 1 })
-  var car = parked(stadium, permit, "2027-01-09 11:00")
+  var car = car_under(stadium, permit, "2027-01-09 11:00")
   car.signs.insert(place % 4, closure)
   expect car.blocker(noon) == closure
 }
@@ -61,7 +57,7 @@ test "of two signs that forbid a minute, the higher decides, whichever hangs on 
   higher = each(0..by_rank.size)
   for lower in by_rank[higher + 1..] {
     for signs in [[by_rank[higher], lower], [lower, by_rank[higher]]] {
-      car = Parked { ..parked([], :visitor, "2027-01-09 09:00"), signs }
+      car = Car { ..car_under([], :visitor, "2027-01-09 09:00"), signs }
       expect effects(car, "2027-01-09 10:01") == [:forbids, :forbids]
       expect car.blocker(at("2027-01-09 10:01")) == by_rank[higher]
     }
@@ -69,7 +65,7 @@ test "of two signs that forbid a minute, the higher decides, whichever hangs on 
 }
 
 test "the dearer of two meters applies" {
-  car = parked([:meter, :garage_rate], :visitor, "2027-01-08 12:00")
+  car = car_under([:meter, :garage_rate], :visitor, "2027-01-08 12:00")
   expect car.rate(at("2027-01-08 19:59")) == 200
   expect car.rate(at("2027-01-08 20:00")) == 150
 }

@@ -2,7 +2,7 @@
 // use, which is too many to ask about one at a time, so the pole is read just once.
 import ./clock { Stay }
 import ./lot { Lot }
-import ./pole { Parked, is_allowed, is_metered }
+import ./pole { Car, is_allowed, is_metered }
 import ./question { Question, asking_again_adds_nothing, asking_again_agrees }
 import ./verdict { Bill, is_owed, may_stay }
 
@@ -23,14 +23,14 @@ pub spec fn divides(stops: [Int], stay: Stay) -> Bool {
 
 // Whether `barred` is the first minute that's forbidden to a car that comes at `stop`, or is past
 // the return.
-spec fn is_barred(question: Question, car: Parked, stop: Int, barred: Int) -> Bool {
-  timed = Parked { ..car, timed_from: question.timed_from(stop) }
+spec fn is_barred(question: Question, car: Car, stop: Int, barred: Int) -> Bool {
+  timed = Car { ..car, timed_from: question.timed_from(stop) }
   stop <= barred
     and (every minute in stop..barred { is_allowed(timed, minute) })
     and (barred > question.stay.back or not is_allowed(timed, barred))
 }
 
-spec fn metered_between(car: Parked, from: Int, until: Int) -> Int {
+spec fn metered_between(car: Car, from: Int, until: Int) -> Int {
   range_list(from, until).count(minute => is_metered(car, minute))
 }
 
@@ -58,7 +58,7 @@ pub fn prospect_of(question: Question, lot: Lot, stops: [Int]) -> Prospect {
   Prospect { barred: barred_after(there, car, stops), metered: metered_by(car, stops) }
 }
 
-fn barred_after(question: Question, car: Parked, stops: [Int]) -> List<Int> {
+fn barred_after(question: Question, car: Car, stops: [Int]) -> List<Int> {
   proved require divides(stops, question.stay)
   claim result.size == stops.size
   claim every i in 0..stops.size { is_barred(question, car, stops[i], result[i]) }
@@ -85,7 +85,7 @@ fn barred_after(question: Question, car: Parked, stops: [Int]) -> List<Int> {
   found
 }
 
-fn metered_by(car: Parked, stops: [Int]) -> List<Int> {
+fn metered_by(car: Car, stops: [Int]) -> List<Int> {
   proved require every i in 0..stops.size {
     (if i == 0 { car.since } else { stops[i - 1] }) <= stops[i]
   }
@@ -140,7 +140,7 @@ pub proof fn prospect_is_exact(
   if is_owed(bill, alone, stay.back) { bill_counts_meters(bill, alone, stay.back) }
 }
 
-proof fn bars_the_same(question: Question, stay: Stay, whole: Parked, alone: Parked, barred: Int) {
+proof fn bars_the_same(question: Question, stay: Stay, whole: Car, alone: Car, barred: Int) {
   require whole == question.car() and alone == question.in_lot(question.lot, stay).car()
   require question.stay.arrive <= stay.arrive and stay.back <= question.stay.back
   require stay.gap == question.stay.gap and is_barred(question, whole, stay.arrive, barred)
@@ -156,7 +156,7 @@ proof fn bars_the_same(question: Question, stay: Stay, whole: Parked, alone: Par
   }
 }
 
-proof fn meters_add_up(question: Question, stay: Stay, whole: Parked, alone: Parked, until: Int) {
+proof fn meters_add_up(question: Question, stay: Stay, whole: Car, alone: Car, until: Int) {
   require whole == question.car() and alone == question.in_lot(question.lot, stay).car()
   require question.stay.arrive <= stay.arrive <= until <= question.stay.back
   require stay.gap == question.stay.gap
@@ -171,7 +171,7 @@ proof fn meters_add_up(question: Question, stay: Stay, whole: Parked, alone: Par
   }
 }
 
-proof fn bill_counts_meters(bill: Bill?, car: Parked, leaving: Int) {
+proof fn bill_counts_meters(bill: Bill?, car: Car, leaving: Int) {
   require is_owed(bill, car, leaving)
   claim (bill?.minutes else 0) == metered_between(car, car.since, leaving)
 }

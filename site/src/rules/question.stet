@@ -3,7 +3,7 @@ import time { DayNumber }
 import ./calendar
 import ./clock { Stay, longest_stay }
 import ./lot { Lot }
-import ./pole { Parked, is_allowed, is_metered }
+import ./pole { Car, is_allowed, is_metered }
 import ./sign { Permit, closure_sign }
 import ./survey { Survey, is_closed }
 import ./verdict { Verdict, is_owed, judge, may_stay }
@@ -30,7 +30,7 @@ pub fn Question.timed_from(self, arrival: Int) -> Int {
 
 // The calendar's closures go on the pole whether or not the driver has seen them. They're posted
 // as far ahead as the longest stay.
-pub fn Question.car(self) -> Parked {
+pub fn Question.car(self) -> Car {
   claim result.permit == @permit and result.since == @stay.arrive and result.gap == @stay.gap
   claim result.timed_from == @timed_from(@stay.arrive)
   claim every plate in @survey.at(@lot).plates { result.signs.has(plate.sign()) }
@@ -52,7 +52,7 @@ pub fn Question.car(self) -> Parked {
   signs.extend(seen.notices.map(span => closure_sign(notice_title, span)))
   signs.extend(seen.plates.map(plate => plate.sign()))
   timed_from = @timed_from(@stay.arrive)
-  Parked { signs, permit: @permit, since: @stay.arrive, timed_from, gap: @stay.gap }
+  Car { signs, permit: @permit, since: @stay.arrive, timed_from, gap: @stay.gap }
 }
 
 pub fn Question.answer(self) -> Verdict {
@@ -95,13 +95,13 @@ pub fn Question.in_lot(self, lot: Lot, stay: Stay) -> Question {
 pub proof fn asking_again_agrees(
   question: Question,
   later: Stay,
-  first: Parked,
-  again: Parked,
+  first: Car,
+  again: Car,
   minute: Int,
 ) {
   require first == question.car() and again == question.in_lot(question.lot, later).car()
   require question.stay.arrive <= later.arrive <= minute <= question.stay.arrive + longest_stay
-  require is_allowed(Parked { ..first, timed_from: question.timed_from(later.arrive) }, minute)
+  require is_allowed(Car { ..first, timed_from: question.timed_from(later.arrive) }, minute)
 
   claim is_allowed(again, minute)
 
@@ -116,8 +116,8 @@ pub proof fn asking_again_agrees(
 pub proof fn asking_again_adds_nothing(
   question: Question,
   later: Stay,
-  first: Parked,
-  again: Parked,
+  first: Car,
+  again: Car,
   minute: Int,
 ) {
   require first == question.car() and again == question.in_lot(question.lot, later).car()
@@ -125,7 +125,7 @@ pub proof fn asking_again_adds_nothing(
   require later.gap == question.stay.gap
 
   claim if is_allowed(again, minute) {
-    is_allowed(Parked { ..first, timed_from: question.timed_from(later.arrive) }, minute)
+    is_allowed(Car { ..first, timed_from: question.timed_from(later.arrive) }, minute)
   }
 
   claim is_metered(again, minute) == is_metered(first, minute)

@@ -1,6 +1,6 @@
-// The part that each sign plays in a stay, and which of them decides it.
+// The role that each sign plays in a stay, and which of them decides it.
 import ./clock { Span }
-import ./pole { Effect, Parked, asks, dearest_rate, is_metered }
+import ./pole { Car, Effect, asks, dearest_rate, is_metered }
 import ./sign { Sign }
 import ./verdict { Verdict }
 
@@ -24,7 +24,7 @@ pub fn stretches(first: Int, last: Int, effect_at: fn(Int) -> Effect) -> List<St
 
 pub data Role { sign: Sign, stretches: List<Stretch> }
 
-pub fn roles(car: Parked, back: Int) -> List<Role> {
+pub fn roles_of(car: Car, back: Int) -> List<Role> {
   car.signs.map(sign => Role {
     sign,
     stretches: stretches(car.since, back, it => car.effect(sign, it)),
@@ -38,8 +38,8 @@ pub fn Role.first(self, effect: Effect) -> Span? {
 
 pub fn Role.is_idle(self) -> Bool { @stretches.all(stretch => stretch.effect == :idle) }
 
-// `parts` are the roles of the car's signs in the stay that `verdict` is about.
-pub fn deciding_sign(car: Parked, parts: [Role], verdict: Verdict) -> Sign? {
+// `roles` are those of the car's signs in the stay that `verdict` is about.
+pub fn deciding_sign(car: Car, roles: [Role], verdict: Verdict) -> Sign? {
   claim if verdict is :no(sign) | :move(_, sign, _) { result == sign }
   claim if verdict is :pay(bill) and is_metered(car, bill.from) {
     result is some(sign)
@@ -50,17 +50,17 @@ pub fn deciding_sign(car: Parked, parts: [Role], verdict: Verdict) -> Sign? {
   match verdict {
     :no(sign) | :move(_, sign, _) => sign
     :pay(bill) => car.signs.max_by(sign => car.charge(sign, bill.from))
-    :yes => waiver_relied_on(car, parts) else return nearest_miss(parts)
+    :yes => waiver_relied_on(car, roles) else return nearest_miss(roles)
   }
 }
 
-fn waiver_relied_on(car: Parked, parts: [Role]) -> Sign? {
-  minute = try parts.filter_map(role => role.first(:lifted)?.from).min()
+fn waiver_relied_on(car: Car, roles: [Role]) -> Sign? {
+  minute = try roles.filter_map(role => role.first(:lifted)?.from).min()
   car.signs.first_where(sign => car.is_waiver(sign, minute))
 }
 
 // Of the signs that could have stopped the driver or charged her, one that's in force comes first.
-fn nearest_miss(parts: [Role]) -> Sign? {
-  threats = parts.filter(role => role.sign.rule is not :no_permit_needed | :closed)
+fn nearest_miss(roles: [Role]) -> Sign? {
+  threats = roles.filter(role => role.sign.rule is not :no_permit_needed | :closed)
   (threats.first_where(role => not role.is_idle()) else try threats.first()).sign
 }

@@ -3,7 +3,7 @@ import ./question { Question, asking, seeing }
 
 fn decider(question: Question) -> Text? {
   car = question.car()
-  deciding_sign(car, roles(car, question.stay.back), question.answer())?.title
+  deciding_sign(car, roles_of(car, question.stay.back), question.answer())?.title
 }
 
 test "a yes is decided by the sign that lets the driver in" {
@@ -38,14 +38,14 @@ test "a payment is decided by the meter that charges" {
 
 test "stretches cover the stay exactly, with the right effect at each end" (late: u16, long: u8) {
   arrive = at("2027-01-08 00:00") + late
-  car = Parked {
+  car = Car {
     ..asking(:library, :visitor, "2027-01-08 09:00", "2027-01-08 10:00").car(),
     since: arrive,
     timed_from: arrive,
   }
 
   back = arrive + 1 + Int(long) * 7
-  for role in roles(car, back) {
+  for role in roles_of(car, back) {
     var next = arrive
     for stretch in role.stretches {
       expect stretch.span.from == next and stretch.span.until > next

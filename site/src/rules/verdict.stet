@@ -1,6 +1,6 @@
 // Works through a stay, one minute after another, and gives the answer.
 import ./clock { hour }
-import ./pole { Parked, dearest_rate, decides, is_allowed, is_metered }
+import ./pole { Car, dearest_rate, decides, is_allowed, is_metered }
 import ./sign { Sign }
 
 // The meter runs for some or all of the minutes from `from` up to `until`.
@@ -15,17 +15,17 @@ pub type Verdict =
 pub data Restriction { minute: Int, sign: Sign }
 
 // Whether the car may stand at every minute from its arrival to `last`, including both.
-pub spec fn may_stay(car: Parked, last: Int) -> Bool {
+pub spec fn may_stay(car: Car, last: Int) -> Bool {
   every minute in car.since..=last { is_allowed(car, minute) }
 }
 
 // Time is paid for up to the moment of leaving, so the minute `until` costs nothing.
-pub spec fn is_free(car: Parked, from: Int, until: Int) -> Bool {
+pub spec fn is_free(car: Car, from: Int, until: Int) -> Bool {
   every minute in from..until { not is_metered(car, minute) }
 }
 
 // Whether the bill begins at the first metered minute before `leaving`, and ends after the last.
-spec fn fits(bill: Bill, car: Parked, leaving: Int) -> Bool {
+spec fn fits(bill: Bill, car: Car, leaving: Int) -> Bool {
   car.since <= bill.from < bill.until <= leaving
     and is_free(car, car.since, bill.from)
     and is_metered(car, bill.from)
@@ -35,19 +35,19 @@ spec fn fits(bill: Bill, car: Parked, leaving: Int) -> Bool {
 
 // Whether the bill counts the metered minutes before `leaving`, and asks a sixtieth of the hourly
 // rate for each, with less than a cent added in all.
-spec fn adds_up(bill: Bill, car: Parked, leaving: Int) -> Bool {
+spec fn adds_up(bill: Bill, car: Car, leaving: Int) -> Bool {
   rates = range_list(car.since, leaving).sum(minute => dearest_rate(car, minute))
   bill.minutes == range_list(car.since, leaving).count(minute => is_metered(car, minute))
     and rates <= bill.cents * 60 < rates + 60
 }
 
 // Whether `owed` is just what the car owes when it leaves.
-pub spec fn is_owed(owed: Bill?, car: Parked, leaving: Int) -> Bool {
+pub spec fn is_owed(owed: Bill?, car: Car, leaving: Int) -> Bool {
   bill = owed else return is_free(car, car.since, leaving)
   fits(bill, car, leaving) and adds_up(bill, car, leaving)
 }
 
-pub fn judge(car: Parked, back: Int) -> Verdict {
+pub fn judge(car: Car, back: Int) -> Verdict {
   require car.since <= back and not car.gap.has(car.since)
 
   claim (result is :yes) == (may_stay(car, back) and is_free(car, car.since, back))
@@ -77,7 +77,7 @@ pub fn judge(car: Parked, back: Int) -> Verdict {
   :move(last, restriction.sign, bill_for(car, last))
 }
 
-pub fn first_restriction(car: Parked, last: Int) -> Restriction? {
+pub fn first_restriction(car: Car, last: Int) -> Restriction? {
   claim (result is none) == may_stay(car, last)
   claim if result is some(found) {
     car.since <= found.minute <= last
@@ -93,7 +93,7 @@ pub fn first_restriction(car: Parked, last: Int) -> Restriction? {
 }
 
 // Each metered minute costs a sixtieth of the hourly rate, and the total is rounded up to a cent.
-fn bill_for(car: Parked, leaving: Int) -> Bill? {
+fn bill_for(car: Car, leaving: Int) -> Bill? {
   claim (result is none) == is_free(car, car.since, leaving)
   claim is_owed(result, car, leaving)
 
@@ -127,7 +127,7 @@ fn bill_for(car: Parked, leaving: Int) -> Bill? {
 
 // Whatever the hours and the exemptions, nobody is asked for nothing at a meter that's running, or
 // for more than the dearest sign would ask for the whole time.
-pub proof fn price_is_fair(bill: Bill, car: Parked, leaving: Int, dearest: Int) {
+pub proof fn price_is_fair(bill: Bill, car: Car, leaving: Int, dearest: Int) {
   require is_owed(bill, car, leaving)
   require every sign in car.signs {
     if sign.rule is :meter(rate, _) { rate <= dearest }

@@ -1,7 +1,7 @@
 import icons { Icon }
 import ../asked
 import ../now
-import ../rules/pole { Parked }
+import ../rules/pole { Car }
 import ../rules/question { Question }
 import ../rules/verdict { Verdict }
 import ../words/answers { explanation, headline, limit_text, outlook }
@@ -40,7 +40,7 @@ pub view Answer() {
   </section>
 }
 
-view Ruling(question: Question, car: Parked, verdict: Verdict) {
+view Ruling(question: Question, car: Car, verdict: Verdict) {
   live top = headline(verdict, now.minute)
   live stay = question.stay
 

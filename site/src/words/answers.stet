@@ -2,7 +2,7 @@
 import ../rules/calendar
 import ../rules/clock { day_of, longest_stay }
 import ../rules/outlook { Leeway, leeway, next_opening }
-import ../rules/pole { Parked }
+import ../rules/pole { Car }
 import ../rules/question { Question }
 import ../rules/sign { Permit, Sign }
 import ../rules/verdict { Bill, Verdict }
@@ -23,7 +23,7 @@ pub fn headline(verdict: Verdict, now: Int) -> Headline {
   }
 }
 
-pub fn explanation(car: Parked, back: Int, verdict: Verdict, now: Int) -> List<Text> {
+pub fn explanation(car: Car, back: Int, verdict: Verdict, now: Int) -> List<Text> {
   until_back = "until you're back at {moment_text(back, now)}"
   match verdict {
     :yes => ["Every minute is allowed, and free, {until_back}."]
@@ -39,7 +39,7 @@ pub fn explanation(car: Parked, back: Int, verdict: Verdict, now: Int) -> List<T
 }
 
 // Says when the time limit counts from, if that isn't the arrival that she asked about.
-pub fn limit_text(car: Parked, now: Int) -> Text? {
+pub fn limit_text(car: Car, now: Int) -> Text? {
   is_bound =
     car.signs.any(sign => sign.rule is :time_limit(_, exempt) and not exempt.has(car.permit))
   if not is_bound or car.timed_from == car.since { return none }
@@ -47,7 +47,7 @@ pub fn limit_text(car: Parked, now: Int) -> Text? {
     + "If you've been away since, press “I've left”."
 }
 
-fn bill_text(bill: Bill, car: Parked, now: Int) -> Text {
+fn bill_text(bill: Bill, car: Car, now: Int) -> Text {
   start = if bill.from > car.since { ", which starts at {moment_text(bill.from, now)}" } else { "" }
   "That's {money_text(bill.cents)} for {length_text(bill.minutes)} on the meter{start}."
 }

@@ -1,10 +1,10 @@
 import ../rules/clock { at }
 import ../rules/question { Question, asking }
-import ../rules/roles { roles }
+import ../rules/roles { roles_of }
 
 fn notes(question: Question) -> List<Text> {
-  parts = roles(question.car(), question.stay.back)
-  parts.map(role => note(role, question.permit, question.stay, at("2027-01-08 09:00")))
+  roles = roles_of(question.car(), question.stay.back)
+  roles.map(role => note(role, question.permit, question.stay, at("2027-01-08 09:00")))
 }
 
 test "three signs on the night before a game" {

@@ -47,11 +47,11 @@ pub fn day_text(minute: Int, now: Int) -> Text {
 pub fn moment_text(minute: Int, now: Int) -> Text { "{clock_text(minute)} {day_text(minute, now)}" }
 
 pub fn length_text(minutes: Int) -> Text {
-  var parts = List<Text>()
-  if minutes >= day_length { parts.push((minutes / day_length).with_noun("day", "days")) }
-  if minutes % day_length >= hour { parts.push("{minutes % day_length / hour} hr") }
-  if minutes % hour > 0 or minutes == 0 { parts.push("{minutes % hour} min") }
-  parts.join(" ")
+  var units = List<Text>()
+  if minutes >= day_length { units.push((minutes / day_length).with_noun("day", "days")) }
+  if minutes % day_length >= hour { units.push("{minutes % day_length / hour} hr") }
+  if minutes % hour > 0 or minutes == 0 { units.push("{minutes % hour} min") }
+  units.join(" ")
 }
 
 pub fn money_text(cents: Int) -> Text { "${cents / 100}.{(cents % 100).zero_pad(2)}" }
