@@ -20,7 +20,7 @@ pub fn park() {
 }
 
 pub fn move_to(lot: Lot) {
-  track(tracked.stays_after_move.first_where(it => it.lot == lot) else return)
+  if tracked.prompts.first_where(it => it.lot() == lot) is some(:button(moved)) { track(moved) }
 }
 
 fn track(question: Question) {

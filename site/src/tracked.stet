@@ -3,11 +3,10 @@
 import ./now
 import ./rules/lot { Lot }
 import ./rules/moving {
-  Move, held_back, last_quarter_hour, lot_due_at, next_move, stays_to_offer, tracked_request,
+  Prompt, last_quarter_hour, lot_due_at, next_move, prompts_at, tracked_request,
 }
 import ./rules/plan { Part }
 import ./rules/planner { best_plan }
-import ./rules/question { Question }
 import ./rules/visit { visit_of }
 import ./saved
 
@@ -32,14 +31,8 @@ live due_lot: Lot? = if saved.tracked_question is some(question) {
 // one's.
 live gap_now = now.zone_around(now.minute).gap()
 
-pub live stays_after_move: List<Question> = if saved.tracked_question is some(question) {
-  stays_to_offer(question, @due_lot, next_move(@plan), now.minute, @gap_now)
+pub live prompts: List<Prompt> = if saved.tracked_question is some(question) {
+  prompts_at(question, @due_lot, next_move(@plan), now.minute, @gap_now)
 } else {
   []
-}
-
-pub live held_move: Move? = if saved.tracked_question is some(question) {
-  held_back(question, next_move(@plan), now.minute, @gap_now)
-} else {
-  none
 }

@@ -62,26 +62,6 @@ pub fn lot_due_at(tracked: Question, hours: Availability, minute: Int) -> Lot? {
   if move.minute == minute { move.lot } else { none }
 }
 
-const minutes_early = 15
-
-// The lots that get a button at the minute `now`, if they allow the car. `due` is that of the last
-// quarter hour.
-pub fn lots_to_offer(tracked: Question, due: Lot?, next: Move?, now: Int) -> List<Lot> {
-  spec is_near = next is some(move) and move.minute <= tracked.stay.gap.later(now, 15)
-  claim every lot: Lot {
-    result.count(it => it == lot)
-      == if due == lot or (is_near and next?.lot == lot) { 1 } else { 0 }
-  }
-
-  var lots = List<Lot>()
-  if due is some(lot) { lots.push(lot) }
-  if next is some(move) and move.minute <= tracked.stay.gap.later(now, minutes_early) {
-    lots.push_unique(move.lot)
-  }
-
-  lots
-}
-
 // The stay to track once the car is in `lot`. It begins now, and not at the move's minute, so that
 // no minute for which the car really stands there goes unchecked. It's none if the times make no
 // stay, as when her return has come.
@@ -108,86 +88,112 @@ spec fn takes_car(tracked: Question, lot: Lot, from: Int, until: Int, gap: Gap) 
   stay_after_move(tracked, lot, from, gap) is some(moved) and may_stay(moved.car(), until)
 }
 
-fn allowed_stay(tracked: Question, lot: Lot, from: Int, until: Int, gap: Gap) -> Question? {
-  claim result
-    == if takes_car(tracked, lot, from, until, gap) {
-      stay_after_move(tracked, lot, from, gap)
-    } else {
-      none
+// What the ticket shows for a lot. It's "I've moved it", with the stay that a press would track, or
+// else "Wait", with the minute at which that button will come.
+pub type Prompt = button(moved: Question) | wait(lot: Lot, until: Int)
+
+pub fn Prompt.lot(self) -> Lot {
+  match self {
+    :button(moved) => moved.lot
+    :wait(lot, _) => lot
+  }
+}
+
+// A lot gets a button if it would take the car from now through the minute `last`, "Wait" if it
+// would from some later minute, and otherwise nothing.
+fn prompt_for(tracked: Question, lot: Lot, now: Int, last: Int, gap: Gap) -> Prompt? {
+  claim (result is some(:button(_))) == (now <= last and takes_car(tracked, lot, now, last, gap))
+  claim if result is some(:button(moved)) { stay_after_move(tracked, lot, now, gap) == moved }
+  claim if result is some(:wait(named, until)) {
+    named == lot
+      and now < until <= last
+      and takes_car(tracked, lot, until, last, gap)
+      and every minute in now..until { not takes_car(tracked, lot, minute, last, gap) }
+  }
+
+  claim if result is none {
+    every minute in now..=last { not takes_car(tracked, lot, minute, last, gap) }
+  }
+
+  for from in now..=last {
+    invariant every minute in now..from { not takes_car(tracked, lot, minute, last, gap) }
+
+    moved = stay_after_move(tracked, lot, from, gap) else continue
+    if first_restriction(moved.car(), last) is none {
+      return if from == now { :button(moved) } else { :wait(lot, from) }
     }
-
-  moved = try stay_after_move(tracked, lot, from, gap)
-  if first_restriction(moved.car(), until) is none { moved } else { none }
-}
-
-// The stay that each "I've moved it" would track.
-pub fn stays_to_offer(
-  tracked: Question,
-  due: Lot?,
-  next: Move?,
-  now: Int,
-  gap: Gap,
-) -> List<Question> {
-  // She's never offered a lot that forbids her car now, or between now and a move that's near.
-  claim every moved in result { moved.stay.arrive == now and is_allowed(moved.car(), now) }
-  claim if next is some(move) and move.minute <= tracked.stay.gap.later(now, 15) {
-    every moved in result { moved.lot != move.lot or may_stay(moved.car(), move.minute) }
-  }
-
-  // Nothing else holds a button back, and no other lot gets one.
-  spec horizon = tracked.stay.gap.later(now, 15)
-  claim every moved in result { stay_after_move(tracked, moved.lot, now, gap) == moved }
-  claim every lot: Lot {
-    until = if next is some(move) and move.lot == lot and now < move.minute <= horizon {
-      move.minute
-    } else {
-      now
-    }
-
-    has_button =
-      lots_to_offer(tracked, due, next, now).has(lot) and takes_car(tracked, lot, now, until, gap)
-    result.count(it => it.lot == lot) == if has_button { 1 } else { 0 }
-  }
-
-  coming = coming_move(tracked, next, now)
-  lots_to_offer(tracked, due, next, now).filter_map(lot => {
-    until = if coming is some(move) and move.lot == lot { move.minute } else { now }
-    allowed_stay(tracked, lot, now, until, gap)
-  })
-}
-
-// The next move, in the 15 minutes before it.
-fn coming_move(tracked: Question, next: Move?, now: Int) -> Move? {
-  move = try next
-  if now < move.minute <= tracked.stay.gap.later(now, minutes_early) { move } else { none }
-}
-
-// If the next move's button is held back, this is its lot and the minute at which it will come.
-pub fn held_back(tracked: Question, next: Move?, now: Int, gap: Gap) -> Move? {
-  claim if result is some(wait) {
-    next is some(move)
-      and wait.lot == move.lot
-      and now < wait.minute <= move.minute <= tracked.stay.gap.later(now, 15)
-      and takes_car(tracked, move.lot, wait.minute, move.minute, gap)
-      and every minute in now..wait.minute {
-        not takes_car(tracked, move.lot, minute, move.minute, gap)
-      }
-  }
-
-  // In those 15 minutes, she's told to wait whenever there's no button.
-  claim if next is some(move)
-      and now < move.minute <= tracked.stay.gap.later(now, 15)
-      and takes_car(tracked, move.lot, move.minute, move.minute, gap) {
-    (result is none) == takes_car(tracked, move.lot, now, move.minute, gap)
-  }
-
-  move = try coming_move(tracked, next, now)
-  for minute in now..=move.minute {
-    if allowed_stay(tracked, move.lot, minute, move.minute, gap) is none { continue }
-    return if minute == now { none } else { Move { ..move, minute } }
   }
 
   none
+}
+
+const minutes_early = 15
+
+// The prompts at the minute `now`: first for the lot of a move that was `due` at the last quarter
+// hour, and then for that of the `next` move, once it's near.
+pub fn prompts_at(tracked: Question, due: Lot?, next: Move?, now: Int, gap: Gap) -> List<Prompt> {
+  spec horizon = tracked.stay.gap.later(now, 15)
+
+  // She's never offered a lot that forbids her car now, or between now and a move that's near.
+  claim every prompt in result {
+    if prompt is :button(moved) { moved.stay.arrive == now and is_allowed(moved.car(), now) }
+  }
+
+  claim if next is some(move) and move.minute <= horizon {
+    every prompt in result {
+      if prompt is :button(moved) and moved.lot == move.lot { may_stay(moved.car(), move.minute) }
+    }
+  }
+
+  // Nothing else holds a button back, and no other lot gets one.
+  claim every prompt in result {
+    if prompt is :button(moved) { stay_after_move(tracked, moved.lot, now, gap) == moved }
+  }
+
+  claim every lot: Lot {
+    has_button = if next is some(move) and move.lot == lot and move.minute <= horizon {
+      takes_car(tracked, lot, now, max(now, move.minute), gap)
+    } else {
+      due == lot and takes_car(tracked, lot, now, now, gap)
+    }
+
+    result.count(it => it is :button(moved) and moved.lot == lot) == if has_button { 1 } else { 0 }
+  }
+
+  // "Wait" is only for a move that's near, and gives the first minute that would do.
+  claim result.count(it => it is :wait(_, _)) <= 1
+  claim every prompt in result {
+    if prompt is :wait(lot, until) {
+      next is some(move)
+        and lot == move.lot
+        and now < until <= move.minute <= horizon
+        and takes_car(tracked, lot, until, move.minute, gap)
+        and every minute in now..until { not takes_car(tracked, lot, minute, move.minute, gap) }
+    }
+  }
+
+  // In the 15 minutes before a move, she's told to wait whenever there's no button.
+  claim if next is some(move)
+      and now < move.minute <= horizon
+      and takes_car(tracked, move.lot, move.minute, move.minute, gap) {
+    result.any(it => it is :wait(_, _)) != takes_car(tracked, move.lot, now, move.minute, gap)
+  }
+
+  soon = tracked.stay.gap.later(now, minutes_early)
+  near: Move? = if next is some(move) and move.minute <= soon { move } else { none }
+  var prompts = List<Prompt>()
+
+  // If both moves are to one lot, it's judged by the next, which asks more of it.
+  if due is some(lot) and near?.lot != lot {
+    if prompt_for(tracked, lot, now, now, gap) is some(prompt) { prompts.push(prompt) }
+  }
+
+  if near is some(move) {
+    last = max(now, move.minute)
+    if prompt_for(tracked, move.lot, now, last, gap) is some(prompt) { prompts.push(prompt) }
+  }
+
+  prompts
 }
 
 // The lot of a plan's move takes the car at that minute and the 14 after it. So a wait ends by the

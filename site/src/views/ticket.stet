@@ -54,12 +54,13 @@ pub view Ticket(question: Question) {
       <button class="small" on.click={parking.show_stay()}>"Show this stay"</button>
     }
     <button class="small" on.click={parking.drive_away()}>"I've left"</button>
-    for moved in tracked.stays_after_move key moved.lot { <MovedButton moved={moved}/> }
-    if tracked.held_move is some(held) {
-      <div class="moved wait">
-        "Wait: the {held.lot.title} lot doesn't take your car until "
-        "{moment_text(held.minute, now.minute)}."
-      </div>
+    for prompt in tracked.prompts key prompt.lot() {
+      match prompt {
+        :button(moved) => <MovedButton moved={moved}/>
+        :wait(lot, until) => <div class="moved wait">
+          "Wait: the {lot.title} lot doesn't take your car until {moment_text(until, now.minute)}."
+        </div>
+      }
     }
   </section>
 }
