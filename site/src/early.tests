@@ -1,9 +1,11 @@
 // Before a move, "I've moved it" is held back until the next lot allows the car from then on.
 import test_tabs { BrowserTab, open_tab, wait }
-import ./driver { away, open_example, open_in, set_hours, ticket, toggle_sign, verdict_on }
+import ./driver {
+  away, hang_notice, is_example, open_example, open_in, set_hours, ticket, toggle_sign, verdict_on,
+}
 import ./meter { park_in_garage }
 import ./moved { buttons, to_riverside, waits }
-import ./next_move { close_lot, next_move, no_plan, park_before_the_game }
+import ./next_move { next_move, no_plan, park_before_the_game }
 
 with test_tabs
 
@@ -26,7 +28,7 @@ test "there's no button until the next lot lets her in" {
 
 test "there's none while a notice will close that lot before the move" {
   tab = park_before_the_game()
-  close_lot(tab, "Riverside", "2027-03-12 21:50", "2027-03-12 21:55")
+  hang_notice(tab, "2027-03-12 21:50", "2027-03-12 21:55", lot: "Riverside")
   wait(3h + 44m + 1s)
   expect buttons(tab).is_empty() and waits(tab).is_empty()
   wait(1m)
@@ -37,8 +39,8 @@ test "there's none while a notice will close that lot before the move" {
 
 test "the wait runs to the end of the last notice, and not to a break between two" {
   tab = park_before_the_game()
-  close_lot(tab, "Riverside", "2027-03-12 21:00", "2027-03-12 21:48")
-  close_lot(tab, "Riverside", "2027-03-12 21:56", "2027-03-12 21:57")
+  hang_notice(tab, "2027-03-12 21:00", "2027-03-12 21:48", lot: "Riverside")
+  hang_notice(tab, "2027-03-12 21:56", "2027-03-12 21:57", lot: "Riverside")
   wait(3h + 45m + 1s)
   expect_wait(tab, 12, "9:57 PM")
 }
@@ -48,9 +50,9 @@ test "the wait never ends at a time that the clocks skip" {
   tab = open_in("America/Chicago", "2027-03-14 04:30")
   for label in ["Science", "4 hr", "I've parked here"] { tab.click(label) }
   set_hours(tab, "7 AM", "7 AM")
-  close_lot(tab, "Science", "2027-03-14 03:10", "2027-03-14 04:00")
-  close_lot(tab, "Garage", "2027-03-14 03:10", "2027-03-14 04:00")
-  close_lot(tab, "Riverside", "2027-03-14 01:00", "2027-03-14 02:00")
+  hang_notice(tab, "2027-03-14 03:10", "2027-03-14 04:00", lot: "Science")
+  hang_notice(tab, "2027-03-14 03:10", "2027-03-14 04:00", lot: "Garage")
+  hang_notice(tab, "2027-03-14 01:00", "2027-03-14 02:00", lot: "Riverside")
   wait(3h + 15m + 1s)
   expect_wait(tab, 15, "3:00 AM")
 }
@@ -68,9 +70,9 @@ test "the wait keeps to her own stay, whatever else she looks at" {
   expect waits(tab) == [wait_for_five] and waits(open_tab("/")) == [wait_for_five]
 
   wait(10m)
-  expect tab.is_visible("Back to my own stay")
+  expect is_example(tab)
   tab.click(to_riverside)
-  expect not tab.is_visible("Back to my own stay") and ticket(tab)[0] == "15 hr left"
+  expect not is_example(tab) and ticket(tab)[0] == "15 hr left"
   expect tab.is_visible("Riverside lot · No permit · 15 hr from 5:00 PM today")
 }
 

@@ -1,7 +1,7 @@
-import test_tabs { BrowserTab, css, open_blank_tab, open_tab, wait }
+import test_tabs { BrowserTab, css, open_tab, wait }
 import ./driver {
-  enter, hang_notice, open_at, open_example, pole, take_notice_down, ticket, toggle_sign,
-  verdict_on,
+  enter, hang_notice, highlighted, open_apart, open_at, open_example, pass_on, pole,
+  take_notice_down, ticket, toggle_sign, verdict_on,
 }
 
 with test_tabs
@@ -31,7 +31,7 @@ test "a notice that's found after parking counts until it's taken down" {
   tab.click("Show this stay")
   for _ in 0..2 {
     expect verdict_on(tab) == "Move by 6:59 PM today" and ticket(tab) == cut_short
-    expect tab.texts(css(".decides h3")) == ["Paper notice"]
+    expect highlighted(tab) == ["Paper notice"]
     tab.reload()
   }
 
@@ -192,13 +192,9 @@ test "a notice from the last stay that has ended isn't joined to a new one" {
 
 test "a tab that hasn't yet heard of a notice doesn't save over it" {
   tab = park_in_stadium()
-  plain = tab.stored(:local, "parking")
+  other = open_apart(tab)
   hang_notice(tab, "19:00", "23:00")
-  with_notice = tab.stored(:local, "parking")
-  other = open_blank_tab(browser: "other")
-  other.store(:local, "parking", plain)
-  other.visit("/")
-  other.store(:local, "parking", with_notice, is_heard: false)
+  pass_on(tab, other, is_heard: false)
   expect ticket(other) == whole_stay
 
   if each(true, false) {

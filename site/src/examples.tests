@@ -1,9 +1,8 @@
 import test_tabs { BrowserTab, css, open_tab }
 import ./driver {
-  hang_notice, notices, open_at, open_example, pole, set_hours, take_notice_down, toggle_sign,
-  verdict_on,
+  hang_notice, is_example, notices, open_at, open_example, pole, saved_text, set_hours,
+  take_notice_down, toggle_sign, verdict_on,
 }
-import ./next_move { close_lot }
 import ./rules/examples { Example }
 
 with test_tabs
@@ -13,8 +12,7 @@ const before_the_game = "Move by 5:59 AM on Sat, Mar 13"
 test "examples can be tried without losing the driver's own stay" {
   tab = open_at("2027-03-09 10:00")
   tab.click("Garage")
-  tab.click("Try a tricky one")
-  tab.click("The night before a game")
+  open_example(tab)
   expect verdict_on(tab) == before_the_game
   expect tab.is_checked("Stadium") and tab.is_checked("Commuter")
 
@@ -24,14 +22,13 @@ test "examples can be tried without losing the driver's own stay" {
 
   tab.click("Back to my own stay")
   expect tab.is_visible("Garage lot · No permit · 2 hr from 10:00 AM today")
-  expect not tab.is_visible("Back to my own stay")
+  expect not is_example(tab)
 }
 
 test "a permit that's tried in an example isn't remembered as the driver's" {
   tab = open_at("2027-03-09 10:00")
   tab.click("Resident")
-  tab.click("Try a tricky one")
-  tab.click("The night before a game")
+  open_example(tab)
   tab.click("Game pass")
   tab.reload()
   expect tab.is_checked("Resident")
@@ -71,29 +68,29 @@ test "whatever she does in an example, her own page and what's saved stay as the
   tab.click("Resident")
   tab.click("Maple Hall")
   if each(false, true) { tab.click("I've parked here") }
-  (own_page, saved) = (tab.screen(), tab.stored(:local, "parking"))
+  (own_page, saved) = (tab.screen(), saved_text(tab))
 
   tab.click("Try a tricky one")
   tab.click(each(Example.all).title)
   for label in ["Now", "2 hr", "Accessible", "Maple Hall", "1 day"] {
     tab.click(label)
     press_each_button(tab)
-    expect tab.stored(:local, "parking") == saved
+    expect saved_text(tab) == saved
   }
 
   tab.click("Maple Hall")
   hang_notice(tab, "11:00", "12:00")
   toggle_sign(tab, "Meter")
   tab.click("Back to my own stay")
-  expect tab.screen() == own_page and tab.stored(:local, "parking") == saved
+  expect tab.screen() == own_page and saved_text(tab) == saved
 }
 
 test "a notice is hung, corrected and taken down in an example, and her own like it stays" {
   tab = open_at("2027-03-09 18:00")
-  close_lot(tab, "Stadium", "2027-03-12 20:00", "2027-03-12 21:00")
+  hang_notice(tab, "2027-03-12 20:00", "2027-03-12 21:00")
   open_example(tab)
   expect verdict_on(tab) == before_the_game
-  close_lot(tab, "Stadium", "2027-03-12 20:00", "2027-03-12 21:00")
+  hang_notice(tab, "2027-03-12 20:00", "2027-03-12 21:00")
   expect verdict_on(tab) == "Move by 7:59 PM on Fri, Mar 12"
 
   times = "8:00 PM on Fri, Mar 12 to 9:00 PM on Fri, Mar 12"
@@ -130,7 +127,7 @@ test "an example that's chosen again starts afresh" {
   tab = open_at("2027-03-09 18:00")
   open_example(tab)
   toggle_sign(tab, "Game days")
-  close_lot(tab, "Stadium", "2027-03-12 20:00", "2027-03-12 21:00")
+  hang_notice(tab, "2027-03-12 20:00", "2027-03-12 21:00")
   expect pole(tab) == ["Paper notice", "Commuter permits", "Evenings"]
   open_example(tab)
   expect pole(tab) == ["Commuter permits", "Evenings", "Game days"]

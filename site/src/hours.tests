@@ -1,5 +1,5 @@
 import test_tabs { BrowserTab, css, open_tab }
-import ./driver { away, open_at, open_example, set_hours }
+import ./driver { away, open_at, open_example, saved_text, set_hours }
 
 with test_tabs
 
@@ -30,7 +30,7 @@ test "saying that she can't get to the car keeps her hours for when she can" {
 test "each example starts with hours of its own, and leaves hers alone" {
   tab = open_at("2027-03-09 10:00")
   set_hours(tab, "9 AM", "1 AM")
-  saved = tab.stored(:local, "parking")
+  saved = saved_text(tab)
   for _ in 0..2 {
     open_example(tab)
     expect hours_on(tab) == "7 to 22"
@@ -40,7 +40,7 @@ test "each example starts with hours of its own, and leaves hers alone" {
   }
 
   tab.click("Back to my own stay")
-  expect hours_on(tab) == "9 to 1" and tab.stored(:local, "parking") == saved
+  expect hours_on(tab) == "9 to 1" and saved_text(tab) == saved
 }
 
 test "data that was saved without hours opens with the usual ones" {

@@ -1,10 +1,9 @@
 // The browser keeps one set of signs and notices, for every tab, whether or not a car is parked.
 import test_tabs { open_tab, wait }
 import ./driver {
-  enter, hang_notice, notices, open_apart, open_at, open_example, pass_on, pole, set_hours, ticket,
-  toggle_sign, verdict_on, wake,
+  enter, hang_notice, notices, open_apart, open_at, open_example, pass_on, pole, saved_text,
+  set_hours, ticket, toggle_sign, verdict_on, wake,
 }
-import ./next_move { close_lot }
 
 with test_tabs
 
@@ -13,7 +12,7 @@ test "a notice outlasts every reload until it has ended" {
   tab = open_at("2027-03-09 18:00")
   has_parked = each(true, false)
   if has_parked { tab.click("I've parked here") }
-  close_lot(tab, "Stadium", "2027-03-09 19:00", "2027-03-12 17:00")
+  hang_notice(tab, "19:00", "2027-03-12 17:00", lot: "Stadium")
   if has_parked { tab.click("I've left") }
   tab.reload()
   expect verdict_on(tab) == "Move by 6:59 PM today"
@@ -136,7 +135,7 @@ test "this release saves just this text, and opens it" {
   toggle_sign(tab, "Sweeping")
   hang_notice(tab, "19:00", "20:00")
   for label in ["Staff", "I've parked here", "4 hr", "Track this stay instead"] { tab.click(label) }
-  expect tab.stored(:local, "parking") == this_release
+  expect saved_text(tab) == this_release
 
   before = tab.screen()
   tab.reload()

@@ -1,5 +1,5 @@
 import test_tabs { css }
-import ./driver { enter, open_at, verdict_on }
+import ./driver { enter, highlighted, open_at, pole, verdict_on }
 
 with test_tabs
 
@@ -13,7 +13,7 @@ test "each pin shows the answer that its lot would give" {
 
   tab.click("Bookstore")
   expect verdict_on(tab) == "Move by 10:30 AM today"
-  expect tab.texts(css(".note h3")) == ["30-minute limit", "No overnight"]
+  expect pole(tab) == ["30-minute limit", "No overnight"]
 }
 
 test "the route leads to the nearest alternative, and only if there's a need" {
@@ -28,7 +28,7 @@ test "a closure in the calendar is hung without being asked for, and outranks a 
   tab.click("Staff")
   tab.click("Science")
   expect verdict_on(tab) == "Move by 12:59 PM today"
-  expect tab.texts(css(".decides h3")) == ["Crane lift"]
+  expect highlighted(tab) == ["Crane lift"]
   enter(tab, "Arrival", "2027-03-18 16:59")
   expect tab.has_text(css("#answer"), "the lot is closed to every permit (Crane lift).")
   enter(tab, "Arrival", "2027-03-18 17:00")
@@ -43,7 +43,7 @@ test "a notice stays with its lot, which isn't offered from another" {
   tab.click("Closure")
   tab.click("Hang it on the pole")
   tab.click("Garage")
-  expect tab.texts(css(".note h3")) == ["Garage rate"]
+  expect pole(tab) == ["Garage rate"]
   expect tab.texts(css(".offer b")) == ["Field House lot", "Stadium lot"]
   expect tab.texts(css(".tone-move .name")).has("Science")
 }

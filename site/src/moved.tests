@@ -1,11 +1,11 @@
 // "I've moved it to …", on the parked car's ticket.
 import test_tabs { BrowserTab, css, open_tab, wait }
 import ./driver {
-  away, enter, notices, open_at, open_example, open_in, pole, set_hours, take_notice_down, ticket,
-  toggle_sign, verdict_on,
+  away, enter, hang_notice, notices, open_at, open_example, open_in, pole, set_hours,
+  take_notice_down, ticket, toggle_sign, verdict_on,
 }
 import ./meter { park_in_garage }
-import ./next_move { close_lot, next_move, no_plan, park_before_the_game }
+import ./next_move { next_move, no_plan, park_before_the_game }
 import ./rules/clock { at }
 import ./rules/lot { Lot }
 import ./rules/model { patrol }
@@ -59,11 +59,11 @@ test "the press keeps a permit that she parked with" {
 test "the press keeps her signs and notices, and takes nothing from an example" {
   (tab, second) = (park_before_the_game(), open_tab("/"))
   toggle_sign(tab, "Sweeping")
-  close_lot(second, "Riverside", "2027-03-13 02:00", "2027-03-13 03:00")
+  hang_notice(second, "2027-03-13 02:00", "2027-03-13 03:00", lot: "Riverside")
   wait(4h)
   open_example(tab)
   tab.click(away)
-  close_lot(tab, "Science", "2027-03-13 02:00", "2027-03-13 03:00")
+  hang_notice(tab, "2027-03-13 02:00", "2027-03-13 03:00", lot: "Science")
   expect buttons(tab) == ["I've moved it to Science"]
   tab.click("I've moved it to Science")
   expect tab.is_visible("Science lot · No permit · 10 hr from 10:00 PM today")
@@ -113,7 +113,7 @@ test "it's kept through the 14th minute after the move" {
 test "what was due goes by the hours and notices that she has now" {
   tab = park_before_the_game()
   wait(each(4h, 4h + 5m))
-  close_lot(tab, "Riverside", "2027-03-13 02:00", "2027-03-13 03:00")
+  hang_notice(tab, "2027-03-13 02:00", "2027-03-13 03:00", lot: "Riverside")
   expect buttons(tab) == ["I've moved it to Science"]
   take_notice_down(tab)
   expect buttons(tab) == [to_riverside]
@@ -142,8 +142,8 @@ test "the new lot's time limit counts from the press" {
 // The meter makes 5:00 PM the time to go, and the nearest free lot opens only at 5:10.
 pub fn miss_a_move() -> BrowserTab {
   tab = park_in_garage("2027-03-09 16:45", "2027-03-09 23:00")
-  close_lot(tab, "Field House", "2027-03-09 16:00", "2027-03-09 17:10")
-  close_lot(tab, "Science", "2027-03-09 16:00", "2027-03-09 23:00")
+  hang_notice(tab, "16:00", "17:10", lot: "Field House")
+  hang_notice(tab, "16:00", "23:00", lot: "Science")
   wait(16m)
   tab
 }
@@ -230,8 +230,8 @@ test "the 15 minutes are real ones when the clocks go forward" {
   tab = open_in("America/Chicago", "2027-03-14 04:30")
   for label in ["Science", "4 hr", "I've parked here"] { tab.click(label) }
   set_hours(tab, "7 AM", "7 AM")
-  close_lot(tab, "Science", "2027-03-14 03:10", "2027-03-14 04:00")
-  close_lot(tab, "Garage", "2027-03-14 03:10", "2027-03-14 04:00")
+  hang_notice(tab, "2027-03-14 03:10", "2027-03-14 04:00", lot: "Science")
+  hang_notice(tab, "2027-03-14 03:10", "2027-03-14 04:00", lot: "Garage")
   expect next_move(tab) == "Next move: to the Riverside lot at 3:00 AM tomorrow."
   wait(3h + 14m + 1s)
   expect buttons(tab).is_empty()

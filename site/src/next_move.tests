@@ -1,7 +1,8 @@
 // The plan of a tracked stay. The car is at the Stadium from 6 PM, on the night before a game.
 import test_tabs { BrowserTab, css, open_tab, wait }
 import ./driver {
-  away, enter, open_at, open_example, set_hours, take_notice_down, ticket, toggle_sign, verdict_on,
+  away, enter, hang_notice, open_at, open_example, set_hours, take_notice_down, ticket, toggle_sign,
+  verdict_on,
 }
 import ./plan { ask_before_the_game, ask_in_garage, one_move, plan_on, press_part }
 
@@ -16,14 +17,6 @@ pub fn park_before_the_game() -> BrowserTab {
 }
 
 pub fn next_move(tab: BrowserTab) -> Text { tab.texts(css("#ticket .next-move")).join("|") }
-
-pub fn close_lot(tab: BrowserTab, lot: Str, from: Str, until: Str) {
-  tab.click(lot)
-  tab.click("Closure")
-  enter(tab, "Closing", from)
-  enter(tab, "Opening", until)
-  tab.click("Hang it on the pole")
-}
 
 fn expect_move(tab: BrowserTab, lot: Str, when: Str) {
   expect plan_on(tab) == one_move(lot, when)
@@ -59,7 +52,7 @@ test "the ticket keeps to her own stay, whatever else she looks at" {
   expect next_move(tab) == "Next move: to the Riverside lot at 1:00 AM tomorrow."
   open_example(tab)
   tab.click(away)
-  close_lot(tab, "Riverside", "2027-03-13 02:00", "2027-03-13 03:00")
+  hang_notice(tab, "2027-03-13 02:00", "2027-03-13 03:00", lot: "Riverside")
   expect next_move(tab) == "Next move: to the Riverside lot at 1:00 AM tomorrow."
   tab.click("Show this stay")
   expect_move(tab, "Riverside", "1:00 AM tomorrow")
@@ -67,14 +60,14 @@ test "the ticket keeps to her own stay, whatever else she looks at" {
 
 test "the move follows her notices and signs, in either lot" {
   tab = park_before_the_game()
-  close_lot(tab, "Riverside", "2027-03-13 02:00", "2027-03-13 03:00")
+  hang_notice(tab, "2027-03-13 02:00", "2027-03-13 03:00", lot: "Riverside")
   expect next_move(tab) == "Next move: to the Science lot at 10:00 PM today."
   tab.click("Stadium")
   expect_move(tab, "Science", "10:00 PM today")
 
   tab.click("Riverside")
   take_notice_down(tab)
-  close_lot(tab, "Stadium", "2027-03-12 21:00", "2027-03-12 21:30")
+  hang_notice(tab, "2027-03-12 21:00", "2027-03-12 21:30", lot: "Stadium")
   expect_move(tab, "Riverside", "8:45 PM today")
 
   tab.click("Riverside")
@@ -114,7 +107,7 @@ test "the ticket names each of a long plan's moves in turn" {
 test "if she makes each move and tracks it, her time is never up and the plan holds" {
   set_time_limit(120s)
   tab = open_at("2027-03-09 08:00")
-  close_lot(tab, "Garage", "2027-03-09 08:00", "2027-03-09 18:00")
+  hang_notice(tab, "08:00", "18:00", lot: "Garage")
   tab.click("Library")
   enter(tab, "Return", "2027-03-09 13:00")
   tab.click("I've parked here")

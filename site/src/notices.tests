@@ -1,7 +1,8 @@
 // Several notices on one pole. It's 6 PM on Tuesday, March 9, in the Stadium lot.
 import test_tabs { BrowserTab, css, open_tab }
 import ./driver {
-  correct_notice, enter, hang_notice, notices, open_at, take_notice_down, ticket, verdict_on,
+  correct_notice, enter, hang_notice, notices, open_apart, open_at, pass_on, take_notice_down,
+  ticket, verdict_on,
 }
 
 with test_tabs
@@ -137,14 +138,13 @@ test "a tab that slept through a notice's taking down doesn't bring it back" {
   first = open_at("2027-03-09 18:00")
   first.click("I've parked here")
   hang_notice(first, "19:00", "20:00")
-  asleep = open_tab("/", browser: "other")
-  asleep.store(:local, "parking", first.stored(:local, "parking"))
+  asleep = open_apart(first)
 
   take_notice_down(first)
   first.click("I've left")
   first.reload()
   first.click("I've parked here")
-  asleep.store(:local, "parking", first.stored(:local, "parking"))
+  pass_on(first, asleep)
   expect notices(asleep).is_empty() and ticket(asleep)[0] == "2 hr left"
 }
 

@@ -3,12 +3,13 @@
 import random
 import test_tabs { BrowserTab, css, open_tab, wait }
 import ./driver {
-  hang_notice, open_at, open_example, pole, take_notice_down, ticket, toggle_sign, verdict_on,
+  hang_notice, is_example, open_at, open_example, permit_on, pole, take_notice_down, ticket,
+  toggle_sign, verdict_on,
 }
 import ./rules/clock { Span, Stay, at }
 import ./rules/lot { Lot }
 import ./rules/question { Question }
-import ./rules/sign { Permit, Plate }
+import ./rules/sign { Plate }
 import ./rules/survey { Survey }
 import ./rules/visit { Visit }
 import ./words/answers { headline }
@@ -60,8 +61,6 @@ const every_step: List<Step> = Place.all.map(it => Step.choose(it))
 
 data Notes { survey: Survey = Survey {}, tracked: Question? = none, now: Int }
 
-fn is_example(tab: BrowserTab) -> Bool { tab.is_visible("Back to my own stay") }
-
 fn lot_on(tab: BrowserTab) -> Lot {
   Lot.all.first_where(lot => tab.is_checked(lot.title)) else panic("no lot is chosen")
 }
@@ -74,8 +73,7 @@ fn minute_in(tab: BrowserTab, name: Str) -> Int {
 fn question_on(tab: BrowserTab, survey: Survey) -> Question? {
   (arrive, back) = (minute_in(tab, "Arrival"), minute_in(tab, "Return"))
   if back <= arrive { return none }
-  permit = Permit.all.first_where(it => tab.is_checked(it.title)) else panic("no permit is chosen")
-  Question { lot: lot_on(tab), survey, permit, stay: Stay { arrive, back } }
+  Question { lot: lot_on(tab), survey, permit: permit_on(tab), stay: Stay { arrive, back } }
 }
 
 fn click_if_shown(tab: BrowserTab, label: Str) -> Bool {

@@ -2,7 +2,7 @@
 // has a game on Saturday, March 13.
 import random
 import test_tabs { BrowserTab, css, open_tab, wait }
-import ./driver { open_apart, open_at, open_example, pass_on, verdict_on }
+import ./driver { is_example, open_apart, open_at, open_example, pass_on, permit_on, verdict_on }
 import ./moved { to_riverside }
 import ./next_move { park_before_the_game }
 import ./rules/sign { Permit }
@@ -62,12 +62,6 @@ const every_step: List<Step> = [
   :press(:visitor), :press(:game_pass), :press(:resident), :press_again, :park, :move, :show_stay,
   :leave, :reload, :try_example, :leave_example, :overstay,
 ]
-
-fn permit_on(tab: BrowserTab) -> Permit {
-  Permit.all.first_where(it => tab.is_checked(it.title)) else panic("no permit is chosen")
-}
-
-fn is_example(tab: BrowserTab) -> Bool { tab.is_visible("Back to my own stay") }
 
 data Notes { selected: Permit = :visitor, tracked_permit: Permit? = none, is_overdue: Bool = false }
 

@@ -3,8 +3,8 @@
 import random
 import test_tabs { BrowserTab, css, wait }
 import ./driver {
-  correct_notice, hang_notice, notices, open_apart, open_at, pass_on, pole, take_notice_down,
-  toggle_sign, wake,
+  correct_notice, hang_notice, notices, open_apart, open_at, pass_on, pole, saved_text,
+  take_notice_down, toggle_sign, wake,
 }
 import ./rules/lot { Lot }
 
@@ -112,14 +112,14 @@ test "every tab has each sign and notice as she last set it" {
   var notes = Notes {}, newest = first, asleep = Set<Int>()
   for step in steps {
     (place, lot) = (rng.below(3), lots[rng.below(2)])
-    saved = newest.stored(:local, "parking")
+    saved = saved_text(newest)
     if asleep.has(place) { wake(tabs[place], newest) }
     asleep.swap_remove(place)
     notes.check(tabs[place], lot)
 
     // Two tabs that save at once can lose a change, so none may save because it heard or woke.
     for i, tab in tabs {
-      if not asleep.has(i) { expect tab.stored(:local, "parking") == saved }
+      if not asleep.has(i) { expect saved_text(tab) == saved }
     }
 
     newest = tabs[place]

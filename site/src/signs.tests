@@ -1,15 +1,11 @@
-import test_tabs { BrowserTab, css }
-import ./driver { enter, open_at, verdict_on }
+import test_tabs { css }
+import ./driver { enter, highlighted, open_at, pole, verdict_on }
 
 with test_tabs
 
-fn titles(tab: BrowserTab) -> List<Text> { tab.texts(css(".note h3")) }
-
-fn highlighted(tab: BrowserTab) -> List<Text> { tab.texts(css(".decides h3")) }
-
 test "each sign is drawn with a note, and the highlight follows the answer" {
   tab = open_at("2027-03-12 18:00")
-  expect titles(tab) == ["Commuter permits", "Evenings", "Game days"]
+  expect pole(tab) == ["Commuter permits", "Evenings", "Game days"]
   expect tab.texts(css(".mount .heading"))
     == ["Permit required", "No permit needed", "Game pass only"]
   expect tab.texts(css(".mount .when"))
@@ -32,7 +28,7 @@ test "each sign is drawn with a note, and the highlight follows the answer" {
 test "nothing is highlighted while there's no answer" {
   tab = open_at("2027-03-12 18:00")
   tab.type("Return time", "")
-  expect titles(tab).size == 3 and highlighted(tab).is_empty()
+  expect pole(tab).size == 3 and highlighted(tab).is_empty()
 }
 
 test "a ticked sign is hung and obeyed" {
@@ -52,12 +48,12 @@ test "leaving out a usual sign gets a warning, and it can be put back" {
   tab.click("Change signs")
   for title in ["Commuter permits", "Evenings", "Game days"] { tab.click(title) }
   tab.press("escape")
-  expect titles(tab).is_empty() and verdict_on(tab) == "Yes, you can park"
+  expect pole(tab).is_empty() and verdict_on(tab) == "Yes, you can park"
   expect tab.is_visible(
     "Look again. This lot usually also has: Commuter permits, Evenings, Game days."
   )
   tab.click("Put back")
-  expect titles(tab).size == 3 and verdict_on(tab) == "No, not here"
+  expect pole(tab).size == 3 and verdict_on(tab) == "No, not here"
   expect tab.count(css(".missing")) == 0
 }
 
@@ -88,5 +84,5 @@ test "a notice that's backward, half filled or canceled isn't hung" {
   tab.type("Opening time", "09:01")
   expect tab.is_enabled("Hang it on the pole")
   tab.click("Cancel")
-  expect titles(tab).size == 3
+  expect pole(tab).size == 3
 }

@@ -1,7 +1,9 @@
 // Asking again in the lot where the car is tracked. The times are on Tuesday, March 9.
 import random
 import test_tabs { BrowserTab, css, open_tab, wait }
-import ./driver { enter, hang_notice, open_at, open_example, ticket, verdict_on }
+import ./driver {
+  enter, hang_notice, highlighted, open_apart, open_at, open_example, pass_on, ticket, verdict_on,
+}
 import ./rules/clock { at }
 import ./rules/lot { Lot }
 import ./rules/model { patrol }
@@ -24,8 +26,6 @@ fn ask_from_now(tab: BrowserTab, length: Str) {
   tab.click(length)
 }
 
-fn lit(tab: BrowserTab) -> List<Text> { tab.texts(css(".decides h3")) }
-
 test "asking again doesn't restart a time limit, until she has left" {
   tab = park_at("10:00", "Bookstore", "30 min")
   wait(10m)
@@ -36,7 +36,7 @@ test "asking again doesn't restart a time limit, until she has left" {
 
   wait(25m)
   ask_from_now(tab, "30 min")
-  expect verdict_on(tab) == "No, not here" and lit(tab) == ["30-minute limit"]
+  expect verdict_on(tab) == "No, not here" and highlighted(tab) == ["30-minute limit"]
   expect tab.texts(css(".why, .outlook")) == [
     "At 10:35 AM today, you'd be over the limit of 30 min.",
     "The time limit counts from 10:00 AM today, when you first parked here. "
@@ -63,7 +63,7 @@ test "tracking the same visit keeps its first arrival, and the price is from the
   tab = park_at("09:00", "Library", "2 hr")
   wait(90m)
   ask_from_now(tab, "2 hr")
-  expect verdict_on(tab) == "Move by 11:00 AM today" and lit(tab) == ["Two-hour limit"]
+  expect verdict_on(tab) == "Move by 11:00 AM today" and highlighted(tab) == ["Two-hour limit"]
   expect tab.is_visible("First, pay until 11:00 AM today. That's $1.00 for 30 min on the meter.")
   expect tab.texts(css(".decides p")) == ["Rules you out from 11:01 AM today."]
   expect tab.name_of(css("[aria-label='Two-hour limit, over time'] .bar.counts"))
@@ -119,7 +119,7 @@ test "a no that another sign decides still says when she's next let in" {
   hang_notice(tab, "10:32", "10:40")
   wait(35m)
   ask_from_now(tab, "30 min")
-  expect lit(tab) == ["Paper notice"]
+  expect highlighted(tab) == ["Paper notice"]
   expect tab.is_visible("The signs next let you in at 10:40 AM today.")
 
   // By now an arrival at 10:40 is the same visit, and would be refused.
@@ -151,10 +151,11 @@ test "an example ignores the tracked car" {
 }
 
 test "a tab that hasn't yet heard of the car doesn't restart its limit" {
-  parked = park_at("10:00", "Bookstore", "30 min").stored(:local, "parking")
-  wait(20m)
-  other = open_tab("/", browser: "other")
-  other.store(:local, "parking", parked, is_heard: false)
+  tab = open_at("2027-03-09 10:00")
+  other = open_apart(tab)
+  for label in ["Bookstore", "30 min", "I've parked here"] { tab.click(label) }
+  wait(20m + 1s)
+  pass_on(tab, other, is_heard: false)
   other.click("Bookstore")
   other.click("I've parked here")
   expect ticket(other)[0] == "10 min left" and verdict_on(other) == "Move by 10:30 AM today"
