@@ -1,5 +1,5 @@
 import test_tabs { css, role, wait }
-import ./driver { enter, open_at, open_in, verdict_on }
+import ./driver { enter, open_at, verdict_on }
 
 with test_tabs
 
@@ -29,7 +29,7 @@ test "the return, the permit and the arrival each change the answer" {
 test "the answer follows the clock while the page is open" {
   tab = open_at("2027-03-12 16:59")
   expect verdict_on(tab) == "No, not here" and tab.count(css("#answer.tone-no")) == 1
-  wait(61s)
+  wait(1m)
   expect verdict_on(tab) == "Yes, you can park" and tab.count(css("#answer.tone-yes")) == 1
 }
 
@@ -42,12 +42,12 @@ test "the clock is right when the page comes back from a pocket" {
 }
 
 test "now is the time on the driver's own clock" {
-  tab = open_in("America/Chicago", "2027-03-13 02:30")
+  tab = open_at("2027-03-13 02:30", zone: "America/Chicago")
   expect (tab.value("Arrival date"), tab.value("Arrival time")) == ("2027-03-12", "20:30")
 }
 
 test "a clock that's half an hour off the hour is read as it is" {
-  tab = open_in("America/St_Johns", "2027-03-09 12:00")
+  tab = open_at("2027-03-09 12:00", zone: "America/St_Johns")
   expect tab.value("Arrival time") == "08:30"
 }
 

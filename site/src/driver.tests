@@ -1,42 +1,84 @@
 // Steps that the page tests share. The tests' clock starts on Monday, March 1, 2027. That month has
 // games on the 3rd, the 13th and the 27th.
 import tasks
-import test_tabs { BrowserTab, css, open_blank_tab, open_tab }
+import test_tabs { BrowserTab, css, open_blank_tab, wait }
 import ./rules/clock { at }
 import ./rules/sign { Permit }
+
+pub const away = "I can't get to it at all"
+pub const no_plan = "No plan fits your hours."
+pub const to_riverside = "I've moved it to Riverside"
+
+// How a test begins.
 
 // A time such as "18:00", with no date, is on Tuesday, March 9.
 fn dated(when: Str) -> Text {
   if when.has(' ') { when } else { "2027-03-09 {when}" }
 }
 
-// Sets the clock, before any tab is open.
-fn start_at(when: Str) {
-  _ = tasks.sleep(Moment.from_ms(at(dated(when)) * 60_000) - Clock.now())
-}
-
-pub fn open_at(when: Str) -> BrowserTab {
-  start_at(when)
-  open_tab("/")
-}
-
 // `when` is in UTC.
-pub fn open_in(zone: Str, when: Str) -> BrowserTab {
-  start_at(when)
+pub fn open_at(when: Str, zone: Str = "UTC") -> BrowserTab {
+  _ = tasks.sleep(Moment.from_ms(at(dated(when)) * 60_000) - Clock.now())
   tab = open_blank_tab()
   tab.set_time_zone(zone)
   tab.visit("/")
+
+  // The page's clock ticks on the minute. After this second, a wait of whole minutes ends just
+  // after a tick, and doesn't race with it.
+  wait(1s)
   tab
 }
+
+// It's 10:30 PM on Saturday, March 13, and that night 3:00 follows 1:59.
+pub fn open_in_chicago() -> BrowserTab { open_at("2027-03-14 04:30", zone: "America/Chicago") }
+
+pub fn ask_in(lot: Str, from: Str, until: Str) -> BrowserTab {
+  tab = open_at(from)
+  tab.click(lot)
+  enter(tab, "Return", until)
+  tab
+}
+
+pub fn park_in(lot: Str, from: Str, until: Str) -> BrowserTab {
+  tab = ask_in(lot, from, until)
+  tab.click("I've parked here")
+  tab
+}
+
+pub fn ask_before_the_game() -> BrowserTab {
+  tab = open_at("2027-03-12 18:00")
+  tab.click("14 hr")
+  tab
+}
+
+pub fn park_before_the_game() -> BrowserTab { park_in("Stadium", "2027-03-12 18:00", "2027-03-13 08:00") }
+
+// The meter makes 5:00 PM the time to go, and the nearest free lot opens only at 5:10.
+pub fn miss_a_move() -> BrowserTab {
+  tab = park_in("Garage", "16:45", "23:00")
+  hang_notice(tab, "16:00", "17:10", lot: "Field House")
+  hang_notice(tab, "16:00", "23:00", lot: "Science")
+  wait(16m)
+  tab
+}
+
+// What she does.
 
 pub fn enter(tab: BrowserTab, name: Str, when: Str) {
   tab.type("{name} date", dated(when)[..10])
   tab.type("{name} time", dated(when)[11..])
 }
 
-pub fn verdict_on(tab: BrowserTab) -> Text { tab.texts(css("#answer h2")).join("|") }
+pub fn set_hours(tab: BrowserTab, from: Str, until: Str) {
+  tab.type("Each day from", from)
+  tab.type("Until", until)
+}
 
-pub fn ticket(tab: BrowserTab) -> List<Text> { tab.texts(css("#ticket b, #ticket p")) }
+pub fn toggle_sign(tab: BrowserTab, title: Str) {
+  tab.click("Change signs")
+  tab.click(title)
+  tab.click("Done")
+}
 
 // If there's a `lot`, she turns to it first.
 pub fn hang_notice(tab: BrowserTab, from: Str, until: Str, lot: Str? = none) {
@@ -61,23 +103,18 @@ pub fn correct_notice(tab: BrowserTab, place: Int, from: Str, until: Str) {
   tab.click("Save the correction")
 }
 
-pub fn notices(tab: BrowserTab) -> List<Text> {
-  tab.click("Closure")
-  listed = tab.texts(css("dialog .times"))
-  tab.click("Cancel")
-  listed
-}
-
-pub fn toggle_sign(tab: BrowserTab, title: Str) {
-  tab.click("Change signs")
-  tab.click(title)
-  tab.click("Done")
-}
-
 pub fn open_example(tab: BrowserTab) {
   tab.click("Try a tricky one")
   tab.click("The night before a game")
 }
+
+pub fn press_part(tab: BrowserTab, place: Int) {
+  tab.click(css("#plan li:nth-child({place}) .part"))
+}
+
+// What she sees.
+
+pub fn verdict_on(tab: BrowserTab) -> Text { tab.texts(css("#answer h2")).join("|") }
 
 pub fn is_example(tab: BrowserTab) -> Bool { tab.is_visible("Back to my own stay") }
 
@@ -89,12 +126,40 @@ pub fn pole(tab: BrowserTab) -> List<Text> { tab.texts(css(".note h3")) }
 
 pub fn highlighted(tab: BrowserTab) -> List<Text> { tab.texts(css(".decides h3")) }
 
-pub const away = "I can't get to it at all"
-
-pub fn set_hours(tab: BrowserTab, from: Str, until: Str) {
-  tab.type("Each day from", from)
-  tab.type("Until", until)
+pub fn notices(tab: BrowserTab) -> List<Text> {
+  tab.click("Closure")
+  listed = tab.texts(css("dialog .times"))
+  tab.click("Cancel")
+  listed
 }
+
+// All that the plan says, with a line for each part. It's empty if no plan is shown.
+pub fn plan_on(tab: BrowserTab) -> List<Text> {
+  (times, costs) = (tab.texts(css(".part .during")), tab.texts(css(".part .cost")))
+  var lines = tab.texts(css("#plan .lead"))
+  for i, lot in tab.texts(css(".part b")) { lines.push("{lot} {times[i]}: {costs[i]}") }
+  expect tab.is_visible("Your plan") == not lines.is_empty()
+  lines + tab.texts(css("#plan .total b"))
+}
+
+// The plan for the night before the game, if it has one move.
+pub fn one_move(lot: Str, when: Str) -> List<Text> {
+  [
+    "Stadium lot from 6:00 PM today until {when}: Free",
+    "{lot} lot from {when} until 8:00 AM tomorrow: Free",
+    "Free",
+  ]
+}
+
+pub fn ticket(tab: BrowserTab) -> List<Text> { tab.texts(css("#ticket b, #ticket p")) }
+
+pub fn next_move(tab: BrowserTab) -> Text { tab.texts(css("#ticket .next-move")).join("|") }
+
+pub fn buttons(tab: BrowserTab) -> List<Text> { tab.texts(css("#ticket .moved button")) }
+
+pub fn waits(tab: BrowserTab) -> List<Text> { tab.texts(css("#ticket .wait")) }
+
+// What's saved, and tabs that sleep.
 
 pub fn saved_text(tab: BrowserTab) -> Text? { tab.stored(:local, "parking") }
 

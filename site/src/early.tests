@@ -1,11 +1,9 @@
 // Before a move, "I've moved it" is held back until the next lot allows the car from then on.
 import test_tabs { BrowserTab, open_tab, wait }
 import ./driver {
-  away, hang_notice, is_example, open_example, open_in, set_hours, ticket, toggle_sign, verdict_on,
+  away, buttons, hang_notice, is_example, next_move, no_plan, open_example, open_in_chicago,
+  park_before_the_game, park_in, set_hours, ticket, to_riverside, toggle_sign, verdict_on, waits,
 }
-import ./meter { park_in_garage }
-import ./moved { buttons, to_riverside, waits }
-import ./next_move { next_move, no_plan, park_before_the_game }
 
 with test_tabs
 
@@ -20,7 +18,7 @@ fn expect_wait(tab: BrowserTab, minutes: Int, until: Str) {
 }
 
 test "there's no button until the next lot lets her in" {
-  tab = park_in_garage("2027-03-26 16:45", "2027-03-27 08:00")
+  tab = park_in("Garage", "2027-03-26 16:45", "2027-03-27 08:00")
   expect_wait(tab, 15, "5:00 PM")
   tab.click(to_riverside)
   expect ticket(tab)[0] == "15 hr left" and verdict_on(tab) == "Yes, you can park"
@@ -29,7 +27,7 @@ test "there's no button until the next lot lets her in" {
 test "there's none while a notice will close that lot before the move" {
   tab = park_before_the_game()
   hang_notice(tab, "2027-03-12 21:50", "2027-03-12 21:55", lot: "Riverside")
-  wait(3h + 44m + 1s)
+  wait(3h + 44m)
   expect buttons(tab).is_empty() and waits(tab).is_empty()
   wait(1m)
   expect_wait(tab, 10, "9:55 PM")
@@ -41,26 +39,25 @@ test "the wait runs to the end of the last notice, and not to a break between tw
   tab = park_before_the_game()
   hang_notice(tab, "2027-03-12 21:00", "2027-03-12 21:48", lot: "Riverside")
   hang_notice(tab, "2027-03-12 21:56", "2027-03-12 21:57", lot: "Riverside")
-  wait(3h + 45m + 1s)
+  wait(3h + 45m)
   expect_wait(tab, 12, "9:57 PM")
 }
 
-// It's 10:30 PM on Saturday, March 13, in Chicago, and that night 3:00 follows 1:59.
 test "the wait never ends at a time that the clocks skip" {
-  tab = open_in("America/Chicago", "2027-03-14 04:30")
+  tab = open_in_chicago()
   for label in ["Science", "4 hr", "I've parked here"] { tab.click(label) }
   set_hours(tab, "7 AM", "7 AM")
   hang_notice(tab, "2027-03-14 03:10", "2027-03-14 04:00", lot: "Science")
   hang_notice(tab, "2027-03-14 03:10", "2027-03-14 04:00", lot: "Garage")
   hang_notice(tab, "2027-03-14 01:00", "2027-03-14 02:00", lot: "Riverside")
-  wait(3h + 15m + 1s)
+  wait(3h + 15m)
   expect_wait(tab, 15, "3:00 AM")
 }
 
 const wait_for_five = "Wait: the Riverside lot doesn't take your car until 5:00 PM today."
 
 test "the wait keeps to her own stay, whatever else she looks at" {
-  tab = park_in_garage("2027-03-26 16:45", "2027-03-27 08:00")
+  tab = park_in("Garage", "2027-03-26 16:45", "2027-03-27 08:00")
   wait(5m)
   tab.click("Commuter")
   expect waits(tab) == [wait_for_five]
@@ -77,7 +74,7 @@ test "the wait keeps to her own stay, whatever else she looks at" {
 }
 
 test "the wait follows her signs and her hours at once" {
-  tab = park_in_garage("2027-03-26 16:45", "2027-03-27 08:00")
+  tab = park_in("Garage", "2027-03-26 16:45", "2027-03-27 08:00")
   wait(5m)
   tab.click("Riverside")
   toggle_sign(tab, "Commuter permits")

@@ -1,8 +1,5 @@
-import test_tabs { BrowserTab, css, open_tab, wait }
-import ./driver {
-  enter, hang_notice, highlighted, open_apart, open_at, open_example, pass_on, pole,
-  take_notice_down, ticket, toggle_sign, verdict_on,
-}
+import test_tabs { css, open_tab, wait }
+import ./driver { enter, hang_notice, highlighted, open_apart, open_at, open_example, park_in, pass_on, pole, take_notice_down, ticket, toggle_sign, verdict_on }
 
 with test_tabs
 
@@ -16,14 +13,8 @@ const whole_stay: List<Text> = [
   "Your car is in the Stadium lot. You're due back at 8:00 PM today.",
 ]
 
-fn park_in_stadium() -> BrowserTab {
-  tab = open_at("2027-03-09 18:00")
-  tab.click("I've parked here")
-  tab
-}
-
 test "a notice that's found after parking counts until it's taken down" {
-  tab = park_in_stadium()
+  tab = park_in("Stadium", "18:00", "20:00")
   hang_notice(tab, "19:00", "23:00")
   expect ticket(tab) == cut_short
 
@@ -40,15 +31,15 @@ test "a notice that's found after parking counts until it's taken down" {
 }
 
 test "a notice that's found after it began says that time's up" {
-  tab = park_in_stadium()
-  wait(70m + 1s)
+  tab = park_in("Stadium", "18:00", "20:00")
+  wait(70m)
   hang_notice(tab, "19:00", "23:00")
   expect ticket(tab)
     == ["Time's up", "Your car is in the Stadium lot. Move it now. It had to go by 6:59 PM today."]
 }
 
 test "a notice that covers the arrival leaves no time, even in the first minute" {
-  tab = park_in_stadium()
+  tab = park_in("Stadium", "18:00", "20:00")
   hang_notice(tab, "17:00", "23:00")
   expect verdict_on(tab) == "No, not here"
   expect ticket(tab)
@@ -86,7 +77,7 @@ test "a lot that's marked closed after parking isn't offered" {
 }
 
 test "the signs in an example aren't the driver's" {
-  tab = park_in_stadium()
+  tab = park_in("Stadium", "18:00", "20:00")
   open_example(tab)
   toggle_sign(tab, "Evenings")
   expect not pole(tab).has("Evenings") and ticket(tab) == whole_stay
@@ -95,7 +86,7 @@ test "the signs in an example aren't the driver's" {
 }
 
 test "with no car parked, signs outlast a reload" {
-  tab = park_in_stadium()
+  tab = park_in("Stadium", "18:00", "20:00")
   hang_notice(tab, "19:00", "23:00")
   tab.click("I've left")
   toggle_sign(tab, "Sweeping")
@@ -154,7 +145,7 @@ test "what two tabs had before the car was parked is all kept" {
 }
 
 test "a notice from the last stay counts in the next, unless it's been taken down" {
-  first = park_in_stadium()
+  first = park_in("Stadium", "18:00", "20:00")
   hang_notice(first, "19:00", "23:00")
   first.click("I've left")
   second = open_tab("/")
@@ -168,7 +159,7 @@ test "a notice from the last stay counts in the next, unless it's been taken dow
 }
 
 test "a notice from the last stay isn't taken down by a tab that never had it" {
-  first = park_in_stadium()
+  first = park_in("Stadium", "18:00", "20:00")
   hang_notice(first, "19:00", "23:00")
   first.click("I've left")
   second = open_tab("/")
@@ -181,7 +172,7 @@ test "a notice from the last stay isn't taken down by a tab that never had it" {
 }
 
 test "a notice from the last stay that has ended isn't joined to a new one" {
-  first = park_in_stadium()
+  first = park_in("Stadium", "18:00", "20:00")
   hang_notice(first, "09:00", "18:00")
   first.click("I've left")
   second = open_tab("/")
@@ -191,7 +182,7 @@ test "a notice from the last stay that has ended isn't joined to a new one" {
 }
 
 test "a tab that hasn't yet heard of a notice doesn't save over it" {
-  tab = park_in_stadium()
+  tab = park_in("Stadium", "18:00", "20:00")
   other = open_apart(tab)
   hang_notice(tab, "19:00", "23:00")
   pass_on(tab, other, is_heard: false)

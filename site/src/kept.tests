@@ -1,9 +1,6 @@
 // The browser keeps one set of signs and notices, for every tab, whether or not a car is parked.
 import test_tabs { open_tab, wait }
-import ./driver {
-  enter, hang_notice, notices, open_apart, open_at, open_example, pass_on, pole, saved_text,
-  set_hours, ticket, toggle_sign, verdict_on, wake,
-}
+import ./driver { enter, hang_notice, notices, open_apart, open_at, open_example, pass_on, pole, saved_text, set_hours, ticket, toggle_sign, verdict_on, wake }
 
 with test_tabs
 
@@ -88,7 +85,7 @@ test "loading clears a notice from the minute that it ends, and nothing else doe
   tab = open_at("2027-03-09 18:00")
   hang_notice(tab, "17:00", "18:10")
   hang_notice(tab, "17:00", "18:11")
-  wait(10m + 1s)
+  wait(10m)
   for label in ["Garage", "I've parked here", "I've left", "Stadium"] { tab.click(label) }
   tab.hide()
   tab.show()

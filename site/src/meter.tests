@@ -1,20 +1,11 @@
 // What the ticket says about the meter, when the plan leaves the lot before the stay ends.
-import test_tabs { BrowserTab, css, wait }
-import ./driver { away, enter, open_at, set_hours, ticket, verdict_on }
-import ./next_move { next_move }
-import ./plan { ask_in_garage }
+import test_tabs { css, wait }
+import ./driver { away, next_move, open_at, park_in, set_hours, ticket, verdict_on }
 
 with test_tabs
 
-pub fn park_in_garage(from: Str, until: Str) -> BrowserTab {
-  tab = ask_in_garage(from, until)
-  tab.click("I've parked here")
-  wait(1s)
-  tab
-}
-
 test "the meter is paid until the next move, which slips as the clock runs" {
-  tab = park_in_garage("2027-03-26 09:00", "2027-03-29 17:00")
+  tab = park_in("Garage", "2027-03-26 09:00", "2027-03-29 17:00")
   move_by = "Your car is in the Garage lot. Move it by 9:59 PM today."
   expect ticket(tab)[1] == "{move_by} Keep the meter paid until 5:00 PM today."
   wait(8h)
@@ -30,7 +21,7 @@ test "the meter is paid until the next move, which slips as the clock runs" {
 }
 
 test "the answer still prices the whole stay, and so does a ticket with no move" {
-  tab = park_in_garage("2027-04-01 09:00", "2027-04-05 17:00")
+  tab = park_in("Garage", "2027-04-01 09:00", "2027-04-05 17:00")
   due = "Your car is in the Garage lot. You're due back at 5:00 PM on Mon, Apr 5."
   expect ticket(tab)[1] == "{due} Keep the meter paid until 5:00 PM tomorrow."
   expect verdict_on(tab) == "Pay until 5:00 PM on Mon, Apr 5"
@@ -40,16 +31,13 @@ test "the answer still prices the whole stay, and so does a ticket with no move"
 }
 
 test "a meter that stops before the move is paid only until it stops" {
-  tab = open_at("2027-03-09 19:00")
-  tab.click("Library")
-  enter(tab, "Return", "2027-03-10 06:30")
-  tab.click("I've parked here")
+  tab = park_in("Library", "2027-03-09 19:00", "2027-03-10 06:30")
   move_by = "Your car is in the Library lot. Move it by 2:59 AM tomorrow."
   expect next_move(tab) == "Next move: to the Science lot at 7:15 PM today."
   expect ticket(tab)[1] == "{move_by} Keep the meter paid until 7:15 PM today."
 
   set_hours(tab, "9 PM", "10 PM")
-  wait(59m + 1s)
+  wait(59m)
   expect next_move(tab) == "Next move: to the Science lot at 10:00 PM today."
   expect ticket(tab)[1] == "{move_by} Keep the meter paid until 8:00 PM today."
   wait(1m)

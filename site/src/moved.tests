@@ -1,26 +1,19 @@
 // "I've moved it to …", on the parked car's ticket.
-import test_tabs { BrowserTab, css, open_tab, wait }
+import test_tabs { css, open_tab, wait }
 import ./driver {
-  away, enter, hang_notice, notices, open_at, open_example, open_in, pole, set_hours,
-  take_notice_down, ticket, toggle_sign, verdict_on,
+  away, buttons, enter, hang_notice, miss_a_move, next_move, no_plan, notices, open_at,
+  open_example, open_in_chicago, park_before_the_game, park_in, pole, set_hours, take_notice_down,
+  ticket, to_riverside, toggle_sign, verdict_on, waits,
 }
-import ./meter { park_in_garage }
-import ./next_move { next_move, no_plan, park_before_the_game }
-import ./rules/clock { at }
+import ./rules/clock { at, written }
 import ./rules/lot { Lot }
 import ./rules/model { patrol }
 import ./rules/sign { usual_plates }
-import ./spring { written }
 import ./words/times { clock_text }
 
 with test_tabs
 
-pub const to_riverside = "I've moved it to Riverside"
 const in_riverside = "Your car is in the Riverside lot. You're due back at 8:00 AM tomorrow."
-
-pub fn buttons(tab: BrowserTab) -> List<Text> { tab.texts(css("#ticket .moved button")) }
-
-pub fn waits(tab: BrowserTab) -> List<Text> { tab.texts(css("#ticket .wait")) }
 
 test "the button comes 15 minutes before the move, and one press tracks the car in every tab" {
   (tab, second) = (park_before_the_game(), open_tab("/"))
@@ -81,7 +74,7 @@ test "the press keeps her signs and notices, and takes nothing from an example" 
 
 test "the countdown and the plan go on from the new lot" {
   set_time_limit(120s)
-  tab = park_in_garage("2027-03-26 09:00", "2027-03-29 17:00")
+  tab = park_in("Garage", "2027-03-26 09:00", "2027-03-29 17:00")
   wait(8h + 5m)
   expect buttons(tab) == [to_riverside]
   tab.click(to_riverside)
@@ -125,27 +118,15 @@ test "what was due goes by the hours and notices that she has now" {
 }
 
 test "the new lot's time limit counts from the press" {
-  tab = open_at("2027-03-09 10:00")
-  tab.click("Bookstore")
-  enter(tab, "Return", "2027-03-09 12:25")
-  tab.click("I've parked here")
+  tab = park_in("Bookstore", "10:00", "12:25")
   second = open_tab("/")
-  wait(20m + 1s)
+  wait(20m)
   tab.click("I've moved it to Library")
   wait(10m)
   for it in [tab, second] {
     expect ticket(it)[1].starts_with("Your car is in the Library lot. Move it by 12:20 PM today.")
     expect buttons(it).is_empty()
   }
-}
-
-// The meter makes 5:00 PM the time to go, and the nearest free lot opens only at 5:10.
-pub fn miss_a_move() -> BrowserTab {
-  tab = park_in_garage("2027-03-09 16:45", "2027-03-09 23:00")
-  hang_notice(tab, "16:00", "17:10", lot: "Field House")
-  hang_notice(tab, "16:00", "23:00", lot: "Science")
-  wait(16m)
-  tab
 }
 
 test "a move that was due and the next one each get a button" {
@@ -177,11 +158,7 @@ test "at each minute, the buttons are for the moves that the ticket has named" {
     ("Library", at("2027-03-09 18:40"), 12 * 60),
     ("Bookstore", at("2027-03-09 12:07"), 70),
   )
-  tab = open_at(written(arrive))
-  tab.click(here)
-  enter(tab, "Return", written(arrive + minutes))
-  tab.click("I've parked here")
-  wait(1s)
+  tab = park_in(here, written(arrive), written(arrive + minutes))
 
   var due = List<(Int, Lot)>(), offered = 0
   for now in arrive..arrive + 90 {
@@ -215,25 +192,21 @@ test "at each minute, the buttons are for the moves that the ticket has named" {
 }
 
 test "there's no button from the minute of her return on" {
-  tab = open_at("2027-03-09 10:00")
-  tab.click("Bookstore")
-  enter(tab, "Return", "2027-03-09 10:35")
-  tab.click("I've parked here")
-  wait(34m + 1s)
+  tab = park_in("Bookstore", "10:00", "10:35")
+  wait(34m)
   expect ticket(tab)[0] == "Time's up" and buttons(tab) == ["I've moved it to Library"]
   wait(1m)
   expect buttons(tab).is_empty()
 }
 
-// It's 10:30 PM on Saturday, March 13, in Chicago, and that night 3:00 follows 1:59.
 test "the 15 minutes are real ones when the clocks go forward" {
-  tab = open_in("America/Chicago", "2027-03-14 04:30")
+  tab = open_in_chicago()
   for label in ["Science", "4 hr", "I've parked here"] { tab.click(label) }
   set_hours(tab, "7 AM", "7 AM")
   hang_notice(tab, "2027-03-14 03:10", "2027-03-14 04:00", lot: "Science")
   hang_notice(tab, "2027-03-14 03:10", "2027-03-14 04:00", lot: "Garage")
   expect next_move(tab) == "Next move: to the Riverside lot at 3:00 AM tomorrow."
-  wait(3h + 14m + 1s)
+  wait(3h + 14m)
   expect buttons(tab).is_empty()
   wait(1m)
   tab.click(to_riverside)
@@ -241,14 +214,14 @@ test "the 15 minutes are real ones when the clocks go forward" {
 }
 
 test "a move that comes days after the clocks went forward is shown as the tracked stay" {
-  tab = open_in("America/Chicago", "2027-03-14 04:30")
+  tab = open_in_chicago()
   tab.click("Science")
   tab.click("Staff")
   enter(tab, "Return", "2027-03-16 12:00")
   tab.click("I've parked here")
   tab.close()
   wait(57h + 15m)
-  later = open_in("America/Chicago", "2027-03-16 13:45")
+  later = open_at("2027-03-16 13:45", zone: "America/Chicago")
   later.click("I've moved it to Garage")
   expect ticket(later)[0] == "3 hr 15 min left" and not later.is_visible("Show this stay")
 }

@@ -1,22 +1,8 @@
 // The plan of a tracked stay. The car is at the Stadium from 6 PM, on the night before a game.
 import test_tabs { BrowserTab, css, open_tab, wait }
-import ./driver {
-  away, enter, hang_notice, open_at, open_example, set_hours, take_notice_down, ticket, toggle_sign,
-  verdict_on,
-}
-import ./plan { ask_before_the_game, ask_in_garage, one_move, plan_on, press_part }
+import ./driver { away, enter, hang_notice, next_move, no_plan, one_move, open_at, open_example, park_before_the_game, park_in, plan_on, press_part, set_hours, take_notice_down, ticket, toggle_sign, verdict_on }
 
 with test_tabs
-
-pub const no_plan = "No plan fits your hours."
-
-pub fn park_before_the_game() -> BrowserTab {
-  tab = ask_before_the_game()
-  tab.click("I've parked here")
-  tab
-}
-
-pub fn next_move(tab: BrowserTab) -> Text { tab.texts(css("#ticket .next-move")).join("|") }
 
 fn expect_move(tab: BrowserTab, lot: Str, when: Str) {
   expect plan_on(tab) == one_move(lot, when)
@@ -93,10 +79,9 @@ test "once she has missed her last chance to move, no plan fits" {
 }
 
 test "the ticket names each of a long plan's moves in turn" {
-  tab = ask_in_garage("2027-03-26 16:00", "2027-03-29 17:00")
-  tab.click("I've parked here")
+  tab = park_in("Garage", "2027-03-26 16:00", "2027-03-29 17:00")
   expect next_move(tab) == "Next move: to the Riverside lot at 5:00 PM today."
-  wait(61m + 1s)
+  wait(61m)
   expect next_move(tab) == "Next move: to the Riverside lot at 5:15 PM today."
   wait(14m)
   press_part(tab, 2)
@@ -112,7 +97,6 @@ test "if she makes each move and tracks it, her time is never up and the plan ho
   enter(tab, "Return", "2027-03-09 13:00")
   tab.click("I've parked here")
   whole = tab.texts(css(".part b, .part .during"))
-  wait(1s)
   for i, (minutes, lot) in [(120, "Bookstore"), (30, "Library"), (120, "Bookstore")] {
     wait(1m * minutes)
     expect ticket(tab)[0] == "0 min left" and next_move(tab).contains(lot)

@@ -1,5 +1,5 @@
 import test_tabs { BrowserTab, wait }
-import ./driver { open_at, ticket, verdict_on }
+import ./driver { open_at, park_in, ticket, verdict_on }
 
 // A phone whose clock has run for `slept` longer than its timers have.
 shared type Phone { slept: Duration = 0s }
@@ -23,13 +23,6 @@ fn stay_awake(seconds: Int) {
   for _ in 0..seconds { wait(1s) }
 }
 
-fn park_for_half_an_hour() -> BrowserTab {
-  tab = open_at("2027-03-09 10:00")
-  tab.click("Bookstore")
-  tab.click("I've parked here")
-  tab
-}
-
 test "the answer is for the present as soon as a phone wakes" {
   tab = open_at("2027-03-09 06:00")
   tab.click("30 min")
@@ -39,7 +32,7 @@ test "the answer is for the present as soon as a phone wakes" {
 }
 
 test "the countdown catches up each time that a phone wakes" {
-  tab = park_for_half_an_hour()
+  tab = park_in("Bookstore", "10:00", "12:00")
   pocket(tab, 20m)
   expect ticket(tab)[0] == "10 min left"
   pocket(tab, 11m)
@@ -47,8 +40,8 @@ test "the countdown catches up each time that a phone wakes" {
 }
 
 test "a phone that wakes late in a minute still starts the next one on time" {
-  tab = park_for_half_an_hour()
-  pocket(tab, 30m + 50s)
+  tab = park_in("Bookstore", "10:00", "12:00")
+  pocket(tab, 30m + 49s)  // It wakes at 10:30:50.
   stay_awake(9)
   expect ticket(tab)[0] == "0 min left"
   stay_awake(2)

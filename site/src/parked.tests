@@ -2,10 +2,7 @@
 // pole, and after every step the page has to agree with them.
 import random
 import test_tabs { BrowserTab, css, open_tab, wait }
-import ./driver {
-  hang_notice, is_example, open_at, open_example, permit_on, pole, take_notice_down, ticket,
-  toggle_sign, verdict_on,
-}
+import ./driver { hang_notice, is_example, open_at, open_example, permit_on, pole, take_notice_down, ticket, toggle_sign, verdict_on }
 import ./rules/clock { Span, Stay, at }
 import ./rules/lot { Lot }
 import ./rules/question { Question }
@@ -190,7 +187,6 @@ test "the countdown and the answers follow the signs that she has entered" {
 
   var tabs: List<BrowserTab> = [open_at("2027-03-09 08:00"), open_tab("/")]
   var notes = Notes { now: at("2027-03-09 08:00") }
-  wait(1s)
   tabs[0].click("Commuter")
   notes.take_step(:park, edit tabs)
   for step in steps {

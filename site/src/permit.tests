@@ -1,10 +1,8 @@
 // The browser keeps the permit that was last selected outside an example, in any tab. The Stadium
 // has a game on Saturday, March 13.
 import random
-import test_tabs { BrowserTab, css, open_tab, wait }
-import ./driver { is_example, open_apart, open_at, open_example, pass_on, permit_on, verdict_on }
-import ./moved { to_riverside }
-import ./next_move { park_before_the_game }
+import test_tabs { BrowserTab, open_tab, wait }
+import ./driver { buttons, is_example, open_apart, open_at, open_example, park_before_the_game, pass_on, permit_on, to_riverside, verdict_on }
 import ./rules/sign { Permit }
 
 with test_tabs
@@ -89,7 +87,7 @@ fn Notes.take_step(edit self, step: Step, tab: BrowserTab) {
       if tab.is_visible(button) { (@tracked_permit, @is_overdue) = (permit_on(tab), false) }
       @show_stay_by(tab, button)
     }
-    :move => if tab.texts(css(".moved button")).first() is some(button) {
+    :move => if buttons(tab).first() is some(button) {
       @show_stay_by(tab, button)
     }
     :show_stay => @show_stay_by(tab, "Show this stay")
@@ -126,7 +124,6 @@ test "the permit that's kept is the last that she selected, and is the one that 
   var tabs: List<BrowserTab> = [open_at("2027-03-12 18:00")]
   if tab_count == 2 { tabs.push(open_tab("/")) }
   spare = open_apart(tabs[0])
-  wait(1s)
   var notes = Notes {}
   for step in [Step.park] + steps {
     tab = tabs[rng.below(tab_count)]

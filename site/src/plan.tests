@@ -1,43 +1,7 @@
-import test_tabs { BrowserTab, css, wait }
-import ./driver { away, enter, open_at, open_example, open_in, set_hours, verdict_on }
+import test_tabs { css, wait }
+import ./driver { ask_before_the_game, ask_in, away, enter, one_move, open_at, open_example, open_in_chicago, plan_on, press_part, set_hours, verdict_on }
 
 with test_tabs
-
-// All that the plan says, with a line for each part. It's empty if no plan is shown.
-pub fn plan_on(tab: BrowserTab) -> List<Text> {
-  (times, costs) = (tab.texts(css(".part .during")), tab.texts(css(".part .cost")))
-  var lines = tab.texts(css("#plan .lead"))
-  for i, lot in tab.texts(css(".part b")) { lines.push("{lot} {times[i]}: {costs[i]}") }
-  expect tab.is_visible("Your plan") == not lines.is_empty()
-  lines + tab.texts(css("#plan .total b"))
-}
-
-pub fn press_part(tab: BrowserTab, place: Int) {
-  tab.click(css("#plan li:nth-child({place}) .part"))
-}
-
-pub fn ask_before_the_game() -> BrowserTab {
-  tab = open_at("2027-03-12 18:00")
-  tab.click("14 hr")
-  wait(1s)  // Each later wait then ends just after the clock has ticked.
-  tab
-}
-
-pub fn ask_in_garage(from: Str, until: Str) -> BrowserTab {
-  tab = open_at(from)
-  tab.click("Garage")
-  enter(tab, "Return", until)
-  tab
-}
-
-// The plan for the night before the game, if it has one move.
-pub fn one_move(lot: Str, when: Str) -> List<Text> {
-  [
-    "Stadium lot from 6:00 PM today until {when}: Free",
-    "{lot} lot from {when} until 8:00 AM tomorrow: Free",
-    "Free",
-  ]
-}
 
 test "she's told to start in another lot, until she has parked" {
   tab = ask_before_the_game()
@@ -68,7 +32,7 @@ test "she may start in another lot whatever her hours, until her arrival has pas
 }
 
 test "a plan may come back to a lot, when no other allows the rest of the stay" {
-  tab = ask_in_garage("2027-03-26 09:00", "2027-03-29 17:00")
+  tab = ask_in("Garage", "2027-03-26 09:00", "2027-03-29 17:00")
   expect verdict_on(tab) == "Move by 9:59 PM today" and tab.count(css(".offer")) == 0
   expect plan_on(tab) == [
     "Garage lot from 9:00 AM today until 5:00 PM today: $12.00",
@@ -83,7 +47,7 @@ test "a plan may come back to a lot, when no other allows the rest of the stay" 
 }
 
 test "a plan saves on the meter, as far as her hours let it" {
-  tab = ask_in_garage("2027-04-01 09:00", "2027-04-05 17:00")
+  tab = ask_in("Garage", "2027-04-01 09:00", "2027-04-05 17:00")
   expect tab.has_text(css("#answer"), "That's $156.00")
   expect plan_on(tab) == [
     "Garage lot from 9:00 AM today until 5:00 PM tomorrow: $48.00",
@@ -110,7 +74,7 @@ test "a plan counts a time limit from the visit's first arrival" {
   tab = open_at("2027-03-09 09:00")
   tab.click("Library")
   tab.click("I've parked here")
-  wait(90m + 1s)
+  wait(90m)
   for label in ["Now", "2 hr", "Track this stay instead"] { tab.click(label) }
   expect plan_on(tab) == [
     "Library lot from 10:30 AM today until 11:00 AM today: $1.00",
@@ -120,9 +84,7 @@ test "a plan counts a time limit from the visit's first arrival" {
 }
 
 test "she's sent to start elsewhere only if that saves more than an hour on the meter" {
-  tab = open_at("2027-03-09 18:00")
-  tab.click("Library")
-  enter(tab, "Return", "2027-03-09 19:00")
+  tab = ask_in("Library", "18:00", "19:00")
   expect tab.is_visible("That's $2.00 for 1 hr on the meter.") and plan_on(tab).is_empty()
   enter(tab, "Return", "2027-03-09 19:01")
   expect plan_on(tab) == [
@@ -150,7 +112,7 @@ test "an example is planned with its own hours" {
 }
 
 test "no move is in the hour that the clocks skip" {
-  tab = open_in("America/Chicago", "2027-03-14 04:30")  // It's 10:30 PM there.
+  tab = open_in_chicago()
   for label in ["Library", "4 hr", "I've parked here"] { tab.click(label) }
   set_hours(tab, "7 AM", "7 AM")
   expect plan_on(tab)[0] == "Library lot from 10:30 PM today until 1:45 AM tomorrow: Free"

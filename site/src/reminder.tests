@@ -1,6 +1,5 @@
 import test_tabs { BrowserTab, wait }
-import ./driver { enter, open_at, open_in }
-import ./plan { ask_before_the_game, ask_in_garage }
+import ./driver { ask_before_the_game, ask_in, enter, open_at }
 
 with test_tabs
 
@@ -41,15 +40,13 @@ test "a move-by time can be put in a calendar" {
 }
 
 test "the reminder names the nearest lot for the rest of the stay, and not for all of it" {
-  tab = open_at("2027-03-09 10:00")
-  tab.click("Library")
-  enter(tab, "Return", "2027-03-09 12:20")
+  tab = ask_in("Library", "10:00", "12:20")
   expect download(tab)[8] == "DESCRIPTION:The Bookstore lot will take it from then."
 }
 
 test "a reminder for a time that the clocks skip is set for the minute before they do" {
   // It's asked for on the night, or weeks ahead.
-  tab = open_in("America/Chicago", each("2027-03-14 05:00", "2027-03-01 18:00"))
+  tab = open_at(each("2027-03-14 05:00", "2027-03-01 18:00"), zone: "America/Chicago")
   tab.click("Library")
   enter(tab, "Arrival", "2027-03-13 23:00")
   tab.click("14 hr")
@@ -61,14 +58,14 @@ test "no reminder is offered once the move-by time has come" {
   tab = open_at("2027-03-09 10:00")
   tab.click("Bookstore")
   tab.click("I've parked here")
-  wait(29m + 1s)
+  wait(29m)
   expect tab.is_visible("Add to my calendar")
   wait(1m)
   expect not tab.is_visible("Add to my calendar")
 }
 
 test "a plan's moves go in one file, with an event for each" {
-  tab = ask_in_garage("2027-03-26 09:00", "2027-03-29 17:00")
+  tab = ask_in("Garage", "2027-03-26 09:00", "2027-03-29 17:00")
   expect download(tab, button: "Add the moves to my calendar", name: "parking-plan.ics") == [
     "BEGIN:VCALENDAR",
     "VERSION:2.0",

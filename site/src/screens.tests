@@ -1,7 +1,5 @@
 import test_tabs { css, wait }
-import ./driver { open_at, set_hours }
-import ./moved { miss_a_move }
-import ./plan { ask_in_garage, press_part }
+import ./driver { ask_in, miss_a_move, open_at, press_part, set_hours }
 
 with test_tabs
 
@@ -26,7 +24,7 @@ test "the page fits a narrow screen, and keeps the answer in sight" {
 
 test "a week's plan fits a phone, and pressing its last part brings the answer into sight" {
   set_time_limit(120s)
-  tab = ask_in_garage("2027-04-01 09:00", "2027-04-08 09:00")
+  tab = ask_in("Garage", "2027-04-01 09:00", "2027-04-08 09:00")
   set_hours(tab, "7 AM", "7 AM")
   tab.click("I've parked here")
   tab.resize(320, 700)

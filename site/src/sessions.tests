@@ -2,10 +2,7 @@
 // after every step each tab that's awake has to agree with them.
 import random
 import test_tabs { BrowserTab, css, wait }
-import ./driver {
-  correct_notice, hang_notice, notices, open_apart, open_at, pass_on, pole, saved_text,
-  take_notice_down, toggle_sign, wake,
-}
+import ./driver { correct_notice, hang_notice, notices, open_apart, open_at, pass_on, pole, saved_text, take_notice_down, toggle_sign, wake }
 import ./rules/lot { Lot }
 
 with test_tabs
@@ -108,7 +105,6 @@ test "every tab has each sign and notice as she last set it" {
 
   first = open_at("2027-03-09 18:00")
   tabs = [first, open_apart(first, name: "second"), open_apart(first, name: "third")]
-  wait(1s)
   var notes = Notes {}, newest = first, asleep = Set<Int>()
   for step in steps {
     (place, lot) = (rng.below(3), lots[rng.below(2)])

@@ -1,16 +1,13 @@
 // The night on which the clocks go forward.
 import test_tabs { BrowserTab, css, wait }
-import ./driver { enter, open_in, ticket, verdict_on }
-import ./rules/clock { at, date_at, time_at }
+import ./driver { enter, open_at, open_in_chicago, ticket, verdict_on }
+import ./rules/clock { at, written }
 import ./rules/lot { Lot }
 import ./rules/model { patrol_at }
 import ./rules/sign { usual_plates }
 import ./words/times { clock_text, length_text, money_text }
 
 with test_tabs
-
-// It's 10:30 PM on Saturday, March 13, and that night 3:00 follows 1:59.
-fn open_in_chicago() -> BrowserTab { open_in("America/Chicago", "2027-03-14 04:30") }
 
 test "back in four hours is four real hours, which end after the lot does" {
   tab = open_in_chicago()
@@ -56,7 +53,7 @@ test "a lot that's closed until a time that's skipped lets her in when the clock
 }
 
 test "the change is found on the last night of the longest stay" {
-  tab = open_in("America/Chicago", "2027-03-07 09:00")  // It's 3 AM there.
+  tab = open_at("2027-03-07 09:00", zone: "America/Chicago")  // It's 3 AM there.
   tab.click("Garage")
   enter(tab, "Return", "2027-03-14 03:00")
   expect tab.is_visible("That's $250.50 for 6 days 23 hr on the meter.")
@@ -104,11 +101,6 @@ fn Town.rounds(self, early: Int, length: Int) -> List<Int> {
   )
 }
 
-pub fn written(minute: Int) -> Text {
-  of_day = time_at(minute)
-  "{date_at(minute)} {of_day.hour.zero_pad(2)}:{of_day.minute.zero_pad(2)}"
-}
-
 fn check(tab: BrowserTab, lot: Lot, rounds: [Int]) {
   back = rounds[rounds.size - 1]
   expect "{tab.value("Return date")} {tab.value("Return time")}" == written(back)
@@ -135,7 +127,7 @@ fn check(tab: BrowserTab, lot: Lot, rounds: [Int]) {
 test "the answer is that of a warden who walks past once in every real minute" {
   set_time_limit(120s)
   (town, early) = (each(Town.all), each(0, 1, 30, 121, 240))
-  tab = open_in(town.zone, written(at(town.change) - early))
+  tab = open_at(written(at(town.change) - early), zone: town.zone)
   for lot in [Lot.library, Lot.garage] {
     tab.click(lot.title)
     for length in [30, 120, 240, 14 * 60, 24 * 60] {

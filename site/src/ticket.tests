@@ -1,5 +1,5 @@
 import test_tabs { css, open_tab, wait }
-import ./driver { enter, open_at, open_in, ticket, verdict_on }
+import ./driver { enter, open_at, ticket, verdict_on }
 
 with test_tabs
 
@@ -9,7 +9,7 @@ test "parking fixes the arrival, so a time limit counts down and runs out" {
   tab.click("I've parked here")
   expect ticket(tab)
     == ["30 min left", "Your car is in the Bookstore lot. Move it by 10:30 AM today."]
-  wait(30m + 1s)
+  wait(30m)
   expect ticket(tab)[0] == "0 min left" and verdict_on(tab) == "Move by 10:30 AM today"
   wait(1m)
   expect ticket(tab) == [
@@ -63,7 +63,7 @@ test "the ticket asks for the meter to be fed only until it stops" {
   tab.click("Library")
   tab.click("I've parked here")
   due = "Your car is in the Library lot. You're due back at 9:00 PM today."
-  wait(59m + 1s)
+  wait(59m)
   expect ticket(tab) == ["1 hr 1 min left", "{due} Keep the meter paid until 8:00 PM today."]
   wait(1m)
   expect ticket(tab) == ["1 hr left", due]
@@ -72,7 +72,7 @@ test "the ticket asks for the meter to be fed only until it stops" {
 test "a stay is under way through the minute of the return, and is red after it" {
   tab = open_at("2027-03-09 18:00")
   tab.click("I've parked here")
-  wait(2h + 1s)
+  wait(2h)
   tab.reload()
   expect tab.value("Arrival time") == "18:00"
   expect ticket(tab)[0] == "0 min left" and tab.count(css("#ticket.tone-yes")) == 1
@@ -108,7 +108,7 @@ test "two tabs share one ticket" {
 }
 
 test "the countdown loses an hour on the night that the clocks go forward" {
-  tab = open_in("America/Chicago", "2027-03-14 05:00")  // It's 11 PM there.
+  tab = open_at("2027-03-14 05:00", zone: "America/Chicago")  // It's 11 PM there.
   enter(tab, "Return", "2027-03-14 06:00")
   tab.click("I've parked here")
   expect ticket(tab)[0] == "6 hr left"
@@ -116,11 +116,11 @@ test "the countdown loses an hour on the night that the clocks go forward" {
 
 test "a move-by time that the clocks skip leaves only the minutes until they do" {
   // It's 1:30 AM there, and 3:00 follows 1:59.
-  tab = open_in("America/Chicago", "2027-03-14 07:30")
+  tab = open_at("2027-03-14 07:30", zone: "America/Chicago")
   tab.click("Library")
   tab.click("I've parked here")
   expect ticket(tab) == ["29 min left", "Your car is in the Library lot. Move it by 1:59 AM today."]
-  wait(29m + 1s)
+  wait(29m)
   expect ticket(tab)[0] == "0 min left"
   wait(1m)
   expect ticket(tab)[0] == "Time's up"
@@ -128,7 +128,7 @@ test "a move-by time that the clocks skip leaves only the minutes until they do"
 
 test "the countdown runs in the hour that the clocks repeat" {
   // Both are 1:10 AM there.
-  tab = open_in("America/Chicago", each("2027-11-07 06:10", "2027-11-07 07:10"))
+  tab = open_at(each("2027-11-07 06:10", "2027-11-07 07:10"), zone: "America/Chicago")
   tab.click("30 min")
   tab.click("I've parked here")
   expect ticket(tab)

@@ -1,5 +1,5 @@
 import test_tabs { BrowserTab, css, role, wait }
-import ./driver { enter, open_at }
+import ./driver { ask_in, enter, open_at }
 
 with test_tabs
 
@@ -33,9 +33,7 @@ test "a no is drawn as not allowed throughout, even once the signs would let her
 }
 
 test "bars and labels are drawn where their times fall" {
-  tab = open_at("2027-03-09 07:00")
-  tab.click("Library")
-  enter(tab, "Return", "2027-03-09 10:59")
+  tab = ask_in("Library", "07:00", "10:59")
   expect bars(tab, "Your car") == [
     "Allowed: 7:00 AM today to 7:59 AM today",
     "Pay: 8:00 AM today to 10:00 AM today",

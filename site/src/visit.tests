@@ -1,10 +1,8 @@
 // Asking again in the lot where the car is tracked. The times are on Tuesday, March 9.
 import random
 import test_tabs { BrowserTab, css, open_tab, wait }
-import ./driver {
-  enter, hang_notice, highlighted, open_apart, open_at, open_example, pass_on, ticket, verdict_on,
-}
-import ./rules/clock { at }
+import ./driver { enter, hang_notice, highlighted, open_apart, open_at, open_example, park_in, pass_on, ticket, verdict_on }
+import ./rules/clock { at, written }
 import ./rules/lot { Lot }
 import ./rules/model { patrol }
 import ./rules/sign { usual_plates }
@@ -12,22 +10,13 @@ import ./words/times { clock_text, length_text }
 
 with test_tabs
 
-fn park_at(time: Str, lot: Str, length: Str) -> BrowserTab {
-  tab = open_at("2027-03-09 {time}")
-  tab.click(lot)
-  tab.click(length)
-  tab.click("I've parked here")
-  wait(1s)  // Each later wait then ends just after the clock has ticked.
-  tab
-}
-
 fn ask_from_now(tab: BrowserTab, length: Str) {
   tab.click("Now")
   tab.click(length)
 }
 
 test "asking again doesn't restart a time limit, until she has left" {
-  tab = park_at("10:00", "Bookstore", "30 min")
+  tab = park_in("Bookstore", "10:00", "10:30")
   wait(10m)
   tab.click("Now")
   enter(tab, "Return", "2027-03-09 10:20")
@@ -49,7 +38,7 @@ test "asking again doesn't restart a time limit, until she has left" {
 }
 
 test "the lot where her time is up isn't offered from another" {
-  tab = park_at("10:00", "Bookstore", "30 min")
+  tab = park_in("Bookstore", "10:00", "10:30")
   wait(35m)
   tab.click("Library")
   ask_from_now(tab, "30 min")
@@ -60,7 +49,7 @@ test "the lot where her time is up isn't offered from another" {
 }
 
 test "tracking the same visit keeps its first arrival, and the price is from the new one" {
-  tab = park_at("09:00", "Library", "2 hr")
+  tab = park_in("Library", "09:00", "11:00")
   wait(90m)
   ask_from_now(tab, "2 hr")
   expect verdict_on(tab) == "Move by 11:00 AM today" and highlighted(tab) == ["Two-hour limit"]
@@ -81,7 +70,7 @@ test "tracking the same visit keeps its first arrival, and the price is from the
 }
 
 test "an arrival is the same visit until the countdown ends, and a new one after it" {
-  tab = park_at("09:00", "Library", "2 hr")
+  tab = park_in("Library", "09:00", "11:00")
   wait(90m)
   tab.click("30 min")
   enter(tab, "Arrival", "2027-03-09 11:00")
@@ -96,7 +85,7 @@ test "an arrival is the same visit until the countdown ends, and a new one after
 }
 
 test "a car that was never marked as gone changes nothing in a lot with no limit" {
-  tab = park_at("08:00", "Garage", "2 hr")
+  tab = park_in("Garage", "08:00", "10:00")
   wait(24h)
   ask_from_now(tab, "2 hr")
   expect verdict_on(tab) == "Pay until 10:00 AM today"
@@ -105,7 +94,7 @@ test "a car that was never marked as gone changes nothing in a lot with no limit
 }
 
 test "the first arrival is named only if a limit binds her, and it's not the one that she asks about" {
-  tab = park_at("09:00", "Library", "2 hr")
+  tab = park_in("Library", "09:00", "11:00")
   wait(10m)
   expect not tab.has_text(css("#answer"), "counts from")
   ask_from_now(tab, "30 min")
@@ -115,7 +104,7 @@ test "the first arrival is named only if a limit binds her, and it's not the one
 }
 
 test "a no that another sign decides still says when she's next let in" {
-  tab = park_at("10:00", "Bookstore", "30 min")
+  tab = park_in("Bookstore", "10:00", "10:30")
   hang_notice(tab, "10:32", "10:40")
   wait(35m)
   ask_from_now(tab, "30 min")
@@ -129,7 +118,7 @@ test "a no that another sign decides still says when she's next let in" {
 }
 
 test "tracking a new visit forgets the first arrival" {
-  tab = park_at("10:00", "Bookstore", "30 min")
+  tab = park_in("Bookstore", "10:00", "10:30")
   wait(35m)
   ask_from_now(tab, "30 min")
   for lot in ["Garage", "Bookstore"] {
@@ -142,7 +131,7 @@ test "tracking a new visit forgets the first arrival" {
 }
 
 test "an example ignores the tracked car" {
-  tab = park_at("10:00", "Bookstore", "30 min")
+  tab = park_in("Bookstore", "10:00", "10:30")
   wait(35m)
   open_example(tab)
   tab.click("Bookstore")
@@ -154,7 +143,7 @@ test "a tab that hasn't yet heard of the car doesn't restart its limit" {
   tab = open_at("2027-03-09 10:00")
   other = open_apart(tab)
   for label in ["Bookstore", "30 min", "I've parked here"] { tab.click(label) }
-  wait(20m + 1s)
+  wait(20m)
   pass_on(tab, other, is_heard: false)
   other.click("Bookstore")
   other.click("I've parked here")
@@ -192,7 +181,7 @@ test "a car that hasn't moved has just the time that the warden gives it" {
   (lot, time) = (each(Lot.bookstore, Lot.library), each("06:20", "07:45", "10:00"))
   var now = at("2027-03-09 {time}")
   last = patrol(usual_plates(lot), :visitor, now, now + 4 * 60).0 else panic("she can't park")
-  var tabs: List<BrowserTab> = [park_at(time, lot.title, "4 hr"), open_tab("/")]
+  var tabs: List<BrowserTab> = [park_in(lot.title, time, written(now + 4 * 60)), open_tab("/")]
 
   var rng = random.new(now + Int(lot))
   var steps = every_step + every_step

@@ -5,6 +5,12 @@ pub fn at(text: Str) -> Int {
   minute_at(date, of_day)
 }
 
+// Writes a campus time as `at` reads it.
+pub fn written(minute: Int) -> Text {
+  of_day = time_at(minute)
+  "{date_at(minute)} {of_day.hour.zero_pad(2)}:{of_day.minute.zero_pad(2)}"
+}
+
 pub fn day(date: Str) -> Int { day_of(at("{date} 00:00")) }
 
 expect at("2027-01-09 00:00") == at("2027-01-08 23:59") + 1
