@@ -51,7 +51,9 @@ pub fn ask_before_the_game() -> BrowserTab {
   tab
 }
 
-pub fn park_before_the_game() -> BrowserTab { park_in("Stadium", "2027-03-12 18:00", "2027-03-13 08:00") }
+pub fn park_before_the_game() -> BrowserTab {
+  park_in("Stadium", "2027-03-12 18:00", "2027-03-13 08:00")
+}
 
 // The meter makes 5:00 PM the time to go, and the nearest free lot opens only at 5:10.
 pub fn miss_a_move() -> BrowserTab {

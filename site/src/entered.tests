@@ -1,5 +1,8 @@
 import test_tabs { css, open_tab, wait }
-import ./driver { enter, hang_notice, highlighted, open_apart, open_at, open_example, park_in, pass_on, pole, take_notice_down, ticket, toggle_sign, verdict_on }
+import ./driver {
+  enter, hang_notice, highlighted, open_apart, open_at, open_example, park_in, pass_on, pole,
+  take_notice_down, ticket, toggle_sign, verdict_on,
+}
 
 with test_tabs
 

@@ -1,5 +1,8 @@
 import test_tabs { BrowserTab, css, open_tab }
-import ./driver { hang_notice, is_example, notices, open_at, open_example, pole, saved_text, set_hours, take_notice_down, toggle_sign, verdict_on }
+import ./driver {
+  hang_notice, is_example, notices, open_at, open_example, pole, saved_text, set_hours,
+  take_notice_down, toggle_sign, verdict_on,
+}
 import ./rules/examples { Example }
 
 with test_tabs

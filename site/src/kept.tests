@@ -1,6 +1,9 @@
 // The browser keeps one set of signs and notices, for every tab, whether or not a car is parked.
 import test_tabs { open_tab, wait }
-import ./driver { enter, hang_notice, notices, open_apart, open_at, open_example, pass_on, pole, saved_text, set_hours, ticket, toggle_sign, verdict_on, wake }
+import ./driver {
+  enter, hang_notice, notices, open_apart, open_at, open_example, pass_on, pole, saved_text,
+  set_hours, ticket, toggle_sign, verdict_on, wake,
+}
 
 with test_tabs
 

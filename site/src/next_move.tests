@@ -1,6 +1,10 @@
 // The plan of a tracked stay. The car is at the Stadium from 6 PM, on the night before a game.
 import test_tabs { BrowserTab, css, open_tab, wait }
-import ./driver { away, enter, hang_notice, next_move, no_plan, one_move, open_at, open_example, park_before_the_game, park_in, plan_on, press_part, set_hours, take_notice_down, ticket, toggle_sign, verdict_on }
+import ./driver {
+  away, enter, hang_notice, next_move, no_plan, one_move, open_at, open_example,
+  park_before_the_game, park_in, plan_on, press_part, set_hours, take_notice_down, ticket,
+  toggle_sign, verdict_on,
+}
 
 with test_tabs
 

@@ -1,6 +1,9 @@
 // Several notices on one pole. It's 6 PM on Tuesday, March 9, in the Stadium lot.
 import test_tabs { BrowserTab, css, open_tab }
-import ./driver { correct_notice, enter, hang_notice, notices, open_apart, open_at, pass_on, take_notice_down, ticket, verdict_on }
+import ./driver {
+  correct_notice, enter, hang_notice, notices, open_apart, open_at, pass_on, take_notice_down,
+  ticket, verdict_on,
+}
 
 with test_tabs
 

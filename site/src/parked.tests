@@ -2,7 +2,10 @@
 // pole, and after every step the page has to agree with them.
 import random
 import test_tabs { BrowserTab, css, open_tab, wait }
-import ./driver { hang_notice, is_example, open_at, open_example, permit_on, pole, take_notice_down, ticket, toggle_sign, verdict_on }
+import ./driver {
+  hang_notice, is_example, open_at, open_example, permit_on, pole, take_notice_down, ticket,
+  toggle_sign, verdict_on,
+}
 import ./rules/clock { Span, Stay, at }
 import ./rules/lot { Lot }
 import ./rules/question { Question }

@@ -2,7 +2,10 @@
 // has a game on Saturday, March 13.
 import random
 import test_tabs { BrowserTab, open_tab, wait }
-import ./driver { buttons, is_example, open_apart, open_at, open_example, park_before_the_game, pass_on, permit_on, to_riverside, verdict_on }
+import ./driver {
+  buttons, is_example, open_apart, open_at, open_example, park_before_the_game, pass_on, permit_on,
+  to_riverside, verdict_on,
+}
 import ./rules/sign { Permit }
 
 with test_tabs
@@ -87,9 +90,7 @@ fn Notes.take_step(edit self, step: Step, tab: BrowserTab) {
       if tab.is_visible(button) { (@tracked_permit, @is_overdue) = (permit_on(tab), false) }
       @show_stay_by(tab, button)
     }
-    :move => if buttons(tab).first() is some(button) {
-      @show_stay_by(tab, button)
-    }
+    :move => if buttons(tab).first() is some(button) { @show_stay_by(tab, button) }
     :show_stay => @show_stay_by(tab, "Show this stay")
     :leave => if @tracked_permit.take() is not none { tab.click("I've left") }
     :reload => {

@@ -1,5 +1,8 @@
 import test_tabs { css, wait }
-import ./driver { ask_before_the_game, ask_in, away, enter, one_move, open_at, open_example, open_in_chicago, plan_on, press_part, set_hours, verdict_on }
+import ./driver {
+  ask_before_the_game, ask_in, away, enter, one_move, open_at, open_example, open_in_chicago,
+  plan_on, press_part, set_hours, verdict_on,
+}
 
 with test_tabs
 

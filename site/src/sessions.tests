@@ -2,7 +2,10 @@
 // after every step each tab that's awake has to agree with them.
 import random
 import test_tabs { BrowserTab, css, wait }
-import ./driver { correct_notice, hang_notice, notices, open_apart, open_at, pass_on, pole, saved_text, take_notice_down, toggle_sign, wake }
+import ./driver {
+  correct_notice, hang_notice, notices, open_apart, open_at, pass_on, pole, saved_text,
+  take_notice_down, toggle_sign, wake,
+}
 import ./rules/lot { Lot }
 
 with test_tabs

@@ -1,7 +1,10 @@
 // Asking again in the lot where the car is tracked. The times are on Tuesday, March 9.
 import random
 import test_tabs { BrowserTab, css, open_tab, wait }
-import ./driver { enter, hang_notice, highlighted, open_apart, open_at, open_example, park_in, pass_on, ticket, verdict_on }
+import ./driver {
+  enter, hang_notice, highlighted, open_apart, open_at, open_example, park_in, pass_on, ticket,
+  verdict_on,
+}
 import ./rules/clock { at, written }
 import ./rules/lot { Lot }
 import ./rules/model { patrol }
