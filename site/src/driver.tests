@@ -9,6 +9,21 @@ pub const away = "I can't get to it at all"
 pub const no_plan = "No plan fits your hours."
 pub const to_riverside = "I've moved it to Riverside"
 
+// Two notices, as "Closure" lists them.
+pub const seven_to_eight = "7:00 PM today to 8:00 PM today"
+pub const ten_to_eleven = "10:00 PM today to 11:00 PM today"
+
+// The tickets for the Stadium from 6 to 8 PM, with a notice from 7 PM and without.
+pub const cut_short: List<Text> = [
+  "59 min left",
+  "Your car is in the Stadium lot. Move it by 6:59 PM today.",
+]
+
+pub const whole_stay: List<Text> = [
+  "2 hr left",
+  "Your car is in the Stadium lot. You're due back at 8:00 PM today.",
+]
+
 // How a test begins.
 
 // A time such as "18:00", with no date, is on Tuesday, March 9.
@@ -124,6 +139,10 @@ pub fn permit_on(tab: BrowserTab) -> Permit {
   Permit.all.first_where(it => tab.is_checked(it.title)) else panic("no permit is chosen")
 }
 
+pub fn hours_on(tab: BrowserTab) -> Text {
+  if tab.is_checked(away) { "away" } else { "{tab.value("Each day from")} to {tab.value("Until")}" }
+}
+
 pub fn pole(tab: BrowserTab) -> List<Text> { tab.texts(css(".note h3")) }
 
 pub fn highlighted(tab: BrowserTab) -> List<Text> { tab.texts(css(".decides h3")) }
@@ -160,6 +179,14 @@ pub fn next_move(tab: BrowserTab) -> Text { tab.texts(css("#ticket .next-move"))
 pub fn buttons(tab: BrowserTab) -> List<Text> { tab.texts(css("#ticket .moved button")) }
 
 pub fn waits(tab: BrowserTab) -> List<Text> { tab.texts(css("#ticket .wait")) }
+
+// The lot is open between the notices `seven_to_eight` and `ten_to_eleven`.
+pub fn expect_open_between(tab: BrowserTab) {
+  enter(tab, "Arrival", "2027-03-09 20:00")
+  tab.click("30 min")
+  expect verdict_on(tab) == "Yes, you can park"
+  expect tab.is_visible("Running late? You could stay until 9:59 PM today.")
+}
 
 // What's saved, and tabs that sleep.
 

@@ -1,7 +1,7 @@
 import test_tabs { BrowserTab, css, open_tab }
 import ./driver {
-  hang_notice, is_example, notices, open_at, open_example, pole, saved_text, set_hours,
-  take_notice_down, toggle_sign, verdict_on,
+  cut_short, hang_notice, hours_on, is_example, notices, open_at, open_example, park_in, pole,
+  saved_text, set_hours, take_notice_down, ticket, toggle_sign, verdict_on, whole_stay,
 }
 import ./rules/examples { Example }
 
@@ -141,11 +141,33 @@ test "what another tab changes stays out of an example, and is there when she le
   second.click("Resident")
   set_hours(second, "9 AM", "1 AM")
   toggle_sign(second, "Sweeping")
-  expect not pole(first).has("Sweeping") and first.value("Each day from") == "7"
+  expect not pole(first).has("Sweeping") and hours_on(first) == "7 to 22"
 
   first.click("Back to my own stay")
   expect first.is_checked("Staff")
-  expect pole(first).has("Sweeping") and first.value("Each day from") == "9"
+  expect pole(first).has("Sweeping") and hours_on(first) == "9 to 1"
   first.reload()
   expect first.is_checked("Resident")
+}
+
+test "the signs in an example aren't the driver's" {
+  tab = park_in("Stadium", "18:00", "20:00")
+  open_example(tab)
+  toggle_sign(tab, "Evenings")
+  expect not pole(tab).has("Evenings") and ticket(tab) == whole_stay
+  tab.click("Show this stay")
+  expect pole(tab).has("Evenings") and verdict_on(tab) == "Yes, you can park"
+}
+
+test "her notices don't bind an example, and its banner says so" {
+  tab = open_at("2027-03-09 18:00")
+  hang_notice(tab, "19:00", "23:00")
+  tab.click("I've parked here")
+  open_example(tab)
+  tab.click("Now")
+  tab.click("4 hr")
+  expect verdict_on(tab) == "Yes, you can park" and ticket(tab) == cut_short
+  expect tab.has_text(css("main"), "It doesn't use your permit, signs or notices.")
+  tab.click("Show this stay")
+  expect verdict_on(tab) == "Move by 6:59 PM today"
 }

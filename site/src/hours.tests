@@ -1,11 +1,7 @@
-import test_tabs { BrowserTab, css, open_tab }
-import ./driver { away, open_at, open_example, saved_text, set_hours }
+import test_tabs { css, open_tab }
+import ./driver { away, hours_on, open_at, open_example, saved_text, set_hours }
 
 with test_tabs
-
-fn hours_on(tab: BrowserTab) -> Text {
-  if tab.is_checked(away) { "away" } else { "{tab.value("Each day from")} to {tab.value("Until")}" }
-}
 
 test "her hours start as 7 AM to 10 PM, and are kept through a reload and in every tab" {
   (first, second) = (open_at("2027-03-09 10:00"), open_tab("/"))
@@ -41,15 +37,4 @@ test "each example starts with hours of its own, and leaves hers alone" {
 
   tab.click("Back to my own stay")
   expect hours_on(tab) == "9 to 1" and saved_text(tab) == saved
-}
-
-test "data that was saved without hours opens with the usual ones" {
-  tab = open_at("2027-03-09 10:00")
-  tab.store(
-    :local,
-    "parking",
-    `{"permit":"staff","parked":null,"edition":3,"fresh_start":2,"taken_down":[]}`,
-  )
-  tab.reload()
-  expect tab.is_checked("Staff") and hours_on(tab) == "7 to 22"
 }

@@ -1,20 +1,40 @@
-// Several notices on one pole. It's 6 PM on Tuesday, March 9, in the Stadium lot.
-import test_tabs { BrowserTab, css, open_tab }
+// Hanging, listing, correcting and taking down paper notices.
+import test_tabs { BrowserTab, css }
 import ./driver {
-  correct_notice, enter, hang_notice, notices, open_apart, open_at, pass_on, take_notice_down,
-  ticket, verdict_on,
+  correct_notice, enter, expect_open_between, hang_notice, highlighted, notices, open_at, pole,
+  seven_to_eight, take_notice_down, ten_to_eleven, ticket, verdict_on,
 }
 
 with test_tabs
 
-const early = "7:00 PM today to 8:00 PM today"
-const late = "10:00 PM today to 11:00 PM today"
+test "a paper notice outranks a permit until it's taken down" {
+  tab = open_at("2027-03-09 08:20")
+  tab.click("Staff")
+  tab.click("Closure")
+  enter(tab, "Closing", "2027-03-09 09:30")
+  tab.click("Hang it on the pole")
+  expect verdict_on(tab) == "Move by 9:29 AM today"
+  expect highlighted(tab) == ["Paper notice"]
+  expect tab.texts(css(".decides .when")) == ["Tue, Mar 9", "9:30 AM – 1:00 PM"]
 
-fn expect_open_between(tab: BrowserTab) {
-  enter(tab, "Arrival", "2027-03-09 20:00")
-  tab.click("30 min")
+  tab.click("Closure")
+  tab.click("Correct 9:30 AM today to 1:00 PM today")
+  expect tab.value("Closing time") == "09:30" and tab.value("Opening time") == "13:00"
+  tab.click("Take down 9:30 AM today to 1:00 PM today")
   expect verdict_on(tab) == "Yes, you can park"
-  expect tab.is_visible("Running late? You could stay until 9:59 PM today.")
+}
+
+test "a notice that's backward, half filled or canceled isn't hung" {
+  tab = open_at("2027-03-09 08:20")
+  tab.click("Closure")
+  tab.type("Opening time", "09:00")
+  expect tab.is_disabled("Hang it on the pole")
+  tab.type("Opening time", "")
+  expect tab.is_visible("Fill in both times, with the closing first.")
+  tab.type("Opening time", "09:01")
+  expect tab.is_enabled("Hang it on the pole")
+  tab.click("Cancel")
+  expect pole(tab).size == 3
 }
 
 test "a second notice leaves the first in force, and the lot open between them" {
@@ -32,25 +52,6 @@ test "a second notice leaves the first in force, and the lot open between them" 
   expect tab.is_visible("Running late? You could stay until 9:59 PM today.")
 }
 
-test "two tabs' notices are both kept, and aren't joined" {
-  tabs = [open_at("2027-03-09 18:00"), open_tab("/")]
-  hang_notice(tabs[0], "19:00", "20:00")
-  hang_notice(tabs[1], "22:00", "23:00")
-  tabs[each(0, 1)].click("I've parked here")
-  for tab in tabs {
-    expect notices(tab) == [early, late]
-    tab.reload()
-    expect notices(tab) == [early, late]
-    expect ticket(tab)[1] == "Your car is in the Stadium lot. Move it by 6:59 PM today."
-    expect_open_between(tab)
-  }
-
-  take_notice_down(tabs[each(0, 1)])
-  for tab in tabs {
-    expect ticket(tab)[0] == "2 hr left" and notices(tab) == [late]
-  }
-}
-
 test "notices are listed earliest first, may overlap, and are one if their times are the same" {
   tab = open_at("2027-03-09 18:00")
   expect notices(tab).is_empty()
@@ -60,10 +61,10 @@ test "notices are listed earliest first, may overlap, and are one if their times
     hang_notice(tab, from, until)
   }
 
-  expect notices(tab) == [early, "7:00 PM today to 10:30 PM today", late]
+  expect notices(tab) == [seven_to_eight, "7:00 PM today to 10:30 PM today", ten_to_eleven]
   expect tab.count(css(".decides")) == 1
   take_notice_down(tab, place: 2)
-  expect notices(tab) == [early, late]
+  expect notices(tab) == [seven_to_eight, ten_to_eleven]
 }
 
 test "a correction changes one notice alone" {
@@ -71,94 +72,12 @@ test "a correction changes one notice alone" {
   hang_notice(tab, "19:00", "20:00")
   hang_notice(tab, "22:00", "23:00")
   correct_notice(tab, 1, "19:00", "20:00")
-  expect notices(tab) == [early, late]
+  expect notices(tab) == [seven_to_eight, ten_to_eleven]
   correct_notice(tab, 2, "18:30", "18:45")
-  expect notices(tab) == ["6:30 PM today to 6:45 PM today", early]
+  expect notices(tab) == ["6:30 PM today to 6:45 PM today", seven_to_eight]
   expect verdict_on(tab) == "Move by 6:29 PM today"
   correct_notice(tab, 1, "19:00", "20:00")
-  expect notices(tab) == [early]
-}
-
-test "a notice that was saved while a pole held just one still closes its lot" {
-  tab = open_at("2027-03-09 18:00")
-  sighting = `{"plates":["commuters","evenings"],"notice":{"from":30076980,"until":30077040}}`
-  stay = `{"arrive":30076920,"back":30077040,"gap":{"from":0,"until":0}}`
-  survey = `{"seen":[["stadium",` + sighting + `],["garage",{"plates":[]}]]}`
-  car = `{"lot":"stadium","survey":` + survey + `,"permit":"visitor","stay":` + stay + `}`
-  tab.store(
-    :local,
-    "parking",
-    `{"permit":"visitor","parked":` + car + `,"edition":3,"fresh_start":2}`,
-  )
-  tab.reload()
-  expect ticket(tab)[0] == "59 min left" and notices(tab) == [early]
-  hang_notice(tab, "22:00", "23:00")
-  tab.reload()
-  expect notices(tab) == [early, late]
-}
-
-// Both tabs are left with the early notice, and no car.
-fn after_a_stay() -> (BrowserTab, BrowserTab) {
-  (first, second) = (open_at("2027-03-09 18:00"), open_tab("/"))
-  first.click("I've parked here")
-  hang_notice(first, "19:00", "20:00")
-  first.click("I've left")
-  (first, second)
-}
-
-test "a notice that she took down doesn't come back, though that tab was reloaded" {
-  (first, second) = after_a_stay()
-  take_notice_down(first)
-  first.reload()
-  first.click("I've parked here")
-  for tab in [first, second] {
-    expect notices(tab).is_empty() and ticket(tab)[0] == "2 hr left"
-  }
-}
-
-test "a notice that she corrected doesn't come back from a tab where she had copied it too" {
-  tabs = [open_at("2027-03-09 18:00"), open_tab("/")]
-  for tab in tabs { hang_notice(tab, "19:00", "20:00") }
-  correct_notice(tabs[0], 1, "22:00", "23:00")
-  tabs[each(0, 1)].click("I've parked here")
-  for tab in tabs { expect notices(tab) == [late] }
-}
-
-test "a notice that she has hung again isn't lost to an earlier taking down" {
-  (first, second) = after_a_stay()
-  take_notice_down(first)
-  hang_notice(second, "19:00", "20:00")
-  first.click("I've parked here")
-  for tab in [first, second] {
-    expect notices(tab) == [early] and ticket(tab)[0] == "59 min left"
-  }
-}
-
-test "a tab that slept through a notice's taking down doesn't bring it back" {
-  first = open_at("2027-03-09 18:00")
-  first.click("I've parked here")
-  hang_notice(first, "19:00", "20:00")
-  asleep = open_apart(first)
-
-  take_notice_down(first)
-  first.click("I've left")
-  first.reload()
-  first.click("I've parked here")
-  pass_on(first, asleep)
-  expect notices(asleep).is_empty() and ticket(asleep)[0] == "2 hr left"
-}
-
-test "a notice can be taken down and hung again when the browser can't save" {
-  tab = open_at("2027-03-09 18:00")
-  tab.click("I've parked here")
-  hang_notice(tab, "19:00", "20:00")
-  is_full_early = each(true, false)
-  tab.set_storage_full(is_full_early)
-  take_notice_down(tab)
-  expect ticket(tab)[0] == "2 hr left"
-  tab.set_storage_full(true)
-  hang_notice(tab, "19:00", "20:00")
-  expect ticket(tab)[0] == "59 min left"
+  expect notices(tab) == [seven_to_eight]
 }
 
 test "taking down a notice leaves one with the same times in another lot" {

@@ -1,5 +1,5 @@
 import test_tabs { css }
-import ./driver { enter, highlighted, open_at, pole, verdict_on }
+import ./driver { highlighted, open_at, pole, verdict_on }
 
 with test_tabs
 
@@ -55,34 +55,4 @@ test "leaving out a usual sign gets a warning, and it can be put back" {
   tab.click("Put back")
   expect pole(tab).size == 3 and verdict_on(tab) == "No, not here"
   expect tab.count(css(".missing")) == 0
-}
-
-test "a paper notice outranks a permit until it's taken down" {
-  tab = open_at("2027-03-09 08:20")
-  tab.click("Staff")
-  tab.click("Closure")
-  enter(tab, "Closing", "2027-03-09 09:30")
-  tab.click("Hang it on the pole")
-  expect verdict_on(tab) == "Move by 9:29 AM today"
-  expect highlighted(tab) == ["Paper notice"]
-  expect tab.texts(css(".decides .when")) == ["Tue, Mar 9", "9:30 AM – 1:00 PM"]
-
-  tab.click("Closure")
-  tab.click("Correct 9:30 AM today to 1:00 PM today")
-  expect tab.value("Closing time") == "09:30" and tab.value("Opening time") == "13:00"
-  tab.click("Take down 9:30 AM today to 1:00 PM today")
-  expect verdict_on(tab) == "Yes, you can park"
-}
-
-test "a notice that's backward, half filled or canceled isn't hung" {
-  tab = open_at("2027-03-09 08:20")
-  tab.click("Closure")
-  tab.type("Opening time", "09:00")
-  expect tab.is_disabled("Hang it on the pole")
-  tab.type("Opening time", "")
-  expect tab.is_visible("Fill in both times, with the closing first.")
-  tab.type("Opening time", "09:01")
-  expect tab.is_enabled("Hang it on the pole")
-  tab.click("Cancel")
-  expect pole(tab).size == 3
 }

@@ -1,4 +1,4 @@
-import test_tabs { css, open_tab, wait }
+import test_tabs { css, wait }
 import ./driver { enter, open_at, ticket, verdict_on }
 
 with test_tabs
@@ -19,17 +19,6 @@ test "parking fixes the arrival, so a time limit counts down and runs out" {
 
   tab.click("I've left")
   expect ticket(tab).is_empty() and verdict_on(tab) == "Move by 11:01 AM today"
-}
-
-test "a parked stay comes back after a reload, with the signs that were seen" {
-  tab = open_at("2027-03-09 18:00")
-  tab.click("Closure")
-  tab.click("Hang it on the pole")
-  tab.click("I've parked here")
-  wait(10m)
-  tab.reload()
-  expect verdict_on(tab) == "Move by 6:59 PM today"
-  expect tab.value("Arrival time") == "18:00" and ticket(tab)[0] == "49 min left"
 }
 
 test "a stay that's over gives way to the present, but the permit is remembered" {
@@ -97,16 +86,6 @@ test "a stay that's refused, or hasn't begun, can't be started" {
   expect not tab.is_visible("I've parked here")
 }
 
-test "two tabs share one ticket" {
-  first = open_at("2027-03-09 18:00")
-  second = open_tab("/")
-  first.click("I've parked here")
-  second.click("Staff")
-  expect ticket(second)[0] == "2 hr left" and ticket(first) == ticket(second)
-  second.click("I've left")
-  expect ticket(first).is_empty()
-}
-
 test "the countdown loses an hour on the night that the clocks go forward" {
   tab = open_at("2027-03-14 05:00", zone: "America/Chicago")  // It's 11 PM there.
   enter(tab, "Return", "2027-03-14 06:00")
@@ -133,22 +112,4 @@ test "the countdown runs in the hour that the clocks repeat" {
   tab.click("I've parked here")
   expect ticket(tab)
     == ["30 min left", "Your car is in the Stadium lot. You're due back at 1:40 AM today."]
-}
-
-test "a stay that the first release saved is still tracked" {
-  tab = open_at("2027-03-09 18:00")
-  stay = `{"arrive":30076920,"back":30077040}`
-  car = `{"lot":"stadium","survey":{"seen":[]},"permit":"visitor","stay":` + stay + `}`
-  tab.store(:local, "parking", `{"permit":"visitor","parked":` + car + `}`)
-  tab.reload()
-  expect ticket(tab)[0] == "2 hr left" and not tab.is_visible("Show this stay")
-}
-
-test "a stay is still tracked when the browser can't save it" {
-  tab = open_at("2027-03-09 10:00")
-  tab.set_storage_full(true)
-  tab.click("Bookstore")
-  tab.click("I've parked here")
-  wait(5m)
-  expect verdict_on(tab) == "Move by 10:30 AM today"
 }

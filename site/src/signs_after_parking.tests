@@ -1,10 +1,10 @@
-// A driver parks, and then does things in any order, in two tabs. She keeps her own notes of each
-// pole, and after every step the page has to agree with them.
+// The countdown, the answer and the offers follow the signs and notices that she enters after
+// parking.
 import random
 import test_tabs { BrowserTab, css, open_tab, wait }
 import ./driver {
-  hang_notice, is_example, open_at, open_example, permit_on, pole, take_notice_down, ticket,
-  toggle_sign, verdict_on,
+  cut_short, enter, hang_notice, highlighted, is_example, open_at, open_example, park_in, permit_on,
+  pole, take_notice_down, ticket, toggle_sign, verdict_on, whole_stay,
 }
 import ./rules/clock { Span, Stay, at }
 import ./rules/lot { Lot }
@@ -16,6 +16,84 @@ import ./words/answers { headline }
 import ./words/times { length_text }
 
 with test_tabs
+
+test "a notice that's found after parking counts until it's taken down" {
+  tab = park_in("Stadium", "18:00", "20:00")
+  hang_notice(tab, "19:00", "23:00")
+  expect ticket(tab) == cut_short
+
+  tab.click("Garage")
+  tab.click("Show this stay")
+  for _ in 0..2 {
+    expect verdict_on(tab) == "Move by 6:59 PM today" and ticket(tab) == cut_short
+    expect highlighted(tab) == ["Paper notice"]
+    tab.reload()
+  }
+
+  take_notice_down(tab)
+  expect verdict_on(tab) == "Yes, you can park" and ticket(tab) == whole_stay
+}
+
+test "a notice that's found after it began says that time's up" {
+  tab = park_in("Stadium", "18:00", "20:00")
+  wait(70m)
+  hang_notice(tab, "19:00", "23:00")
+  expect ticket(tab)
+    == ["Time's up", "Your car is in the Stadium lot. Move it now. It had to go by 6:59 PM today."]
+}
+
+test "a notice that covers the arrival leaves no time, even in the first minute" {
+  tab = park_in("Stadium", "18:00", "20:00")
+  hang_notice(tab, "17:00", "23:00")
+  expect verdict_on(tab) == "No, not here"
+  expect ticket(tab)
+    == ["Time's up", "Your car is in the Stadium lot. Move it now. It had to go by 6:00 PM today."]
+}
+
+test "a sign that's ticked after parking shortens the countdown" {
+  tab = open_at("2027-03-09 08:00")
+  tab.click("Commuter")
+  tab.click("I've parked here")
+  toggle_sign(tab, "Sweeping")
+  expect ticket(tab) == ["59 min left", "Your car is in the Stadium lot. Move it by 8:59 AM today."]
+}
+
+test "a lot that's marked closed after parking isn't offered" {
+  tab = open_at("2027-03-09 10:00")
+  tab.click("Bookstore")
+  tab.click("I've parked here")
+  tab.click("Garage")
+  hang_notice(tab, "11:00", "15:00")
+  tab.click("Show this stay")
+  for _ in 0..2 {
+    expect ticket(tab)[0] == "30 min left"
+    expect tab.texts(css("[aria-label='Nearby lots'] :is(h2, .offer b, .price)")) == [
+      "At 10:30 AM today, move to",
+      "Library lot",
+      "$3.00",
+      "Or skip the move, and start in",
+      "Library lot",
+      "$4.00",
+    ]
+
+    tab.reload()
+  }
+}
+
+test "signs are put back in one press, on the longest stay" {
+  tab = open_at("2027-03-09 18:00")
+  for title in ["Commuter permits", "Game days"] { toggle_sign(tab, title) }
+  enter(tab, "Return", "2027-03-16 18:00")
+  tab.click("I've parked here")
+  expect ticket(tab)[0] == "7 days left"
+  tab.click("Put back")
+  expect pole(tab) == ["Commuter permits", "Evenings", "Game days"]
+  expect ticket(tab)
+    == ["12 hr 59 min left", "Your car is in the Stadium lot. Move it by 6:59 AM tomorrow."]
+}
+
+// From here on, a driver parks, and then does things in any order, in two tabs. She keeps her own
+// notes of each pole, and after every step the page has to agree with them.
 
 // There are few of each thing, so that steps often meet. Each sign changes a Tuesday morning.
 table Place | lot: Lot {

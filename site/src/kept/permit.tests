@@ -2,11 +2,11 @@
 // has a game on Saturday, March 13.
 import random
 import test_tabs { BrowserTab, open_tab, wait }
-import ./driver {
+import ../driver {
   buttons, is_example, open_apart, open_at, open_example, park_before_the_game, pass_on, permit_on,
   to_riverside, verdict_on,
 }
-import ./rules/sign { Permit }
+import ../rules/sign { Permit }
 
 with test_tabs
 

@@ -1,14 +1,84 @@
-// A driver does things in any order, in three tabs that may sleep. She keeps one set of notes, and
-// after every step each tab that's awake has to agree with them.
+// A tab that sleeps isn't told what the others save. It has to catch up, and undo none of that.
 import random
 import test_tabs { BrowserTab, css, wait }
-import ./driver {
-  correct_notice, hang_notice, notices, open_apart, open_at, pass_on, pole, saved_text,
-  take_notice_down, toggle_sign, wake,
+import ../driver {
+  correct_notice, cut_short, hang_notice, notices, open_apart, open_at, park_in, pass_on, pole,
+  saved_text, take_notice_down, ticket, toggle_sign, wake, whole_stay,
 }
-import ./rules/lot { Lot }
+import ../rules/lot { Lot }
 
 with test_tabs
+
+test "a notice from a tab that's closed or asleep counts at once, and stays while she's parked" {
+  set_time_limit(120s)
+  tab = open_at("2027-03-09 18:00")
+  other = open_apart(tab)
+  hang_notice(other, "19:00", "20:00")
+  pass_on(other, tab)
+  if each(true, false) { other.close() }
+  for label in ["4 hr", "I've parked here"] { tab.click(label) }
+  expect ticket(tab)[0] == "59 min left"
+
+  wait(2h + 30m)
+  tab.reload()
+  expect ticket(tab)[0] == "Time's up" and notices(tab) == ["7:00 PM today to 8:00 PM today"]
+}
+
+test "a tab that slept through a sign's correction shows it on waking, and keeps it when it saves" {
+  first = open_at("2027-03-19 19:00")
+  first.click("I've parked here")
+  toggle_sign(first, "Weekends")
+  second = open_apart(first)
+
+  toggle_sign(first, "Weekends")
+  first.click("I've left")
+  first.reload()
+  for label in ["14 hr", "I've parked here"] { first.click(label) }
+  if each(true, false) { pass_on(first, second) } else { wake(second, first) }
+  expect pole(second) == ["Commuter permits", "Evenings", "Game days"]
+
+  toggle_sign(second, "Sweeping")
+  pass_on(second, first)
+  for tab in [first, second] {
+    expect pole(tab) == ["Commuter permits", "Evenings", "Game days", "Sweeping"]
+    expect ticket(tab)[1] == "Your car is in the Stadium lot. Move it by 6:59 AM tomorrow."
+  }
+}
+
+test "a tab that slept through a notice's taking down drops it as soon as it hears" {
+  first = open_at("2027-03-09 18:00")
+  first.click("I've parked here")
+  hang_notice(first, "19:00", "20:00")
+  asleep = open_apart(first)
+
+  take_notice_down(first)
+  first.click("I've left")
+  first.reload()
+  first.click("I've parked here")
+  pass_on(first, asleep)
+  expect notices(asleep).is_empty() and ticket(asleep)[0] == "2 hr left"
+}
+
+test "a tab that hasn't yet heard of a notice doesn't save over it" {
+  tab = park_in("Stadium", "18:00", "20:00")
+  other = open_apart(tab)
+  hang_notice(tab, "19:00", "23:00")
+  pass_on(tab, other, is_heard: false)
+  expect ticket(other) == whole_stay
+
+  if each(true, false) {
+    toggle_sign(other, "Sweeping")
+  } else {
+    other.click("4 hr")
+    other.click("Track this stay instead")
+  }
+
+  other.reload()
+  expect ticket(other) == cut_short
+}
+
+// From here on, a driver does things in any order, in three tabs that may sleep. She keeps one set
+// of notes, and after every step each tab that's awake has to agree with them.
 
 // It starts at 6 PM on March 9, and `ends` is in minutes from then. The earliest comes first.
 table Paper | from: Str | until: Str | ends: Int | listed: Str {
