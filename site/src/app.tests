@@ -1,5 +1,6 @@
 import test_tabs { css, role, wait }
-import ./driver { enter, open_at, verdict_on }
+import ./driver { enter, highlighted, open_at, verdict_on }
+import ./rules/clock { at, day_length, written }
 
 with test_tabs
 
@@ -114,4 +115,19 @@ test "a time with its hour rubbed out takes the answer away, and keeps its minut
   expect verdict_on(tab) == "Check your times"
   tab.press("9")
   expect tab.has_text(css("#answer"), "until you're back at 9:10 PM today.")
+}
+
+// Tomorrow is a class day, a game day, the day that the clocks go forward, the morning after the
+// Garage is washed, and a holiday.
+test "README.md's stay runs as it's shown" {
+  today = each("2027-03-09", "2027-03-12", "2027-03-13", "2027-03-26", "2027-12-31")
+  tab = open_at("{today} 20:00", zone: "America/Chicago")
+  for label in ["Bookstore", "No permit"] { tab.click(label) }
+  enter(tab, "Arrival", written(at("{today} 10:00") + day_length))
+  tab.click("2 hr")
+  expect verdict_on(tab) == "Move by 10:30 AM tomorrow" and highlighted(tab) == ["30-minute limit"]
+  expect tab.is_visible("At 10:31 AM tomorrow, you'd be over the limit of 30 min.")
+  tab.click("Garage")
+  expect verdict_on(tab) == "Pay until 12:00 PM tomorrow"
+  expect tab.is_visible("That's $3.00 for 2 hr on the meter.")
 }
