@@ -80,7 +80,7 @@ These rules say what "allowed" means, and it's proved that the answers follow th
 These rules are proved.
 
 - Any stay from a minute to seven days gets an answer, unless it begins or ends at a time that the
-  clocks skip. No other stay does, and the fields take only the years 2000 to 2999.
+  clocks skip. No other stay does.
 - **A yes means that every minute is allowed, including past midnight,** and that there's nothing to
   pay. Every such stay gets a yes.
 - A pay-until time also means that every minute is allowed, and is the end of the last metered
@@ -100,7 +100,8 @@ These rules are proved.
   charges for the skipped one, and you move by 1:59 for a sign that starts at 3:00.
 - A calendar reminder starts at the move-by time, and a plan's file has one that starts at each move.
 
-Which sign is lit for a yes is only tested, and so is the rest of a calendar file.
+Which sign is lit for a yes is only tested. So are the rest of a calendar file, and the fields, which
+take only the years 2000 to 2999.
 
 ### Your plan
 
@@ -139,8 +140,8 @@ These rules are proved.
   It doesn't end early either, unless your device changes to a zone that doesn't skip the same hour.
   It shows the real minutes until "Time's up", which comes just when you're overdue or some minute
   since your arrival wasn't allowed, even the first.
-- **Asking again never gives a car that hasn't moved more time under a limit,** so long as the limit
-  is still on the pole and your permit is the same.
+- **Asking again never gives a car that hasn't moved more time under a limit.** The proof is for a
+  limit that's still on the pole, and for the permit that you parked with.
 - An arrival in the car's lot is the *same visit* if it lies from the car's first arrival to the
   later of now and the end of its countdown, both included. Time limits then count from the first
   arrival, even after "Track this stay instead". All else, including the price, is read from the
@@ -225,8 +226,8 @@ An answer can promise less than it seems to.
 The page knows only what you tell it, and can lose some of that.
 
 - A sign that you tick by mistake stays until you untick it, even on another day.
-- It can't tell that you've driven away and come back, unless you press "I've left" or track another
-  stay. So a later arrival that's a new visit now becomes the same one once its time comes.
+- The page can't tell that you've driven away and come back, unless you press "I've left" or track
+  another stay. So a later arrival that's a new visit now becomes the same one once its time comes.
 - It takes "I've moved it" to mean just now. If you press that some minutes after you parked, the
   new lot's time limit really runs out that much sooner than the countdown says.
 - On a phone, a second tap on "Show this stay" can land on "I've left", which can't be undone.
